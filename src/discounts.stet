@@ -1,0 +1,31 @@
+// Discounts, and what a customer has to do to get them.
+import json { Json }
+import time
+import ./values { Months, Name, Won }
+
+pub type Percent = Int where 1 <= it <= 100
+pub type FamilyLines = Int where 2 <= it <= 99
+
+pub type Benefit = won_off_plan(Won) | percent_off_plan(Percent) | won_off_device(Won)
+
+pub data Card { name: Name, monthly_spend: Won }
+
+pub type Requirement =
+  | family_lines(FamilyLines)
+  | contract_months(Months)
+  | card(Card)
+  | autopay
+  | number_transfer
+  | trade_in
+
+pub type Requirements = List<Requirement> where it.size <= 10
+
+pub data Discount {
+  name: Name,
+  benefit: Benefit,
+  requires: Requirements,       // This has no default, so that it can't be left out by accident.
+  months: Months? = none,       // It's on this many of the first bills, or else on all of them.
+  last_day: time.Date? = none,  // The last day in Korea on which a customer can sign up for it.
+} where benefit is not :won_off_device(_) or months is none, "a device discount has no months"
+
+pub Discount is Json

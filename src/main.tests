@@ -1,0 +1,43 @@
+// These tests run the real server on a simulated network, disk and clock, which starts at 18:00 in
+// Korea on 2027-03-01.
+import server/scenarios { TestClient, anonymous, as_user }
+
+with scenarios
+
+fn with_server(scene: fn()) {
+  scenarios.run(main, settings: ["ADMIN_NAME=boss", "ADMIN_PASSWORD=boss password"], scene)
+}
+
+fn log_in(name: Str) -> TestClient {
+  as_user(name)
+    .with_login(anonymous().post("/login", "name={name}&password={name}+password", :form))
+}
+
+const family_discount = """
+  \{"name":"가족결합","benefit":\{"won_off_plan":10000},"requires":[\{"family_lines":3}]}
+  """
+
+test "a discount is added to the catalog" {
+  with_server(() => {
+    added = log_in("boss").post("/discounts", family_discount)
+    expect added.status() == 201 and added.json_at("discount") == family_discount
+    expect anonymous().post("/discounts", family_discount).status() == 401
+  })
+}
+
+test "a discount that makes no sense is refused" {
+  with_server(() => {
+    boss = log_in("boss")
+    for body in [
+      `{"name":"a","benefit":{"won_off_plan":1000}}`,
+      `{"name":"a","benefit":{"won_off_plan":-1},"requires":[]}`,
+      `{"name":"a","benefit":{"won_off_plan":0.5},"requires":[]}`,
+      `{"name":"a","benefit":{"percent_off_plan":101},"requires":[]}`,
+      `{"name":"a","benefit":{"won_off_device":1000},"requires":[],"months":6}`,
+      `{"name":"a","benefit":{"won_off_plan":1000},"requires":["student"]}`,
+      `{"name":"a\u202e","benefit":{"won_off_plan":1000},"requires":[]}`,
+    ] {
+      expect boss.post("/discounts", body).status() == 400
+    }
+  })
+}

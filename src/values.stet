@@ -1,0 +1,22 @@
+// The small values that offers, discounts and sentences are made of.
+import unicode
+
+// A price in whole won, including VAT.
+pub type Won = Int where 0 <= it <= 100_000_000
+
+// A number of months, or one month of an offer, counting from 1.
+pub type Months = Int where 1 <= it <= 120
+
+// A name that's printed in an advertisement, such as a plan's.
+pub type Name = Text
+  where it.char_count() <= 60 and is_legible(it), "must be 1 to 60 visible characters on one line"
+
+// Text that's printed can't have line breaks or invisible characters, since those could hide or
+// reorder the fine print around it.
+pub fn is_legible(text: Str) -> Bool {
+  not text.is_blank()
+    and text.chars.all(c => unicode.is_printable(c) and not unicode.is_default_ignorable(c))
+}
+
+expect is_legible("가족 3회선 결합 시")
+expect not is_legible(each("", "  ", "a\nb", "a\u{202e}b", "a\u{200b}b", "\u{3164}"))
