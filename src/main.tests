@@ -1,6 +1,7 @@
 // These tests run the real server on a simulated network, disk and clock, which starts at 18:00 in
 // Korea on 2027-03-01.
-import server/scenarios { TestClient, anonymous, as_user }
+import json
+import server/scenarios { Reply, TestClient, anonymous, as_user }
 
 with scenarios
 
@@ -11,6 +12,14 @@ fn with_server(scene: fn()) {
 fn log_in(name: Str) -> TestClient {
   as_user(name)
     .with_login(anonymous().post("/login", "name={name}&password={name}+password", :form))
+}
+
+fn join(name: Str) -> Reply {
+  anonymous().post("/join", "name={name}&password={name}+password", :form)
+}
+
+fn set_role(by: TestClient, id: Str, role: Str) -> Reply {
+  by.put("/members/{id}/role", json.object().put("role", role).finish())
 }
 
 const family_discount = """
@@ -39,5 +48,23 @@ test "a discount that makes no sense is refused" {
     ] {
       expect boss.post("/discounts", body).status() == 400
     }
+  })
+}
+
+test "someone who joins can do nothing, except while an admin gives them a role" {
+  with_server(() => {
+    (boss, joined) = (log_in("boss"), join("mina"))
+    (mina, id) = (as_user("mina").with_login(joined), joined.text_at("id"))
+    expect mina.post("/discounts", family_discount).status() == 403
+    expect set_role(mina, id, "marketer").status() == 403
+
+    expect set_role(boss, id, "marketer").status() == 204
+    expect mina.post("/discounts", family_discount).status() == 201
+    expect set_role(mina, id, "reviewer").status() == 403
+    expect boss.get("/members").contains(`"name":"mina","role":"marketer"`)
+
+    expect set_role(boss, id, "no_access").status() == 204
+    expect mina.post("/discounts", family_discount).status() == 403
+    expect set_role(boss, "nobody", "marketer").status() == 404
   })
 }
