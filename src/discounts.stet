@@ -29,3 +29,25 @@ pub data Discount {
 } where benefit is not :won_off_device(_) or months is none, "a device discount has no months"
 
 pub Discount is Json
+
+// A discount's terms never change, so the fine print that was written from them stays true. To
+// change them, close it and add another.
+pub data CatalogEntry { discount: Discount, is_closed_early: Bool = false }
+
+// Whether a customer can still sign up for it.
+pub fn CatalogEntry.is_open(self, now: Moment) -> Bool {
+  claim result == not has_closed(self, now)
+
+  if @is_closed_early { return false }
+  last_day = @discount.last_day else return true
+  now < last_day.start_of_day() + 24h - korea_offset
+}
+
+// Korea has no daylight saving time.
+const korea_offset = 9h
+
+// Midnight in Korea is 15:00 UTC.
+pub spec fn has_closed(entry: CatalogEntry, now: Moment) -> Bool {
+  entry.is_closed_early
+    or (entry.discount.last_day is some(day) and now - day.start_of_day() >= 15h)
+}

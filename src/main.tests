@@ -1,7 +1,7 @@
 // These tests run the real server on a simulated network, disk and clock, which starts at 18:00 in
 // Korea on 2027-03-01.
 import json
-import server/scenarios { Reply, TestClient, anonymous, as_user }
+import server/scenarios { Reply, TestClient, anonymous, as_user, power_loss, start }
 
 with scenarios
 
@@ -66,5 +66,19 @@ test "someone who joins can do nothing, except while an admin gives them a role"
     expect set_role(boss, id, "no_access").status() == 204
     expect mina.post("/discounts", family_discount).status() == 403
     expect set_role(boss, "nobody", "marketer").status() == 404
+  })
+}
+
+test "a closed discount stays closed, even after a power failure" {
+  with_server(() => {
+    boss = log_in("boss")
+    id = boss.post("/discounts", family_discount).text_at("id")
+    expect boss.get("/discounts").json_at("items.0.is_open") == "true"
+    expect boss.post("/discounts/{id}/close", "").status() == 200
+    expect boss.post("/discounts/unknown/close", "").status() == 404
+
+    power_loss()
+    start([])
+    expect boss.get("/discounts").json_at("items.0.is_open") == "false"
   })
 }

@@ -1,19 +1,47 @@
 // The catalog of discounts, which offers share.
+import error
 import json { Json }
 import server/http { Created, Reply, Request, Response }
 import server/verbs { Verbs }
 import ../access { Marketer }
-import ../discounts { Discount }
-import ../state { CatalogEntry, database }
+import ../discounts { CatalogEntry, Discount }
+import ../state { database }
+import ./paging { Page, Wanted }
 
-pub fn add_routes(edit router: http.Router<Text>) { router.write("POST /discounts", add) }
+pub fn add_routes(edit router: http.Router<Text>) {
+  router.read("GET /discounts", list)
+  router.write("POST /discounts", add)
+  router.write("POST /discounts/:id/close", close)
+}
 
-data DiscountView is Json { id: Text, discount: Discount }
+data DiscountView is Json { id: Text, discount: Discount, is_open: Bool }
+
+fn view(id: Str, entry: CatalogEntry, now: Moment) -> DiscountView {
+  DiscountView { id, discount: entry.discount, is_open: entry.is_open(now) }
+}
+
+fn list(_: Marketer, request: Request, wanted: Wanted) -> Page<DiscountView> {
+  now = Clock.now()
+  database.read(request, state => {
+    page =
+      state.discounts.all().page(wanted.from, wanted.limit, (id, entry) => view(id, entry, now))
+    Page { items: page.items, next: page.next }
+  })
+}
 
 fn add(by: Marketer, request: Request, discount: Discount) -> Response {
   database.write(request, by.caller, (state, tx) => {
-    id = tx.new_id()
-    state.discounts.insert(id, CatalogEntry { discount })
-    Created(DiscountView { id, discount }).respond()
+    (id, entry) = (tx.new_id(), CatalogEntry { discount })
+    state.discounts.insert(id, entry)
+    Created(view(id, entry, tx.now)).respond()
+  })
+}
+
+fn close(by: Marketer, request: Request, id: Str) -> Response {
+  database.write(request, by.caller, (state, tx) => {
+    tx.allow_when_full()  // A full disk mustn't keep an offer up.
+    closed = CatalogEntry { ..error.found(state.discounts.get(id)), is_closed_early: true }
+    state.discounts.put(id, closed)
+    http.json_of(200, view(id, closed, tx.now))
   })
 }

@@ -1,0 +1,35 @@
+// These tests break each rule in `State.rules` on purpose. The routes never do, so nothing else
+// would notice if a rule were weakened or removed.
+import ./discounts { Discount }
+
+// Returns the rule that this user would break by making this edit.
+fn broken_rule(before: State, user: Str, role: Int, make_edit: fn(edit State)) -> Text? {
+  var after = copy before, tx = saved_state.fake_tx(user, Moment.epoch(), role: role)
+  make_edit(edit after)
+  saved_state.run_rules(before, after, edit tx)
+  tx.broken_rule.map(rule => "{rule.text()}")
+}
+
+fn entry(won: u16, is_closed_early: Bool = false) -> CatalogEntry {
+  discount = Discount { name: "a", benefit: :won_off_plan(won), requires: [] }
+  CatalogEntry { discount, is_closed_early }
+}
+
+test "only a marketer changes discounts" {
+  expect broken_rule(State {}, "mina", 1, state => state.discounts.put("d", entry(1))) is none
+  expect broken_rule(State {}, "guest", 0, state => state.discounts.put("d", entry(1)))
+    == "only a marketer changes discounts"
+}
+
+test "a discount can be closed, but not changed, removed or opened again" {
+  var before = State {}
+  before.discounts.put("open", entry(1))
+  before.discounts.put("closed", entry(1, is_closed_early: true))
+  rule = "a discount only changes by closing"
+
+  expect broken_rule(before, "mina", 1, state => state.discounts.put("open", entry(1, true)))
+    is none
+  expect broken_rule(before, "mina", 1, state => state.discounts.put("open", entry(2))) == rule
+  expect broken_rule(before, "mina", 1, state => state.discounts.remove("open")) == rule
+  expect broken_rule(before, "mina", 1, state => state.discounts.put("closed", entry(1))) == rule
+}
