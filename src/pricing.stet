@@ -1,0 +1,116 @@
+// What a customer pays in each month of a deal.
+import json { Json }
+import ./discounts { Discount }
+import ./installments { AnnualPercent }
+import ./values { Months, Name, Won }
+
+pub data Plan { name: Name, monthly_fee: Won }
+pub data Device { name: Name, price: Won, installments: Months, annual_percent: AnnualPercent }
+
+// All that decides an offer's price.
+pub data Deal { months: Months, plan: Plan, device: Device?, discounts: List<Discount> }
+
+// One month's payment, and its parts.
+pub data Bill {
+  month: Months,
+  plan_fee: Won,
+  discount: Won,
+  device: Won,
+  interest: Won,
+  payment: Int,
+}
+
+pub type Schedule { pub readonly bills: List<Bill>, pub readonly total: Int }
+  // **Payments add up.** The total that's advertised is the sum of the monthly payments.
+  claim @total == @bills.sum(bill => bill.payment)
+
+pub Schedule is Json
+
+// Why a deal has no honest price.
+pub type Unpriceable =
+  | discounts_exceed_plan_fee
+  | discounts_exceed_device_price
+  | installments_outlast_offer
+  | contract_outlasts_offer
+
+pub fn schedule(deal: Deal) -> Schedule {
+  claim if succeeds { result.bills.size == deal.months }
+  claim if succeeds {
+    every at, bill in result.bills {
+      bill.month == at + 1
+        and bill.plan_fee == deal.plan.monthly_fee
+        and bill.discount == deal.discounts.sum(it => off_plan(it, deal.plan, at + 1))
+        and bill.payment == bill.plan_fee - bill.discount + bill.device + bill.interest
+    }
+  }
+
+  // The carrier never pays the customer, and the device is paid for exactly once.
+  claim if succeeds {
+    every bill in result.bills { bill.payment >= 0 }
+  }
+
+  claim if succeeds { result.bills.sum(bill => bill.device) == deal.device_price() }
+
+  // The total would leave out payments that the customer is bound to.
+  if deal.device is some(device) and device.installments > deal.months {
+    fail Unpriceable.installments_outlast_offer
+  }
+
+  if deal.discounts.any(
+    it => it.requires.any(need => need is :contract_months(n) and n > deal.months)
+  ) {
+    fail Unpriceable.contract_outlasts_offer
+  }
+
+  debt = Won.of(deal.device_price()) else fail Unpriceable.discounts_exceed_device_price
+  var due = List<installments.Installment>()
+  if deal.device is some(device) {
+    due = installments.split(debt, device.installments, device.annual_percent)
+  }
+
+  due.grow_to(deal.months, installments.Installment { principal: 0, interest: 0 })
+
+  var bills = List<Bill>()
+  for at, installment in due {
+    invariant bills.sum(bill => bill.device) == due[..at].sum(it => it.principal)
+
+    bills.push(bill_for(deal, at + 1, installment))
+  }
+
+  Schedule { total: bills.sum(bill => bill.payment), bills }
+}
+
+fn bill_for(deal: Deal, month: Months, installment: installments.Installment) -> Bill {
+  plan_fee = deal.plan.monthly_fee
+  discount = deal.discounts.sum(it => off_plan(it, deal.plan, month))
+  if discount > plan_fee { fail Unpriceable.discounts_exceed_plan_fee }
+
+  Bill {
+    month,
+    plan_fee,
+    discount,
+    device: installment.principal,
+    interest: installment.interest,
+    payment: plan_fee - discount + installment.amount(),
+  }
+}
+
+// The device's price after its discounts, and before interest. It's negative if they exceed it.
+pub fn Deal.device_price(self) -> Int {
+  (@device?.price else 0) - @discounts.sum(it => off_device(it))
+}
+
+// A percentage is of the plan's full fee, so the order of the discounts doesn't matter.
+pub fn off_plan(discount: Discount, plan: Plan, month: Int) -> Won {
+  if discount.months is some(last) and month > last { return 0 }
+
+  match discount.benefit {
+    :won_off_plan(won) => won
+    :percent_off_plan(percent) => plan.monthly_fee * percent / 100
+    :won_off_device(_) => 0
+  }
+}
+
+pub fn off_device(discount: Discount) -> Won {
+  if discount.benefit is :won_off_device(won) { won } else { 0 }
+}
