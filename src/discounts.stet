@@ -1,22 +1,12 @@
-// Discounts, and what a customer has to do to get them.
+// Discounts, and when they close.
 import json { Json }
 import time
+import ./requirements { Requirement }
 import ./values { Months, Name, Won }
 
 pub type Percent = Int where 1 <= it <= 100
-pub type FamilyLines = Int where 2 <= it <= 99
 
 pub type Benefit = won_off_plan(Won) | percent_off_plan(Percent) | won_off_device(Won)
-
-pub data Card { name: Name, monthly_spend: Won }
-
-pub type Requirement =
-  | family_lines(FamilyLines)
-  | contract_months(Months)
-  | card(Card)
-  | autopay
-  | number_transfer
-  | trade_in
 
 pub type Requirements = List<Requirement> where it.size <= 10
 

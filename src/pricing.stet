@@ -1,5 +1,6 @@
 // What a customer pays in each month of a deal.
 import json { Json }
+import time
 import ./discounts { Discount }
 import ./installments { AnnualPercent }
 import ./values { Months, Name, Won }
@@ -99,6 +100,9 @@ fn bill_for(deal: Deal, month: Months, installment: installments.Installment) ->
 pub fn Deal.device_price(self) -> Int {
   (@device?.price else 0) - @discounts.sum(it => off_device(it))
 }
+
+// The last day on which a customer can sign up for all of its discounts.
+pub fn Deal.last_day(self) -> time.Date? { @discounts.filter_map(it => it.last_day).min() }
 
 // A percentage is of the plan's full fee, so the order of the discounts doesn't matter.
 pub fn off_plan(discount: Discount, plan: Plan, month: Int) -> Won {

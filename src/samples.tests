@@ -1,6 +1,7 @@
 // A deal that the tests of several modules share.
 import time
-import ./discounts { Benefit, Discount, Requirement }
+import ./discounts { Benefit, Discount }
+import ./requirements { Requirement }
 import ./pricing { Deal, Device, Plan }
 import ./values { Months, Name }
 

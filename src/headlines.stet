@@ -1,0 +1,153 @@
+// The prices that an offer can advertise, and the conditions that each one relies on.
+import json { Json }
+import time
+import ./discounts { Discount }
+import ./pricing { Deal, Device, Plan, Schedule }
+import ./requirements { Customer, Requirement, meets }
+import ./values { Months, Name }
+
+pub type Headline = payment_in_month(Months) | total | device_price
+pub Headline is Json
+
+// Something that a customer has to do or to know to get a price.
+pub type Condition =
+  | plan(Plan)
+  | installments(Device)
+  | requirement(Requirement)
+  | discount_period(name: Name, months: Months)
+  | price_period(first: Months, last: Months, highest_payment: Int)
+  | deadline(time.Date)
+
+// A headline with its price filled in, and all that has to be said beside it.
+pub data Quote { text: Text, price: Int, conditions: List<Condition> }
+
+pub type BadHeadline = month_is_after_offer | offer_has_no_device
+
+// Returns the deal without the discounts that make no difference to this headline. Its quote has
+// the same price as the whole deal's, and only the conditions that the price needs.
+pub fn relied_on(deal: Deal, headline: Headline) -> Deal {
+  Deal { ..deal, discounts: deal.discounts.filter(it => lowers_price(it, deal, headline)) }
+}
+
+fn lowers_price(discount: Discount, deal: Deal, headline: Headline) -> Bool {
+  lowers_device = pricing.off_device(discount) > 0
+  match headline {
+    :payment_in_month(month) => pricing.off_plan(discount, deal.plan, month) > 0
+      or (lowers_device and deal.device is some(device) and month <= device.installments)
+    :total => lowers_device or pricing.off_plan(discount, deal.plan, 1) > 0
+    :device_price => lowers_device
+  }
+}
+
+// The price and the conditions come from the same discounts, so none can lower the price unsaid.
+pub fn quote(deal: Deal, headline: Headline) -> Quote {
+  claim if succeeds { states_terms(result.conditions, deal) }
+
+  // **No surprises.** A customer who does what the conditions ask is refused no discount.
+  claim every customer: Customer {
+    if succeeds and follows(customer, result.conditions) {
+      every discount in deal.discounts { discount.requires.all(need => meets(customer, need)) }
+    }
+  }
+
+  schedule = pricing.schedule(deal)
+  var conditions = terms_of(deal)
+  subject = deal.device?.name else deal.plan.name
+  match headline {
+    :payment_in_month(month) => {
+      bill = schedule.bills.get(month - 1) else fail BadHeadline.month_is_after_offer
+      if price_period(schedule, month) is some(period) { conditions.push(period) }
+      Quote { text: "{subject} 월 {bill.payment.with_commas()}원", price: bill.payment, conditions }
+    }
+    :total => {
+      text = "{subject} {deal.months}개월 총 {schedule.total.with_commas()}원"
+      Quote { text, price: schedule.total, conditions }
+    }
+    :device_price => {
+      if deal.device is none { fail BadHeadline.offer_has_no_device }
+      price = deal.device_price()
+      Quote { text: "{subject} 기기값 {price.with_commas()}원", price, conditions }
+    }
+  }
+}
+
+fn terms_of(deal: Deal) -> List<Condition> {
+  claim states_terms(result, deal)
+
+  var terms: List<Condition> = [:plan(deal.plan)]
+  if deal.device is some(device) { terms.push(:installments(device)) }
+  terms.append(requirement_terms(deal.discounts))
+  terms.append(period_terms(deal))
+  if deal.last_day() is some(day) { terms.push(:deadline(day)) }
+  terms
+}
+
+fn requirement_terms(discounts: [Discount]) -> List<Condition> {
+  claim states_requirements(result, discounts)
+
+  needs = discounts.flat_map(it => copy it.requires)
+  requirements.strictest(needs).map(need => Condition.requirement(need))
+}
+
+fn period_terms(deal: Deal) -> List<Condition> {
+  claim states_periods(result, deal.discounts, deal.months)
+
+  var periods = List<Condition>()
+  for at, discount in deal.discounts {
+    invariant states_periods(periods, deal.discounts[..at], deal.months)
+
+    if discount.months is some(months) and months < deal.months {
+      periods.push_unique(:discount_period(discount.name, months))
+    }
+  }
+
+  periods
+}
+
+// If some month costs more than the advertised one, returns the months around it that don't.
+fn price_period(schedule: Schedule, month: Months) -> Condition? {
+  payments = schedule.bills.map(bill => bill.payment)
+  (price, highest) = (payments[month - 1], try payments.max())
+  if highest == price { return none }
+
+  var first = month, last = month
+  while first > 1 and payments[first - 2] <= price { first -= 1 }
+  while last < payments.size and payments[last] <= price { last += 1 }
+  :price_period(first, last, highest)
+}
+
+// The conditions name the plan and the installments, ask at least as much as each discount does,
+// and say when each one runs out or closes.
+spec fn states_terms(conditions: [Condition], deal: Deal) -> Bool {
+  conditions.has(:plan(deal.plan))
+    and (if deal.device is some(device) { conditions.has(:installments(device)) })
+    and states_requirements(conditions, deal.discounts)
+    and states_periods(conditions, deal.discounts, deal.months)
+    and every discount in deal.discounts {
+      if discount.last_day is some(day) {
+        any it in conditions { it is :deadline(stated) and stated <= day }
+      }
+    }
+}
+
+spec fn states_requirements(conditions: [Condition], discounts: [Discount]) -> Bool {
+  every discount in discounts {
+    every need in discount.requires {
+      any it in conditions { it is :requirement(stated) and stated.includes(need) }
+    }
+  }
+}
+
+spec fn states_periods(conditions: [Condition], discounts: [Discount], offer_months: Int) -> Bool {
+  every discount in discounts {
+    if discount.months is some(months) and months < offer_months {
+      conditions.has(:discount_period(discount.name, months))
+    }
+  }
+}
+
+spec fn follows(customer: Customer, conditions: [Condition]) -> Bool {
+  every it in conditions {
+    if it is :requirement(stated) { meets(customer, stated) }
+  }
+}
