@@ -17,4 +17,5 @@ pub table Role | level: Int {
 pub Role is Json
 
 pub type Marketer = verbs.HasRole<Text, marketer>
+pub type Reviewer = verbs.HasRole<Text, reviewer>
 pub type Admin = http.Staff<Text>

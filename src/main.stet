@@ -12,11 +12,13 @@ import server/saved_state
 import ./access
 import ./routes/accounts
 import ./routes/discounts
+import ./routes/sentences
 import ./state { database }
 
 fn add_routes(edit router: http.Router<Text>) {
   accounts.add_routes(edit router)
   discounts.add_routes(edit router)
+  sentences.add_routes(edit router)
   router.health("/healthz", () => true)
 }
 

@@ -22,6 +22,21 @@ fn set_role(by: TestClient, id: Str, role: Str) -> Reply {
   by.put("/members/{id}/role", json.object().put("role", role).finish())
 }
 
+fn hire(name: Str, role: Str) -> TestClient {
+  joined = join(name)
+  expect set_role(log_in("boss"), joined.text_at("id"), role).status() == 204
+  as_user(name).with_login(joined)
+}
+
+fn approve(by: TestClient, text: Str, kind: Str) -> Reply {
+  covers: List<Text> = [kind]
+  formats: List<Text> = ["banner", "shelf_card", "listing"]
+  by.post(
+    "/sentences",
+    json.object().put("text", text).put("covers", covers).put("formats", formats).finish(),
+  )
+}
+
 const family_discount = """
   \{"name":"가족결합","benefit":\{"won_off_plan":10000},"requires":[\{"family_lines":3}]}
   """
@@ -80,5 +95,20 @@ test "a closed discount stays closed, even after a power failure" {
     power_loss()
     start([])
     expect boss.get("/discounts").json_at("items.0.is_open") == "false"
+  })
+}
+
+test "only a reviewer approves and withdraws sentences" {
+  with_server(() => {
+    (mina, ro) = (hire("mina", "marketer"), hire("ro", "reviewer"))
+    text = `가족 {family_lines}회선 결합 시.`
+    expect approve(mina, text, "family_lines").status() == 403
+    expect approve(ro, "가족 결합 시.", "family_lines").status() == 400
+
+    id = approve(ro, text, "family_lines").text_at("id")
+    expect mina.get("/sentences").text_at("items.0.sentence.text") == text
+    expect mina.delete("/sentences/{id}").status() == 403
+    expect ro.delete("/sentences/{id}").status() == 204
+    expect ro.delete("/sentences/{id}").status() == 404
   })
 }

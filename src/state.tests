@@ -1,6 +1,7 @@
 // These tests break each rule in `State.rules` on purpose. The routes never do, so nothing else
 // would notice if a rule were weakened or removed.
 import ./discounts { Discount }
+import ./sentences { Template }
 
 // Returns the rule that this user would break by making this edit.
 fn broken_rule(before: State, user: Str, role: Int, make_edit: fn(edit State)) -> Text? {
@@ -32,4 +33,28 @@ test "a discount can be closed, but not changed, removed or opened again" {
   expect broken_rule(before, "mina", 1, state => state.discounts.put("open", entry(2))) == rule
   expect broken_rule(before, "mina", 1, state => state.discounts.remove("open")) == rule
   expect broken_rule(before, "mina", 1, state => state.discounts.put("closed", entry(1))) == rule
+}
+
+fn sentence(text: Template) -> Sentence {
+  Sentence { text, covers: [:autopay], formats: [:banner] }
+}
+
+test "a reviewer adds or removes a sentence, and nobody rewords it" {
+  var before = State {}
+  before.sentences.put("s", sentence("a"))
+  rule = "a reviewer adds or removes a sentence, and nobody rewords it"
+
+  expect broken_rule(before, "ro", 2, state => state.sentences.remove("s")) is none
+  expect broken_rule(before, "mina", 1, state => state.sentences.remove("s")) == rule
+  expect broken_rule(before, "mina", 1, state => state.sentences.put("t", sentence("b"))) == rule
+  expect broken_rule(before, "ro", 2, state => state.sentences.put("s", sentence("b"))) == rule
+}
+
+test "there are at most 500 sentences" {
+  count = each(500, 501)
+  broken = broken_rule(State {}, "ro", 2, state => {
+    for i in 0..count { state.sentences.put("{i}", sentence("a")) }
+  })
+
+  expect (broken is none) == (count == 500)
 }

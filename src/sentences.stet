@@ -1,0 +1,122 @@
+// Legal sentences. Each is a template that covers some kinds of condition, and has a placeholder
+// for every figure and name in them.
+import json { Json }
+import unicode
+import ./headlines { Condition }
+import ./values
+
+// `space` is for the fine print alone, in columns. A Hangul syllable takes two.
+pub table Format | space: Int {
+  banner         | 160
+  shelf_card     | 480
+  listing        | 4_000
+}
+
+// The fine print comes in this order.
+pub type Kind =
+  | plan
+  | installments
+  | contract_months
+  | family_lines
+  | card
+  | autopay
+  | number_transfer
+  | trade_in
+  | discount_period
+  | price_period
+  | deadline
+
+fn Kind.placeholders(self) -> List<Text> {
+  match self {
+    :plan => ["plan", "plan_fee"]
+    :installments => ["installments", "annual_percent"]
+    :contract_months => ["contract_months"]
+    :family_lines => ["family_lines"]
+    :card => ["card", "card_spend"]
+    :autopay | :number_transfer | :trade_in => []
+    :discount_period => ["discount", "discount_months"]
+    :price_period => ["first_month", "last_month", "highest_payment"]
+    :deadline => ["last_day"]
+  }
+}
+
+// A condition as it's printed, with a value for each of its kind's placeholders.
+pub data Disclosure { kind: Kind, values: Map<Text, Text> }
+pub Disclosure is Json
+
+pub fn disclosure(condition: Condition) -> Disclosure {
+  match condition {
+    :plan(plan) => with_values(:plan, [plan.name, plan.monthly_fee.with_commas()])
+    :installments(device) => {
+      percent = device.annual_percent.text().without_trailing_zeros()
+      with_values(:installments, ["{device.installments}", "{percent}"])
+    }
+    :requirement(:contract_months(months)) => with_values(:contract_months, ["{months}"])
+    :requirement(:family_lines(lines)) => with_values(:family_lines, ["{lines}"])
+    :requirement(:card(card)) => with_values(:card, [card.name, card.monthly_spend.with_commas()])
+    :requirement(:autopay) => with_values(:autopay, [])
+    :requirement(:number_transfer) => with_values(:number_transfer, [])
+    :requirement(:trade_in) => with_values(:trade_in, [])
+    :discount_period(name, months) => with_values(:discount_period, [name, "{months}"])
+    :price_period(first, last, highest) =>
+      with_values(:price_period, ["{first}", "{last}", highest.with_commas()])
+    :deadline(day) => with_values(:deadline, ["{day}"])
+  }
+}
+
+fn with_values(kind: Kind, values: [Text]) -> Disclosure {
+  require values.size == kind.placeholders().size
+
+  var named = Map<Text, Text>()
+  for at, name in kind.placeholders() { named[name] = values[at] }
+  Disclosure { kind, values: named }
+}
+
+pub type Template = Text
+  where it.char_count() <= 500 and values.is_legible(it),
+    "must be 1 to 500 visible characters on one line"
+
+pub type Kinds = List<Kind> where is_set(it), "must list one or more, each once"
+pub type Formats = List<Format> where is_set(it), "must list one or more, each once"
+
+// `formats` lets a terse wording be approved for a banner without its being used in a listing.
+pub data Sentence { text: Template, covers: Kinds, formats: Formats }
+  where has_placeholders(text, covers),
+    "must have each placeholder of what it covers once, and no other"
+
+pub Sentence is Json
+
+fn is_set<T: Equal>(items: [T]) -> Bool {
+  not items.is_empty() and items.all(item => items.count(other => other == item) == 1)
+}
+
+fn has_placeholders(text: Str, covers: [Kind]) -> Bool {
+  names = covers.flat_map(kind => kind.placeholders())
+  text.count("\{") == names.size
+    and text.count("}") == names.size
+    and names.all(name => text.contains("\{{name}}"))
+}
+
+// Fills in the placeholders in one pass, so a name that looks like one is printed as it is.
+fn Sentence.filled_by(self, value_of: fn(Str) -> Text) -> Text {
+  var filled = ""
+  for part in @text.split('{') {
+    match part.cut('}') {
+      (name, some(words)) => filled.add("{value_of(name)}{words}")
+      (words, none) => filled.add(words)
+    }
+  }
+
+  filled
+}
+
+// Takes one disclosure of each kind that the sentence covers.
+pub fn Sentence.fill(self, disclosures: [Disclosure]) -> Text {
+  @filled_by(name => {
+    disclosures.filter_map(it => it.values.get(name)).first()
+      else panic("each placeholder belongs to a kind that the sentence covers")
+  })
+}
+
+// The columns that its own words take, without any values.
+pub fn Sentence.words_width(self) -> Int { unicode.display_width(@filled_by(_ => "")) }
