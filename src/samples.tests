@@ -1,8 +1,9 @@
-// A deal that the tests of several modules share.
+// Samples that the tests of several modules share.
 import time
 import ./discounts { Benefit, Discount }
 import ./requirements { Requirement }
 import ./pricing { Deal, Device, Plan }
+import ./sentences { Format, Kind, Sentence, Template }
 import ./values { Months, Name }
 
 pub fn discount(
@@ -28,4 +29,13 @@ pub fn family_deal() -> Deal {
       discount("보상판매", :won_off_device(240_000), [:trade_in]),
     ],
   }
+}
+
+pub fn sentence(text: Template, covers: [Kind]) -> Sentence {
+  Sentence { text, covers: copy covers, formats: copy Format.all }
+}
+
+// Each sentence's id is its position.
+pub fn library_of(approved: [Sentence]) -> List<(Text, Sentence)> {
+  List.filled_by(approved.size, at => ("{at}", approved[at]))
 }

@@ -1,0 +1,118 @@
+// Choosing the approved sentences that disclose a list of conditions in the least space.
+import json { Json }
+import unicode
+import ./cover
+import ./headlines { Condition }
+import ./sentences { Disclosure, Format, Kind, Sentence, disclosure }
+
+// The approved sentences, by id, with the oldest first.
+pub type Library = List<(Text, Sentence)>
+
+// One sentence, filled in for the conditions that it discloses.
+pub data Line { sentence_id: Text, text: Text, discloses: List<Condition> }
+
+pub type Withheld = no_sentence(Uncovered) | too_long(Overflow)
+pub data Uncovered { kinds: List<Kind> }
+pub data Overflow { columns: Int, space: Int }
+pub Withheld is Json { tag = :member("reason") }
+
+// Returns the shortest fine print that discloses every condition, or fails with Withheld. Nothing
+// is ever dropped or cut to make it fit.
+pub fn compose(conditions: [Condition], format: Format, library: Library) -> List<Line> {
+  claim if succeeds {
+    discloses_all(result, conditions) and is_approved(result, format, library)
+  }
+
+  claim if succeeds { unicode.display_width(text_of(result)) <= format.space }
+
+  lines = propose(conditions, format, library)
+  if not (discloses_all(lines, conditions) and is_approved(lines, format, library)) {
+    panic("the search chose sentences that aren't approved, or that leave out a condition")
+  }
+
+  columns = unicode.display_width(text_of(lines))
+  if columns > format.space {
+    fail Withheld.too_long(Overflow { columns, space: format.space })
+  }
+
+  lines
+}
+
+pub fn text_of(lines: [Line]) -> Text { lines.map(line => line.text).join(" ") }
+
+// Each condition has a line that's about it, and that prints all of its names and figures.
+pub fn discloses_all(lines: [Line], conditions: [Condition]) -> Bool {
+  conditions.all(condition => lines.any(line => {
+    line.discloses.has(condition)
+      and disclosure(condition).values.all((_, value) => line.text.contains(value))
+  }))
+}
+
+fn is_approved(lines: [Line], format: Format, library: Library) -> Bool {
+  lines.all(line => library.any(((id, sentence)) => {
+    id == line.sentence_id
+      and sentence.formats.has(format)
+      and line.discloses.all(condition => sentence.covers.has(disclosure(condition).kind))
+  }))
+}
+
+// The conditions of one kind, and the columns that their values take between them.
+data Group { conditions: List<Condition>, values_width: Int }
+
+fn propose(conditions: [Condition], format: Format, library: Library) -> List<Line> {
+  groups = Kind.all.map(kind => {
+    alike = conditions.filter(it => disclosure(it).kind == kind)
+    Group { values_width: alike.sum(it => values_width(disclosure(it))), conditions: alike }
+  })
+
+  needed = Kind.all.filter(kind => not groups[Int(kind)].conditions.is_empty())
+  usable = library.filter(((_, sentence)) => is_usable(sentence, format, groups))
+  options = usable.map(((_, sentence)) => cover.Option {
+    covers: mask(sentence.covers),
+    cost: width(sentence, groups),
+  })
+
+  chosen = cover.cheapest(mask(needed), options) else {
+    kinds = needed.filter(kind => not usable.any(((_, sentence)) => sentence.covers.has(kind)))
+    fail Withheld.no_sentence(Uncovered { kinds })
+  }
+
+  chosen.flat_map(at => lines_of(usable[at].0, usable[at].1, groups))
+}
+
+// A sentence mustn't state a condition that doesn't apply. One that covers a single kind is
+// repeated for each condition of that kind, but one that covers several is printed just once.
+fn is_usable(sentence: Sentence, format: Format, groups: [Group]) -> Bool {
+  sentence.formats.has(format) and sentence.covers.all(kind => {
+    count = groups[Int(kind)].conditions.size
+    count == 1 or (count > 1 and sentence.covers.size == 1)
+  })
+}
+
+fn line_count(sentence: Sentence, groups: [Group]) -> Int {
+  groups[Int(sentence.covers[0])].conditions.size
+}
+
+fn lines_of(id: Str, sentence: Sentence, groups: [Group]) -> List<Line> {
+  List.filled_by(line_count(sentence, groups), at => {
+    discloses = sentence.covers.map(kind => groups[Int(kind)].conditions[at])
+    Line { sentence_id: id, text: sentence.fill(discloses.map(it => disclosure(it))), discloses }
+  })
+}
+
+// The columns that its lines would take, with a space after each. This saves filling in the
+// sentences that aren't chosen.
+fn width(sentence: Sentence, groups: [Group]) -> Int {
+  line_count(sentence, groups) * (sentence.words_width() + 1)
+    + sentence.covers.sum(kind => groups[Int(kind)].values_width)
+}
+
+fn values_width(shown: Disclosure) -> Int {
+  shown.values.values().sum(value => unicode.display_width(value))
+}
+
+fn mask(kinds: [Kind]) -> u16 {
+  var bits: u16 = 0
+  for kind in kinds { bits |= 1 << Int(kind) }
+  bits
+}

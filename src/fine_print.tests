@@ -1,0 +1,80 @@
+import ./pricing { Plan }
+import ./samples { sentence }
+
+const plan = Condition.plan(Plan { name: "5G", monthly_fee: 75_000 })
+const family = Condition.requirement(:family_lines(3))
+const autopay = Condition.requirement(:autopay)
+
+fn banner(conditions: [Condition], approved: [Sentence]) -> Text {
+  text_of(compose(conditions, :banner, samples.library_of(approved)))
+}
+
+test "a combined sentence is used only if it's shorter, and all of it applies" {
+  apart = [
+    sentence(`가족 {family_lines}회선 결합 시.`, [:family_lines]),
+    sentence("자동이체 시.", [:autopay]),
+  ]
+  short = sentence(`{family_lines}회선·자동이체 시.`, [:family_lines, :autopay])
+  long = sentence(`가족 {family_lines}회선을 결합하고 자동이체를 신청한 경우.`, [
+    :family_lines,
+    :autopay,
+  ])
+
+  expect banner([autopay, family], apart + [short]) == "3회선·자동이체 시."
+  expect banner([autopay, family], apart + [long]) == "가족 3회선 결합 시. 자동이체 시."
+  expect banner([family], apart + [short]) == "가족 3회선 결합 시."
+}
+
+test "the shortest is measured with its values, and the spaces between sentences" {
+  both = sentence(`{plan} {plan_fee} ab`, [:plan, :autopay])
+  alone = [sentence(`{plan} {plan_fee}`, [:plan]), sentence("cd", [:autopay])]
+  expect banner([plan, autopay], [both] + alone) == "5G 75,000 ab"
+
+  // These two overlap, so they have fewer words but print the plan twice.
+  overlapping = [
+    sentence(`{plan}{plan_fee}a`, [:plan, :autopay]),
+    sentence(`{plan}{plan_fee}{family_lines}`, [:plan, :family_lines]),
+  ]
+  expect banner(
+    [plan, autopay, family],
+    overlapping + [sentence(`{family_lines} lines`, [:family_lines])],
+  ) == "5G75,000a 3 lines"
+}
+
+test "a sentence is repeated for each condition of its kind, unless it's a combined one" {
+  periods = [Condition.discount_period("웰컴", 6), Condition.discount_period("학생", 12)]
+  single = sentence(`{discount} {discount_months}개월.`, [:discount_period])
+  combined = sentence(`{discount}{discount_months}`, [:discount_period, :autopay])
+
+  expect banner(periods, [single]) == "웰컴 6개월. 학생 12개월."
+  expect banner(periods + [autopay], [single, combined]) fails Withheld.no_sentence(Uncovered {
+    kinds: [:autopay],
+  })
+}
+
+test "a sentence is only used in the formats that it's approved for" {
+  terse = Sentence { text: "자동이체.", covers: [:autopay], formats: [:banner] }
+  library = samples.library_of([terse])
+  expect text_of(compose([autopay], :banner, library)) == "자동이체."
+  expect compose([autopay], :listing, library) fails Withheld.no_sentence(Uncovered {
+    kinds: [:autopay],
+  })
+}
+
+test "fine print may fill its space exactly, where Hangul is twice as wide" {
+  full = "가".repeat(80)
+  expect banner([autopay], [sentence(full, [:autopay])]) == full
+  expect banner([autopay], [sentence("{full}.", [:autopay])]) fails Withheld.too_long(Overflow {
+    columns: 161,
+    space: 160,
+  })
+}
+
+test "a line discloses a condition only if it's about it, and prints its figures" {
+  expect discloses_all([Line { sentence_id: "a", text: "3회선", discloses: [family] }], [family])
+  expect not discloses_all(
+    [Line { sentence_id: "a", text: "2회선", discloses: [family] }],
+    [family],
+  )
+  expect not discloses_all([Line { sentence_id: "a", text: "3회선", discloses: [plan] }], [family])
+}
