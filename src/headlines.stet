@@ -118,7 +118,7 @@ fn price_period(schedule: Schedule, month: Months) -> Condition? {
 
 // The conditions name the plan and the installments, ask at least as much as each discount does,
 // and say when each one runs out or closes.
-spec fn states_terms(conditions: [Condition], deal: Deal) -> Bool {
+pub spec fn states_terms(conditions: [Condition], deal: Deal) -> Bool {
   conditions.has(:plan(deal.plan))
     and (if deal.device is some(device) { conditions.has(:installments(device)) })
     and states_requirements(conditions, deal.discounts)

@@ -1,6 +1,7 @@
 // What a customer pays in each month of a deal.
 import json { Json }
 import time
+import server/store
 import ./discounts { Discount }
 import ./installments { AnnualPercent }
 import ./values { Months, Name, Won }
@@ -25,7 +26,7 @@ pub type Schedule { pub readonly bills: List<Bill>, pub readonly total: Int }
   // **Payments add up.** The total that's advertised is the sum of the monthly payments.
   claim @total == @bills.sum(bill => bill.payment)
 
-pub Schedule is Json
+pub Schedule is Json, store.Row
 
 // Why a deal has no honest price.
 pub type Unpriceable =

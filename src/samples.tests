@@ -39,3 +39,22 @@ pub fn sentence(text: Template, covers: [Kind]) -> Sentence {
 pub fn library_of(approved: [Sentence]) -> List<(Text, Sentence)> {
   List.filled_by(approved.size, at => ("{at}", approved[at]))
 }
+
+// A sentence for each kind of condition.
+pub fn wording() -> List<Sentence> {
+  [
+    sentence(`{plan} 요금제(월 {plan_fee}원) 기준.`, [:plan]),
+    sentence(`{installments}개월 할부(연 {annual_percent}%).`, [:installments]),
+    sentence(`{contract_months}개월 약정 시.`, [:contract_months]),
+    sentence(`가족 {family_lines}회선 결합 시.`, [:family_lines]),
+    sentence(`{card} 월 {card_spend}원 이상 사용 시.`, [:card]),
+    sentence("자동이체 시.", [:autopay]),
+    sentence("번호이동 시.", [:number_transfer]),
+    sentence("기존 기기 반납 시.", [:trade_in]),
+    sentence(`{discount} 할인은 {discount_months}개월간.`, [:discount_period]),
+    sentence(`{first_month}~{last_month}개월차 기준, 그 외 최대 월 {highest_payment}원.`, [
+      :price_period,
+    ]),
+    sentence(`{last_day}까지 가입 시.`, [:deadline]),
+  ]
+}

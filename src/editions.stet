@@ -1,0 +1,55 @@
+// An edition is one headline in one format, with its fine print.
+import unicode
+import server/store
+import ./fine_print { Library, Line }
+import ./headlines { Headline, Quote }
+import ./pricing { Deal, Schedule }
+import ./sentences { Format }
+
+// Only `assemble` makes one, and only an Edition can be released.
+pub type Edition {
+  pub readonly headline: Headline,
+  pub readonly format: Format,
+  pub readonly quote: Quote,
+  pub readonly lines: List<Line>,
+  pub readonly schedule: Schedule?,  // Only a listing has this.
+}
+  // allow(slow-guard): the limits on a draft allow a few hundred conditions at most.
+  claim every condition in @quote.conditions { @lines.any(line => line.discloses.has(condition)) }
+
+pub Edition is store.Row
+
+// A listing shows every payment and the total, so it relies on every discount, whatever its
+// headline is.
+pub fn quote_for(deal: Deal, headline: Headline, format: Format) -> Quote {
+  headlines.quote(basis(deal, headline, format), headline)
+}
+
+fn basis(deal: Deal, headline: Headline, format: Format) -> Deal {
+  if format is :listing { deal } else { headlines.relied_on(deal, headline) }
+}
+
+// Fails with Withheld if the approved sentences can't disclose every condition in the space.
+pub fn assemble(deal: Deal, headline: Headline, format: Format, library: Library) -> Edition {
+  // **Full disclosure.** The fine print has the terms of every discount that went into the price.
+  claim if succeeds {
+    result.quote == headlines.quote(basis(deal, headline, format), headline)
+      and headlines.states_terms(result.quote.conditions, basis(deal, headline, format))
+      and fine_print.discloses_all(result.lines, result.quote.conditions)
+  }
+
+  claim if succeeds and result.schedule is some(shown) {
+    shown == pricing.schedule(deal) and headlines.states_terms(result.quote.conditions, deal)
+  }
+
+  claim if succeeds {
+    unicode.display_width(result.fine_print()) <= result.format.space
+  }
+
+  quote = quote_for(deal, headline, format)
+  lines = fine_print.compose(quote.conditions, format, library)
+  schedule = if format is :listing { some(pricing.schedule(deal)) } else { none }
+  Edition { headline, format, quote, lines, schedule }
+}
+
+pub fn Edition.fine_print(self) -> Text { fine_print.text_of(@lines) }

@@ -1,0 +1,38 @@
+import ./fine_print { Withheld }
+import ./samples { family_deal }
+
+fn edition(headline: Headline, format: Format) -> Edition {
+  assemble(family_deal(), headline, format, samples.library_of(samples.wording()))
+}
+
+test "a price with many conditions fits a shelf card, and is withheld from a banner" {
+  card = edition(:payment_in_month(1), :shelf_card)
+  expect card.quote.text == "갤럭시 S27 월 81,250원" and card.schedule is none
+  expect card.fine_print()
+    == "5G 스탠다드 요금제(월 75,000원) 기준. 24개월 할부(연 0%). 24개월 약정 시. "
+      + "가족 3회선 결합 시. 자동이체 시. 기존 기기 반납 시. 웰컴 할인은 6개월간. "
+      + "1~6개월차 기준, 그 외 최대 월 86,250원."
+  expect edition(:payment_in_month(1), :banner) fails Withheld.too_long(_)
+}
+
+test "a price with few conditions fits a banner" {
+  expect edition(:device_price, :banner).fine_print()
+    == "5G 스탠다드 요금제(월 75,000원) 기준. 24개월 할부(연 0%). 기존 기기 반납 시."
+}
+
+test "a listing shows the payments, so it discloses their conditions too" {
+  listing = edition(:device_price, :listing)
+  expect listing.quote.price == 960_000 and listing.schedule?.total == 2_040_000
+  expect listing.fine_print() == edition(:total, :shelf_card).fine_print()
+}
+
+test "an edition is withheld if any one of its sentences is missing" {
+  var wording = samples.wording()
+  missing = wording.remove(each(0, 1, 2, 3, 5, 7, 8, 9))
+  expect assemble(
+    family_deal(),
+    :payment_in_month(1),
+    each(Format.all),
+    samples.library_of(wording),
+  ) fails Withheld.no_sentence(uncovered) and uncovered.kinds == missing.covers
+}
