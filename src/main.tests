@@ -2,6 +2,7 @@
 // Korea on 2027-03-01.
 import json
 import server/scenarios { Reply, TestClient, anonymous, as_user, power_loss, start }
+import ./samples
 
 with scenarios
 
@@ -110,5 +111,66 @@ test "only a reviewer approves and withdraws sentences" {
     expect mina.delete("/sentences/{id}").status() == 403
     expect ro.delete("/sentences/{id}").status() == 204
     expect ro.delete("/sentences/{id}").status() == 404
+  })
+}
+
+// A marketer and a reviewer, with the sample sentences approved and a discount in the catalog.
+data Office { mina: TestClient, ro: TestClient, discount_id: Text }
+
+fn open_office(discount: Str = family_discount) -> Office {
+  (mina, ro) = (hire("mina", "marketer"), hire("ro", "reviewer"))
+  for it in samples.wording() {
+    expect ro.post("/sentences", json.encode(it)).status() == 201
+  }
+
+  Office { discount_id: mina.post("/discounts", discount).text_at("id"), mina, ro }
+}
+
+fn Office.draft(self) -> Text {
+  `{"title":"봄","months":24,"plan":{"name":"5G","monthly_fee":75000},"device":{"name":"S27",`
+    + `"price":1000000,"installments":24,"annual_percent":5.9},"discounts":["DISCOUNT"],`.replace(
+      "DISCOUNT",
+      @discount_id,
+    )
+    + `"headlines":[{"payment_in_month":1}]}`
+}
+
+test "a draft is priced, and gets fine print for each format" {
+  with_server(() => {
+    office = open_office()
+    id = office.mina.post("/offers", office.draft()).text_at("id")
+    shown = office.ro.get("/offers/{id}")
+    expect shown.int_at("schedule.bills.size") == 24 and shown.int_at("editions.size") == 3
+    expect shown.text_at("editions.0.text") == "S27 월 109,276원"
+    expect shown.json_at("editions.0.conditions.2")
+      == `{"kind":"family_lines","values":{"family_lines":"3"}}`
+    expect shown.text_at("editions.0.fine_print")
+      == "5G 요금제(월 75,000원) 기준. 24개월 할부(연 5.9%). 가족 3회선 결합 시."
+
+    edited = office.mina.put("/offers/{id}", office.draft().replace("75000", "65000"))
+    expect edited.int_at("editions.0.price") == 99_276
+    expect office.ro.get("/offers/{id}").int_at("editions.0.price") == 99_276
+    expect office.ro.get("/offers").int_at("items.size") == 1
+    expect office.mina.put("/offers/unknown", office.draft()).status() == 404
+  })
+}
+
+test "a draft that can't be priced honestly isn't saved" {
+  with_server(() => {
+    office = open_office()
+    for (from, to, code) in [
+      (office.discount_id[..], "other", "unknown_discount"),
+      ("75000", "9999", "discounts_exceed_plan_fee"),
+      (`"installments":24`, `"installments":36`, "installments_outlast_offer"),
+      (`"payment_in_month":1`, `"payment_in_month":25`, "month_is_after_offer"),
+    ] {
+      refused = office.mina.post("/offers", office.draft().replace(from, to))
+      expect refused.status() == 422 and refused.text_at("error") == code
+    }
+
+    twice =
+      office.draft().replace(office.discount_id, "{office.discount_id}\",\"{office.discount_id}")
+    expect office.mina.post("/offers", twice).status() == 400
+    expect office.mina.get("/offers").int_at("items.size") == 0
   })
 }

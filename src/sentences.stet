@@ -3,7 +3,7 @@
 import json { Json }
 import unicode
 import ./headlines { Condition }
-import ./values
+import ./values { is_distinct, is_legible }
 
 // `space` is for the fine print alone, in columns. A Hangul syllable takes two.
 pub table Format | space: Int {
@@ -73,11 +73,13 @@ fn with_values(kind: Kind, values: [Text]) -> Disclosure {
 }
 
 pub type Template = Text
-  where it.char_count() <= 500 and values.is_legible(it),
-    "must be 1 to 500 visible characters on one line"
+  where it.char_count() <= 500 and is_legible(it), "must be 1 to 500 visible characters on one line"
 
-pub type Kinds = List<Kind> where is_set(it), "must list one or more, each once"
-pub type Formats = List<Format> where is_set(it), "must list one or more, each once"
+pub type Kinds = List<Kind>
+  where 1 <= it.size <= Kind.all.size and is_distinct(it), "must list one or more, each once"
+
+pub type Formats = List<Format>
+  where 1 <= it.size <= Format.all.size and is_distinct(it), "must list one or more, each once"
 
 // `formats` lets a terse wording be approved for a banner without its being used in a listing.
 pub data Sentence { text: Template, covers: Kinds, formats: Formats }
@@ -85,10 +87,6 @@ pub data Sentence { text: Template, covers: Kinds, formats: Formats }
     "must have each placeholder of what it covers once, and no other"
 
 pub Sentence is Json
-
-fn is_set<T: Equal>(items: [T]) -> Bool {
-  not items.is_empty() and items.all(item => items.count(other => other == item) == 1)
-}
 
 fn has_placeholders(text: Str, covers: [Kind]) -> Bool {
   names = covers.flat_map(kind => kind.placeholders())

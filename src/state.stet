@@ -2,12 +2,13 @@
 import server/saved_state { Tx }
 import server/store
 import ./access
-import ./discounts { CatalogEntry }
+import ./offers { Catalog, Offer }
 import ./sentences { Sentence }
 
 pub type State {
-  pub discounts: store.Table<Text, CatalogEntry> = store.Table(),
+  pub discounts: Catalog = store.Table(),
   pub sentences: store.Table<Text, Sentence> = store.Table(),  // those that are approved now
+  pub offers: store.Table<Text, Offer> = store.Table(),
 }
 
 pub State is store.Tables
@@ -18,7 +19,7 @@ pub State is saved_state.Stored {
   keeps_members = true
 
   fn rules(before: State, after: State, edit tx: Tx) {
-    State { discounts, sentences } = after
+    State { discounts, sentences, offers } = after
 
     by_marketer = discounts.all_changes(before.discounts, (_, _, _) => tx.role >= access.marketer)
     tx.guard_rule("only a marketer changes discounts", by_marketer)
@@ -45,5 +46,13 @@ pub State is saved_state.Stored {
       sentences.size() <= 500,
       message: "There are already 500 approved sentences.",
     )
+
+    true_author = offers.all_changes(before.offers, (_, was, now) => {
+      tx.role >= access.marketer
+        and ((was?.draft == now?.draft and was?.drafted_by == now?.drafted_by)
+          or now?.drafted_by == tx.user_id)
+    })
+
+    tx.guard_rule("a draft names the marketer who last saved it", true_author)
   }
 }

@@ -1,6 +1,8 @@
 // These tests break each rule in `State.rules` on purpose. The routes never do, so nothing else
 // would notice if a rule were weakened or removed.
-import ./discounts { Discount }
+import ./discounts { CatalogEntry, Discount }
+import ./offers { Draft }
+import ./pricing { Plan }
 import ./sentences { Template }
 
 // Returns the rule that this user would break by making this edit.
@@ -57,4 +59,23 @@ test "there are at most 500 sentences" {
   })
 
   expect (broken is none) == (count == 500)
+}
+
+fn offer(title: Str, drafted_by: Str) -> Offer {
+  plan = Plan { name: "a", monthly_fee: 1 }
+  Offer {
+    draft: Draft { title, months: 1, plan, discounts: ["d"], headlines: [:total] },
+    drafted_by,
+  }
+}
+
+test "a draft names the marketer who last saved it" {
+  var before = State {}
+  before.offers.put("o", offer("a", "mina"))
+  rule = "a draft names the marketer who last saved it"
+
+  expect broken_rule(before, "ro", 2, state => state.offers.put("o", offer("b", "ro"))) is none
+  expect broken_rule(before, "ro", 2, state => state.offers.put("o", offer("b", "mina"))) == rule
+  expect broken_rule(before, "ro", 2, state => state.offers.put("o", offer("a", "bo"))) == rule
+  expect broken_rule(before, "bo", 0, state => state.offers.put("o", offer("b", "bo"))) == rule
 }

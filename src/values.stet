@@ -18,5 +18,9 @@ pub fn is_legible(text: Str) -> Bool {
     and text.chars.all(c => unicode.is_printable(c) and not unicode.is_default_ignorable(c))
 }
 
+pub fn is_distinct<T: Equal>(items: [T]) -> Bool {
+  items.all(item => items.count(other => other == item) == 1)
+}
+
 expect is_legible("가족 3회선 결합 시")
 expect not is_legible(each("", "  ", "a\nb", "a\u{202e}b", "a\u{200b}b", "\u{3164}"))
