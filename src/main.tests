@@ -174,3 +174,54 @@ test "a draft that can't be priced honestly isn't saved" {
     expect office.mina.get("/offers").int_at("items.size") == 0
   })
 }
+
+// Releases the offer as it was in this reply.
+fn release(by: TestClient, seen: Reply) -> Reply {
+  body = json.object().put("fingerprint", seen.text_at("fingerprint")).finish()
+  by.post("/offers/{seen.text_at("id")}/release", body)
+}
+
+test "a reviewer releases someone else's draft, which is then fixed until it's withdrawn" {
+  with_server(() => {
+    office = open_office()
+    (mina, ro) = (office.mina, office.ro)
+    expect release(ro, ro.post("/offers", office.draft())).text_at("error") == "own_draft"
+    expect release(mina, ro.post("/offers", office.draft())).status() == 403
+
+    drafted = mina.post("/offers", office.draft())
+    path = "/offers/{drafted.text_at("id")}"
+    expect release(ro, drafted).text_at("status") == "released"
+    expect mina.put(path, office.draft()).text_at("error") == "released"
+    expect mina.delete("{path}/release").status() == 204
+    expect mina.put(path, office.draft()).text_at("status") == "draft"
+  })
+}
+
+test "a release is refused if the draft or its wording has changed since it was read" {
+  with_server(() => {
+    office = open_office()
+    first = office.mina.post("/offers", office.draft())
+    path = "/offers/{first.text_at("id")}"
+    second = office.mina.put(path, office.draft().replace("75000", "65000"))
+    expect release(office.ro, first).text_at("error") == "changed"
+
+    expect approve(office.ro, `{family_lines}회선.`, "family_lines").status() == 201
+    expect release(office.ro, second).text_at("error") == "changed"
+    expect release(office.ro, office.ro.get(path)).status() == 200
+  })
+}
+
+test "an offer isn't released if a discount has closed, or nothing fits" {
+  with_server(() => {
+    office = open_office()
+    sentence_id = office.ro.get("/sentences").text_at("items.0.id")
+    expect office.ro.delete("/sentences/{sentence_id}").status() == 204
+    drafted = office.mina.post("/offers", office.draft())
+    expect drafted.json_at("editions.2.withheld") == `{"reason":"no_sentence","kinds":["plan"]}`
+    expect release(office.ro, drafted).text_at("error") == "nothing_fits"
+
+    expect office.mina.post("/discounts/{office.discount_id}/close", "").status() == 200
+    expect release(office.ro, drafted).text_at("error") == "discount_closed"
+    expect office.ro.get("/offers").text_at("items.0.status") == "discount_closed"
+  })
+}

@@ -29,7 +29,22 @@ pub data Draft {
 pub Draft is Json
 
 // `drafted_by` is the member who last saved the draft.
-pub data Offer { draft: Draft, drafted_by: Text }
+pub data Offer { draft: Draft, drafted_by: Text, release: Release? = none }
+
+// The editions are kept as the reviewer read them, whatever sentences are approved later.
+pub data Release { by: Text, editions: List<Edition> }
+
+pub type Status = draft | released | discount_closed
+
+pub fn Offer.status(self, catalog: Catalog, now: Moment) -> Status {
+  if not @draft.is_open(catalog, now) { return :discount_closed }
+  if @release is none { :draft } else { :released }
+}
+
+// Whether a customer can still sign up for all of its discounts.
+pub fn Draft.is_open(self, catalog: Catalog, now: Moment) -> Bool {
+  @discounts.all(id => catalog.get(id) is some(entry) and entry.is_open(now))
+}
 
 pub data UnknownDiscount {}
 
@@ -65,4 +80,8 @@ pub fn Draft.preview(self, catalog: Catalog, library: Library) -> Preview {
   }
 
   Preview { schedule: pricing.schedule(deal), editions: candidates }
+}
+
+pub fn Preview.editions_that_fit(self) -> List<Edition> {
+  @editions.filter_map(it => if it.outcome is :fits(edition) { some(edition) } else { none })
 }

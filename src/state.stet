@@ -54,5 +54,22 @@ pub State is saved_state.Stored {
     })
 
     tx.guard_rule("a draft names the marketer who last saved it", true_author)
+
+    reviewed = offers.all_changes(before.offers, (_, was, now) => match (was, now?.release) {
+      (_, none) => true
+      (none, some(_)) => false
+      (some(offer), some(release)) =>
+        now?.draft == offer.draft and release.by == tx.user_id and release.by != offer.drafted_by
+    })
+
+    kept_reviewed = tx.keeps_rule("a release is of someone else's draft, as it was saved", reviewed)
+    proved require kept_reviewed
+
+    releaser = offers.all_new_values(
+      before.offers,
+      it => it.release,
+      it => it is none or tx.role >= access.reviewer,
+    )
+    tx.guard_rule("only a reviewer releases an offer", releaser)
   }
 }

@@ -1,7 +1,7 @@
 // These tests break each rule in `State.rules` on purpose. The routes never do, so nothing else
 // would notice if a rule were weakened or removed.
 import ./discounts { CatalogEntry, Discount }
-import ./offers { Draft }
+import ./offers { Draft, Release }
 import ./pricing { Plan }
 import ./sentences { Template }
 
@@ -78,4 +78,21 @@ test "a draft names the marketer who last saved it" {
   expect broken_rule(before, "ro", 2, state => state.offers.put("o", offer("b", "mina"))) == rule
   expect broken_rule(before, "ro", 2, state => state.offers.put("o", offer("a", "bo"))) == rule
   expect broken_rule(before, "bo", 0, state => state.offers.put("o", offer("b", "bo"))) == rule
+}
+
+test "only a reviewer releases an offer, and only someone else's draft as it was saved" {
+  var before = State {}
+  before.offers.put("o", offer("a", "mina"))
+  by_ro = Offer { ..offer("a", "mina"), release: Release { by: "ro", editions: [] } }
+  by_mina = Offer { ..by_ro, release: Release { by: "mina", editions: [] } }
+  edited = Offer { ..offer("b", "ro"), release: by_ro.release }
+  rule = "a release is of someone else's draft, as it was saved"
+
+  expect broken_rule(before, "ro", 2, state => state.offers.put("o", by_ro)) is none
+  expect broken_rule(before, "ro", 1, state => state.offers.put("o", by_ro))
+    == "only a reviewer releases an offer"
+  expect broken_rule(before, "mina", 2, state => state.offers.put("o", by_mina)) == rule
+  expect broken_rule(before, "mina", 2, state => state.offers.put("o", by_ro)) == rule
+  expect broken_rule(before, "ro", 2, state => state.offers.put("o", edited)) == rule
+  expect broken_rule(before, "ro", 2, state => state.offers.put("new", edited)) == rule
 }

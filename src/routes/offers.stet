@@ -1,54 +1,107 @@
-// Drafting offers, and seeing what they'd publish.
+// Drafting offers, and releasing them.
 import error
 import json { Json }
 import server/http { Created, Reply, Request, Response }
+import server/saved_state { Tx }
 import server/verbs { Verbs }
-import ../access { Marketer }
-import ../fine_print { Withheld }
-import ../headlines { BadHeadline, Headline }
-import ../offers { Candidate, Draft, Offer, Preview, UnknownDiscount }
-import ../pricing { Schedule, Unpriceable }
-import ../sentences { Disclosure, Format, disclosure }
+import ../access { Marketer, Reviewer }
+import ../headlines { BadHeadline }
+import ../offers { Draft, Offer, Preview, Release, Status, UnknownDiscount }
+import ../pricing { Unpriceable }
 import ../state { State, database }
 import ./paging { Page, Wanted }
+import ./views { OfferView, offer_view }
 
 pub fn add_routes(edit router: http.Router<Text>) {
   router.read("GET /offers", list)
   router.write("POST /offers", create)
   router.read("GET /offers/:id", show)
   router.write("PUT /offers/:id", replace_draft)
+  router.write("POST /offers/:id/release", release)
+  router.write("DELETE /offers/:id/release", withdraw)
 }
 
-data Summary is Json { id: Text, title: Text }
+data Summary is Json { id: Text, title: Text, status: Status }
 
 fn list(_: Marketer, request: Request, wanted: Wanted) -> Page<Summary> {
+  now = Clock.now()
   database.read(request, state => {
-    page = state.offers.all()
-      .page(wanted.from, wanted.limit, (id, offer) => Summary { id, title: offer.draft.title })
+    page = state.offers.all().page(wanted.from, wanted.limit, (id, offer) => {
+      Summary { id, title: offer.draft.title, status: offer.status(state.discounts, now) }
+    })
+
     Page { items: page.items, next: page.next }
   })
 }
 
 fn show(_: Marketer, request: Request, id: Str) -> OfferView {
-  database.read(request, state => view(state, id, error.found(state.offers.get(id))))
+  now = Clock.now()
+  database.read(request, state => {
+    offer = error.found(state.offers.get(id))
+    offer_view(state, id, offer, preview_of(state, offer.draft), now)
+  })
 }
 
 fn create(by: Marketer, request: Request, draft: Draft) -> Response {
   database.write(request, by.caller, (state, tx) => {
-    (id, offer) = (tx.new_id(), Offer { draft, drafted_by: tx.user_id })
-    shown = view(state, id, offer)
-    state.offers.insert(id, offer)
-    Created(shown).respond()
+    id = tx.new_id()
+    Created(save_draft(edit state, tx, id, draft)).respond()
   })
 }
 
 fn replace_draft(by: Marketer, request: Request, id: Str, draft: Draft) -> Response {
   database.write(request, by.caller, (state, tx) => {
-    _ = error.found(state.offers.get(id))
-    offer = Offer { draft, drafted_by: tx.user_id }
-    shown = view(state, id, offer)
+    if error.found(state.offers.get(id)).release is not none {
+      fail error.conflict("Withdraw the release before changing the draft.", code: "released")
+    }
+
+    http.json_of(200, save_draft(edit state, tx, id, draft))
+  })
+}
+
+fn save_draft(edit state: State, tx: Tx, id: Str, draft: Draft) -> OfferView {
+  preview = preview_of(state, draft)
+  offer = Offer { draft, drafted_by: tx.user_id }
+  state.offers.put(id, offer)
+  offer_view(state, id, offer, preview, tx.now)
+}
+
+data Reviewed is Json { fingerprint: Text }
+
+// Releasing an offer again replaces its editions, as when a new sentence lets a banner fit.
+fn release(by: Reviewer, request: Request, id: Str, reviewed: Reviewed) -> Response {
+  database.write(request, by.caller, (state, tx) => {
+    var offer = error.found(state.offers.get(id))
+    if offer.drafted_by == tx.user_id {
+      fail error.forbidden("Another reviewer has to release your draft.", code: "own_draft")
+    }
+
+    if not offer.draft.is_open(state.discounts, tx.now) {
+      fail error.conflict("A discount in this offer has closed.", code: "discount_closed")
+    }
+
+    preview = preview_of(state, offer.draft)
+    if reviewed.fingerprint != views.fingerprint(offer.draft, preview) {
+      fail error.conflict("The offer or its wording has changed. Read it again.", code: "changed")
+    }
+
+    editions = preview.editions_that_fit()
+    if editions.is_empty() {
+      fail error.conflict("Every edition is withheld.", code: "nothing_fits")
+    }
+
+    offer.release = Release { by: tx.user_id, editions }
     state.offers.put(id, offer)
-    http.json_of(200, shown)
+    http.json_of(200, offer_view(state, id, offer, preview, tx.now))
+  })
+}
+
+// Taking an offer down can't mislead anyone, so it doesn't wait for a reviewer.
+fn withdraw(by: Marketer, request: Request, id: Str) -> Response {
+  database.write(request, by.caller, (state, tx) => {
+    tx.allow_when_full()
+    if not state.offers.update(id, offer => { offer.release = none }) { fail error.not_found() }
+    http.empty(204)
   })
 }
 
@@ -60,45 +113,5 @@ fn preview_of(state: State, draft: Draft) -> Preview {
       Unpriceable(why) => fail error.new(422, code: "{why}")
       BadHeadline(why) => fail error.new(422, code: "{why}")
     }
-  }
-}
-
-data OfferView is Json {
-  id: Text,
-  draft: Draft,
-  drafted_by: Text,
-  schedule: Schedule,
-  editions: List<CandidateView>,
-}
-
-// It has either `fine_print` or `withheld`.
-data CandidateView {
-  headline: Headline,
-  format: Format,
-  text: Text,
-  price: Int,
-  conditions: List<Disclosure>,
-  fine_print: Text? = none,
-  withheld: Withheld? = none,
-}
-
-fn view(state: State, id: Str, offer: Offer) -> OfferView {
-  preview = preview_of(state, offer.draft)
-  OfferView {
-    id,
-    draft: offer.draft,
-    drafted_by: offer.drafted_by,
-    schedule: preview.schedule,
-    editions: preview.editions.map(it => candidate_view(it)),
-  }
-}
-
-fn candidate_view(candidate: Candidate) -> CandidateView {
-  Candidate { headline, format, quote, outcome } = candidate
-  conditions = quote.conditions.map(it => disclosure(it))
-  shown = CandidateView { headline, format, text: quote.text, price: quote.price, conditions }
-  match outcome {
-    :fits(edition) => CandidateView { ..shown, fine_print: edition.fine_print() }
-    :withheld(why) => CandidateView { ..shown, withheld: why }
   }
 }

@@ -1,0 +1,66 @@
+// How an offer is shown to staff.
+import codec
+import json { Json }
+import sha256
+import ../fine_print { Withheld }
+import ../headlines { Headline }
+import ../offers { Candidate, Draft, Offer, Preview, Status }
+import ../pricing { Schedule }
+import ../sentences { Disclosure, Format, disclosure }
+import ../state { State }
+
+pub data OfferView {
+  id: Text,
+  status: Status,
+  draft: Draft,
+  drafted_by: Text,
+  released_by: Text?,
+  schedule: Schedule,
+  editions: List<CandidateView>,
+  fingerprint: Text,
+}
+
+pub OfferView is Json
+
+// It has either `fine_print` or `withheld`.
+pub data CandidateView {
+  headline: Headline,
+  format: Format,
+  text: Text,
+  price: Int,
+  conditions: List<Disclosure>,
+  fine_print: Text? = none,
+  withheld: Withheld? = none,
+}
+
+CandidateView is Json
+
+pub fn offer_view(state: State, id: Str, offer: Offer, preview: Preview, now: Moment) -> OfferView {
+  OfferView {
+    id,
+    status: offer.status(state.discounts, now),
+    draft: offer.draft,
+    drafted_by: offer.drafted_by,
+    released_by: offer.release?.by,
+    schedule: preview.schedule,
+    editions: preview.editions.map(it => candidate_view(it)),
+    fingerprint: fingerprint(offer.draft, preview),
+  }
+}
+
+// A release sends this back, to say what the reviewer read. It changes with the draft, and with any
+// edition's wording.
+pub fn fingerprint(draft: Draft, preview: Preview) -> Text {
+  seen = json.encode(draft) + json.encode(preview.editions.map(it => candidate_view(it)))
+  codec.hex(sha256.sha256(seen))
+}
+
+fn candidate_view(candidate: Candidate) -> CandidateView {
+  Candidate { headline, format, quote, outcome } = candidate
+  conditions = quote.conditions.map(it => disclosure(it))
+  shown = CandidateView { headline, format, text: quote.text, price: quote.price, conditions }
+  match outcome {
+    :fits(edition) => CandidateView { ..shown, fine_print: edition.fine_print() }
+    :withheld(why) => CandidateView { ..shown, withheld: why }
+  }
+}
