@@ -13,6 +13,7 @@ import ./access
 import ./routes/accounts
 import ./routes/discounts
 import ./routes/offers
+import ./routes/published
 import ./routes/sentences
 import ./state { database }
 
@@ -21,6 +22,7 @@ fn add_routes(edit router: http.Router<Text>) {
   discounts.add_routes(edit router)
   sentences.add_routes(edit router)
   offers.add_routes(edit router)
+  published.add_routes(edit router)
   router.health("/healthz", () => true)
 }
 

@@ -1,7 +1,7 @@
 // These tests run the real server on a simulated network, disk and clock, which starts at 18:00 in
 // Korea on 2027-03-01.
 import json
-import server/scenarios { Reply, TestClient, anonymous, as_user, power_loss, start }
+import server/scenarios { Reply, TestClient, anonymous, as_user, move_clock, power_loss, start }
 import ./samples
 
 with scenarios
@@ -223,5 +223,108 @@ test "an offer isn't released if a discount has closed, or nothing fits" {
     expect office.mina.post("/discounts/{office.discount_id}/close", "").status() == 200
     expect release(office.ro, drafted).text_at("error") == "discount_closed"
     expect office.ro.get("/offers").text_at("items.0.status") == "discount_closed"
+  })
+}
+
+// Drafts and releases the office's offer, and returns its id.
+fn Office.publish(self) -> Text { release(@ro, @mina.post("/offers", @draft())).text_at("id") }
+
+// The formats in which a store can get the offer, both by its id and in a list.
+fn formats_of(id: Str) -> List<Text> {
+  all: List<Text> = ["banner", "shelf_card", "listing"]
+  all.filter(format => {
+    is_shown = anonymous().get("/published/{format}/{id}").status() == 200
+    expect anonymous().get("/published/{format}").contains(id) == is_shown
+    is_shown
+  })
+}
+
+test "stores get an offer from its release until it's withdrawn, even after a power failure" {
+  with_server(() => {
+    office = open_office()
+    drafted = office.mina.post("/offers", office.draft())
+    id = drafted.text_at("id")
+    expect formats_of(id) == []
+    expect release(office.ro, drafted).status() == 200
+
+    power_loss()
+    start([])
+    expect formats_of(id) == ["banner", "shelf_card", "listing"]
+    banner = anonymous().get("/published/banner/{id}")
+    expect banner.header("cache-control") == "no-store"
+    expect banner.json_at("editions")
+      == `[{"headline":{"payment_in_month":1},"text":"S27 월 109,276원",`
+        + `"price":109276,"fine_print":"5G 요금제(월 75,000원) 기준. 24개월 할부(연 5.9%). 가족 3회선 결합 시."}]`
+
+    listing = anonymous().get("/published/listing/{id}")
+    payments = List.filled_by(24, at => listing.int_at("editions.0.schedule.bills.{at}.payment"))
+    expect payments.sum() == listing.int_at("editions.0.schedule.total")
+    expect anonymous().get("/published/poster").status() == 404
+
+    expect office.mina.delete("/offers/{id}/release").status() == 204
+    expect formats_of(id) == []
+  })
+}
+
+test "a banner that doesn't fit stays withheld until shorter wording is approved and released" {
+  with_server(() => {
+    office = open_office(
+      family_discount.replace(
+        "[",
+        `[{"card":{"name":"신한카드 딥드림 플래티넘","monthly_spend":300000}},"autopay","number_transfer","trade_in",`,
+      )
+    )
+    id = office.publish()
+    expect formats_of(id) == ["shelf_card", "listing"]
+    expect office.ro.get("/offers/{id}").text_at("editions.0.withheld.reason") == "too_long"
+
+    terse = `{"text":"자동이체·번호이동·반납 시.","covers":["autopay","number_transfer","trade_in"],"formats":["banner"]}`
+    expect office.ro.post("/sentences", terse).status() == 201
+    expect formats_of(id) == ["shelf_card", "listing"]
+    expect release(office.ro, office.ro.get("/offers/{id}")).status() == 200
+    expect formats_of(id) == ["banner", "shelf_card", "listing"]
+  })
+}
+
+test "withdrawing a sentence takes down the editions that use it" {
+  with_server(() => {
+    office = open_office()
+    terse = `{"text":"{family_lines}회선.","covers":["family_lines"],"formats":["banner"]}`
+    sentence_id = office.ro.post("/sentences", terse).text_at("id")
+    id = office.publish()
+    expect office.ro.delete("/sentences/{sentence_id}").status() == 204
+    expect formats_of(id) == ["shelf_card", "listing"]
+  })
+}
+
+test "closing a discount takes down the offers that rely on it, and no others" {
+  with_server(() => {
+    office = open_office()
+    other = Office {
+      ..office,
+      discount_id: office.mina.post("/discounts", family_discount).text_at("id"),
+    }
+
+    (first, kept, last) = (office.publish(), other.publish(), office.publish())
+    expect office.mina.post("/discounts/{office.discount_id}/close", "").status() == 200
+    expect formats_of(first) == [] and formats_of(last) == [] and formats_of(kept).size == 3
+
+    page = anonymous().get("/published/banner?limit=1")
+    expect page.text_at("items.0.id") == kept and not page.contains(`"next"`)
+  })
+}
+
+test "an offer comes down at midnight in Korea, after a discount's last day" {
+  with_server(() => {
+    office =
+      open_office(family_discount.replace(`"requires"`, `"last_day":"2027-03-01","requires"`))
+    id = office.publish()
+    banner = anonymous().get("/published/banner/{id}")
+    expect banner.text_at("last_day") == "2027-03-01" and banner.contains("2027-03-01까지 가입 시.")
+
+    move_clock(5h + 58m)
+    expect formats_of(id).size == 3
+    move_clock(2m)
+    expect formats_of(id) == []
   })
 }

@@ -12,6 +12,8 @@ pub table Format | space: Int {
   listing        | 4_000
 }
 
+pub Format is Json
+
 // The fine print comes in this order.
 pub type Kind =
   | plan

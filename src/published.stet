@@ -1,0 +1,43 @@
+// What stores may show. This is decided at each fetch, so an offer comes down the moment that a
+// discount closes, with no job that could run late.
+import ./discounts { has_closed }
+import ./editions { Edition }
+import ./offers { Offer }
+import ./sentences { Format }
+import ./state { State }
+
+pub fn editions_of(state: State, offer: Offer, format: Format, now: Moment) -> List<Edition> {
+  // **No stale offers.** Nothing is shown once any of the offer's discounts has closed.
+  claim if not result.is_empty() { has_every_discount(state, offer, now) }
+
+  // Only what was released is shown, and only while all of its sentences are approved.
+  claim every edition in result {
+    offer.release is some(release)
+      and release.editions.has(edition)
+      and edition.format == format
+      and is_still_approved(state, edition)
+  }
+
+  // Nothing is taken down for any other reason.
+  claim if offer.release is some(release) and has_every_discount(state, offer, now) {
+    every edition in release.editions {
+      if edition.format == format and is_still_approved(state, edition) { result.has(edition) }
+    }
+  }
+
+  release = offer.release else return []
+  if not offer.draft.is_open(state.discounts, now) { return [] }
+  release.editions.filter(edition => {
+    edition.format == format and edition.lines.all(line => state.sentences.has(line.sentence_id))
+  })
+}
+
+spec fn has_every_discount(state: State, offer: Offer, now: Moment) -> Bool {
+  every id in offer.draft.discounts {
+    state.discounts.row(id) is some(it) and not has_closed(it, now)
+  }
+}
+
+spec fn is_still_approved(state: State, edition: Edition) -> Bool {
+  every line in edition.lines { state.sentences.row(line.sentence_id) is not none }
+}
