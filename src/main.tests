@@ -1,6 +1,9 @@
 // These tests run the real server on a simulated network, disk and clock, which starts at 18:00 in
 // Korea on 2027-03-01.
 import json
+import tasks
+import server/access_test { Customer }
+import server/request_search
 import server/scenarios { Reply, TestClient, anonymous, as_user, move_clock, power_loss, start }
 import ./samples
 
@@ -327,4 +330,79 @@ test "an offer comes down at midnight in Korea, after a discount's last day" {
     move_clock(2m)
     expect formats_of(id) == []
   })
+}
+
+test "an edit that races a release is never published unread" {
+  with_server(() => {
+    office = open_office()
+    drafted = office.mina.post("/offers", office.draft())
+    id = drafted.text_at("id")
+    (released, edited) = simulate(
+      only: [],
+      () => tasks.all(
+        () => release(office.ro, drafted).status(),
+        () => office.mina.put("/offers/{id}", office.draft().replace("75000", "65000")).status(),
+      ),
+    )
+
+    if released == 200 {
+      expect edited == 409
+      expect anonymous().get("/published/banner/{id}").int_at("editions.0.price") == 109_276
+    } else {
+      expect released == 409 and edited == 200 and formats_of(id) == []
+    }
+  })
+}
+
+test "whatever fails, an offer stays down once its discount's closing is acknowledged" {
+  with_server(() => {
+    office = open_office()
+    (live, racing) = (office.publish(), office.mina.post("/offers", office.draft()))
+    close = "/discounts/{office.discount_id}/close"
+    (closed, _) =
+      simulate(() => tasks.all(() => office.mina.post(close, ""), () => release(office.ro, racing)))
+
+    // A marketer who got no answer tries again.
+    if closed.end is not :status(200) { expect office.mina.post(close, "").status() == 200 }
+    expect formats_of(live) == [] and formats_of(racing.text_at("id")) == []
+  })
+}
+
+// Everyone works for the same carrier, so the next two tests' "customers" share all of the data.
+fn set_up_team(name: Str) -> Customer {
+  (mina, ro) = (hire("{name}-mina", "marketer"), hire("{name}-ro", "reviewer"))
+  for it in samples.wording() {
+    expect ro.post("/sentences", json.encode(it)).status() == 201
+  }
+
+  discount_id = mina.post("/discounts", family_discount.replace("가족결합", name)).text_at("id")
+  office = Office { mina, ro, discount_id }
+  second_id = mina.post("/discounts", family_discount).text_at("id")
+  draft = office.draft()
+    .replace("봄", name)
+    .replace(discount_id, "{discount_id}\",\"{second_id}")
+    .replace(`"headlines":[`, `"headlines":["total",`)
+  expect mina.put("/offers/{mina.post("/offers", draft).text_at("id")}", draft).status() == 200
+  _ = office.publish()
+
+  outsider = as_user("{name}-out").with_login(join("{name}-out"))
+  Customer {
+    people: [log_in("boss"), ro, mina, outsider],
+    refused: [
+      (outsider, "/* except /published/* /join /login /logout /healthz"),
+      (mina, "POST DELETE /sentences/*"),
+      (mina, "POST /offers/:id/release"),
+      (ro, "/members/*"),
+    ],
+  }
+}
+
+test "each route refuses those whose role is too low" {
+  set_time_limit(5m)
+  access_test.run(with_server, set_up_team, [:shared("/*")])
+}
+
+test "no sequence of requests breaks a rule" (seed: request_search.Seed) {
+  set_time_limit(5m)
+  request_search.run(with_server, seed, set_up_team)
 }
