@@ -43,6 +43,15 @@ fn lowers_price(discount: Discount, deal: Deal, headline: Headline) -> Bool {
 pub fn quote(deal: Deal, headline: Headline) -> Quote {
   claim if succeeds { states_terms(result.conditions, deal) }
 
+  // **The advertised price is what's billed.**
+  claim if succeeds {
+    match headline {
+      :payment_in_month(month) => result.price == pricing.schedule(deal).bills[month - 1].payment
+      :total => result.price == pricing.schedule(deal).bills.sum(bill => bill.payment)
+      :device_price => result.price == pricing.schedule(deal).bills.sum(bill => bill.device)
+    }
+  }
+
   // **No surprises.** A customer who does what the conditions ask is refused no discount.
   claim every customer: Customer {
     if succeeds and follows(customer, result.conditions) {

@@ -5,7 +5,7 @@ import time
 import server/http { Anyone, Request, Response }
 import server/verbs { Verbs }
 import ../headlines { Headline }
-import ../offers { Offer }
+import ../offers { Offer, UnknownDiscount }
 import ../pricing { Schedule }
 import ../published
 import ../sentences { Format }
@@ -44,7 +44,10 @@ fn advertisement(
   })
 
   if editions.is_empty() { return none }
-  deal = offer.draft.deal(state.discounts) catch _ { panic("a discount is never removed") }
+  deal = offer.draft.deal(state.discounts) catch UnknownDiscount(_) {
+    panic("a discount is never removed")
+  }
+
   Advertisement { id, last_day: deal.last_day(), editions }
 }
 
