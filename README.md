@@ -1,3 +1,90 @@
 # Phone Offer Fine Print
 
 An HTTP service that prices mobile phone offers, and publishes them with the fine print that they need.
+
+A marketer drafts an offer from a plan, a device on installments and some discounts. The service works out each month's payment, finds the conditions that each headline relies on, and picks the shortest approved sentences that disclose them. Each headline gets three *editions*: a banner, a shelf card and a full listing. A reviewer releases those that fit, and stores fetch them until a discount closes.
+
+## Running it
+    stet build
+    ADMIN_NAME=boss ADMIN_PASSWORD='a long password' tmp/main
+
+It listens on `HOST` (127.0.0.1) and `PORT` (8080), and keeps its data in the folder `DATA` (data). Set `HOSTS` to its public names. The first start makes the admin.
+
+This publishes a banner, with the admin as its reviewer:
+
+```sh
+call() { curl -s -X "$1" "127.0.0.1:8080$2" -H "Authorization: Bearer $3" --json "$4"; }
+field() { python3 -c "import json, sys; print(json.load(sys.stdin)['$1'])"; }
+
+boss=$(curl -s 127.0.0.1:8080/login --json '{"name": "boss", "password": "a long password"}' | field token)
+joined=$(curl -s 127.0.0.1:8080/join --json '{"name": "mina", "password": "another password"}')
+mina=$(echo "$joined" | field token)
+call PUT "/members/$(echo "$joined" | field id)/role" "$boss" '{"role": "marketer"}'
+
+call POST /sentences "$boss" '{"text": "{plan}(월 {plan_fee}원), {installments}개월 할부(연 {annual_percent}%) 기준.",
+  "covers": ["plan", "installments"], "formats": ["banner", "shelf_card", "listing"]}'
+call POST /sentences "$boss" '{"text": "가족 {family_lines}회선 결합 시.",
+  "covers": ["family_lines"], "formats": ["banner", "shelf_card", "listing"]}'
+
+family=$(call POST /discounts "$mina" '{"name": "가족결합", "benefit": {"won_off_plan": 10000},
+  "requires": [{"family_lines": 3}]}' | field id)
+offer=$(call POST /offers "$mina" '{"title": "봄 행사", "months": 24,
+  "plan": {"name": "5G 스탠다드", "monthly_fee": 75000},
+  "device": {"name": "갤럭시 S27", "price": 1000000, "installments": 24, "annual_percent": 5.9},
+  "discounts": ["'$family'"], "headlines": [{"payment_in_month": 1}]}')
+
+call POST "/offers/$(echo "$offer" | field id)/release" "$boss" \
+  '{"fingerprint": "'$(echo "$offer" | field fingerprint)'"}'
+curl -s 127.0.0.1:8080/published/banner
+```
+
+The banner reads "갤럭시 S27 월 109,276원", with the fine print "5G 스탠다드(월 75,000원), 24개월 할부(연 5.9%) 기준. 가족 3회선 결합 시."
+
+## Routes
+Each role includes the ones above it in this table. Someone who has just joined has the role `no_access`.
+
+| Who | Route | What it does |
+|-|-|-|
+| Anyone | `GET /published/:format`, `GET /published/:format/:id` | What stores may show now, as a `banner`, `shelf_card` or `listing` |
+| | `POST /join`, `POST /login`, `POST /logout`, `GET /healthz` | Accounts, and a health check |
+| `marketer` | `GET`, `POST /discounts`, `POST /discounts/:id/close` | The catalog of discounts |
+| | `GET`, `POST /offers`, `GET`, `PUT /offers/:id` | Drafts. One comes back with its payments, and each edition's conditions and `fine_print`, or why it's `withheld` |
+| | `DELETE /offers/:id/release` | Takes an offer down, so that it can be edited |
+| | `GET /sentences` | The approved sentences |
+| `reviewer` | `POST /sentences`, `DELETE /sentences/:id` | Approves a sentence, or withdraws it |
+| | `POST /offers/:id/release` | Releases the editions that fit. It takes the `fingerprint` of the offer as it was read |
+| `admin` | `GET /members`, `PUT /members/:id/role` | Roles |
+
+A list has `items`, and `next` if there are more, which you pass as `?from=`. It takes a `limit` of up to 200. An error has a code in `error`, and a `message`.
+
+**A discount's** `benefit` is `{"won_off_plan": 10000}`, `{"percent_off_plan": 25}` or `{"won_off_device": 300000}`. It `requires` any of `{"family_lines": 3}`, `{"contract_months": 24}`, `{"card": {"name": "신한카드", "monthly_spend": 300000}}`, `"autopay"`, `"number_transfer"` and `"trade_in"`. With `"months": 6`, a plan discount is only on the first six bills. With `"last_day": "2027-03-31"`, a discount closes at the end of that day in Korea.
+
+**A headline** is `{"payment_in_month": 1}`, `"total"` or `"device_price"`. The service writes its words and its price.
+
+**A sentence** `covers` one or more kinds of condition, and has each of their placeholders exactly once:
+
+| Kind | Placeholders | An edition needs it if |
+|-|-|-|
+| `plan` | `{plan}` `{plan_fee}` | Always |
+| `installments` | `{installments}` `{annual_percent}` | The offer has a device |
+| `contract_months` | `{contract_months}` | A discount that it relies on requires that |
+| `family_lines` | `{family_lines}` | The same |
+| `card` | `{card}` `{card_spend}` | The same |
+| `autopay`, `number_transfer`, `trade_in` | | The same |
+| `discount_period` | `{discount}` `{discount_months}` | Such a discount runs out before the offer's last month |
+| `price_period` | `{first_month}` `{last_month}` `{highest_payment}` | Some month costs more than the headline's month |
+| `deadline` | `{last_day}` | Such a discount has a last day |
+
+## What's proved, and what's tested
+**Proved,** for every input:
+- An offer's total is the sum of its monthly payments. Each payment is whole won, and never negative. The device's price after discounts is repaid exactly.
+- A headline's price is what the bills come to, with the discounts that were found for it.
+- A headline's conditions name the plan and the installments, and the end and the deadline of each discount that went into its price. A customer who does what they ask meets all of those discounts' requirements. If an edition shows the payments, its conditions cover every discount in the offer.
+- The editions that are picked for a store are exactly the released ones in that format whose sentences are still approved, and there are none once any of the offer's discounts has closed.
+- No route changes a discount's terms, or undoes closing it. None saves a release that's by the draft's author, or changes a draft and leaves it released.
+
+**Checked on every call:** an edition is made only if each condition has an approved sentence that prints its names and figures, and the fine print fits its space. Each change to the data is checked against its author's role.
+
+**Only tested:** how much each discount and the interest come to, which drafts are refused, finding the discounts that a headline relies on, the months and the highest payment of a `price_period`, that the fine print is the shortest and isn't withheld needlessly, the headline's words, that a release is what its reviewer read, the JSON that's sent, and surviving races, crashes and disk faults.
+
+Whether a sentence's words really mean what it `covers` is for the reviewer to judge.
