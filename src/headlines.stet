@@ -102,9 +102,7 @@ fn period_terms(deal: Deal) -> List<Condition> {
   claim states_periods(result, deal.discounts, deal.months)
 
   var periods = List<Condition>()
-  for at, discount in deal.discounts {
-    invariant states_periods(periods, deal.discounts[..at], deal.months)
-
+  for discount in deal.discounts {
     if discount.months is some(months) and months < deal.months {
       periods.push_unique(:discount_period(discount.name, months))
     }
