@@ -332,6 +332,88 @@ test "an offer comes down at midnight in Korea, after a discount's last day" {
   })
 }
 
+const welcome_discount = """
+  \{"name":"웰컴","benefit":\{"won_off_plan":28600},"requires":[],"months":7}
+  """
+
+const lte_terms = "LTE 11GB 요금제(월 38,500원) 기준."
+
+// Drafts an offer of a plan with the office's discount, and no device.
+fn Office.draft_lte(self, months: Int, headline: Str = `{"payment_in_month":1}`) -> Reply {
+  @mina.post(
+    "/offers",
+    `{"title":"봄","plan":{"name":"LTE 11GB","monthly_fee":38500},`
+      + "\"months\":{months},\"discounts\":[\"{@discount_id}\"],\"headlines\":[{headline}]}",
+  )
+}
+
+// Releases the draft, and expects these words in each format, for the reviewer and for stores.
+fn Office.expect_published(self, drafted: Reply, text: Str, fine_print: Str) {
+  expect release(@ro, drafted).status() == 200
+  for at, format in ["banner", "shelf_card", "listing"] {
+    expect drafted.text_at("editions.{at}.text") == text
+    expect drafted.text_at("editions.{at}.fine_print") == fine_print
+
+    fetched = anonymous().get("/published/{format}/{drafted.text_at("id")}")
+    expect fetched.int_at("editions.size") == 1 and fetched.text_at("editions.0.text") == text
+    expect fetched.text_at("editions.0.fine_print") == fine_print
+  }
+}
+
+test "a monthly price says how long its discount lasts, even if the offer ends first or with it" {
+  months = each(7, 6)
+  with_server(() => {
+    office = open_office(welcome_discount)
+    office.expect_published(
+      office.draft_lte(months),
+      "LTE 11GB 월 9,900원",
+      "{lte_terms} 웰컴 할인은 7개월간.",
+    )
+  })
+}
+
+test "a monthly price that rises during the offer also says how high it goes" {
+  with_server(() => {
+    office = open_office(welcome_discount)
+    office.expect_published(
+      office.draft_lte(8),
+      "LTE 11GB 월 9,900원",
+      "{lte_terms} 웰컴 할인은 7개월간. 1~7개월차 기준, 그 외 최대 월 38,500원.",
+    )
+  })
+}
+
+test "a total needs no period for a discount that's on all of its bills" {
+  with_server(() => {
+    office = open_office(welcome_discount)
+    office.expect_published(office.draft_lte(7, `"total"`), "LTE 11GB 7개월 총 69,300원", lte_terms)
+  })
+}
+
+test "a monthly price needs no period for a discount that never ends" {
+  with_server(() => {
+    office = open_office(welcome_discount.replace(`,"months":7`, ""))
+    office.expect_published(office.draft_lte(7), "LTE 11GB 월 9,900원", lte_terms)
+  })
+}
+
+test "a monthly price is withheld if no sentence can say how long its discount lasts" {
+  with_server(() => {
+    office = open_office(welcome_discount)
+    sentences = office.ro.get("/sentences")
+    expect sentences.json_at("items.8.sentence.covers") == `["discount_period"]`
+    expect office.ro.delete("/sentences/{sentences.text_at("items.8.id")}").status() == 204
+
+    drafted = office.draft_lte(7)
+    refused = release(office.ro, drafted)
+    expect refused.status() == 409 and refused.text_at("error") == "nothing_fits"
+    for at in 0..3 {
+      expect drafted.json_at("editions.{at}.withheld")
+        == `{"reason":"no_sentence","kinds":["discount_period"]}`
+    }
+  })
+}
+
 test "an edit that races a release is never published unread" {
   with_server(() => {
     office = open_office()
