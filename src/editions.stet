@@ -38,6 +38,17 @@ pub fn assemble(deal: Deal, headline: Headline, format: Format, library: Library
       and fine_print.discloses_all(result.lines, result.quote.conditions)
   }
 
+  // **No price ends unannounced.** If a monthly price needs a discount that ends, the fine print
+  // says how long that lasts, however few months the offer has. A listing says so of them all.
+  claim if succeeds and headline is :payment_in_month(month) {
+    every discount in deal.discounts {
+      if discount.months is some(months)
+          and (format is :listing or pricing.off_plan(discount, deal.plan, month) > 0) {
+        fine_print.discloses_all(result.lines, [:discount_period(discount.name, months)])
+      }
+    }
+  }
+
   claim if succeeds and result.schedule is some(shown) {
     shown == pricing.schedule(deal) and headlines.states_terms(result.quote.conditions, deal)
   }

@@ -1,5 +1,6 @@
 import ./fine_print { Withheld }
-import ./samples { family_deal }
+import ./pricing { Device, Plan }
+import ./samples { discount, family_deal }
 
 fn edition(headline: Headline, format: Format) -> Edition {
   assemble(family_deal(), headline, format, samples.library_of(samples.wording()))
@@ -35,4 +36,50 @@ test "an edition is withheld if any one of its sentences is missing" {
     each(Format.all),
     samples.library_of(wording),
   ) fails Withheld.no_sentence(uncovered) and uncovered.kinds == missing.covers
+}
+
+// These are small, so that a discount often ends just before the offer, with it or just after it.
+type Few = Int where 1 <= it <= 4
+data Promotion { is_percent: Bool, months: Few? }
+type Promotions = List<Promotion> where it.size <= 4
+
+test "the fine print gives the months of just the discounts whose end matters to its headline" (
+  promotions: Promotions,
+  offer_months: Few,
+) {
+  discounts = List.filled_by(
+    promotions.size,
+    at => discount(
+      "행사{at}",
+      if promotions[at].is_percent { :percent_off_plan(10) } else { :won_off_plan(1_000) },
+      months: promotions[at].months,
+    ),
+  )
+
+  plan = Plan { name: "LTE", monthly_fee: 38_500 }
+  device = Device { name: "S27", price: 50_000, installments: 1, annual_percent: 0 }
+  deal = Deal { months: offer_months, plan, device, discounts }
+  library = samples.library_of(samples.wording())
+  monthly = List.filled_by(offer_months, at => Headline.payment_in_month(at + 1))
+  for headline in monthly + [Headline.total, :device_price] {
+    for format in Format.all {
+      printed = assemble(deal, headline, format, library).fine_print() catch Withheld(why) {
+        expect format is :banner and why is :too_long(_)
+        continue
+      }
+
+      for it in discounts {
+        matters = it.months is some(months) and match headline {
+          :payment_in_month(month) => format is :listing or month <= months
+          :total => months < offer_months
+          :device_price => format is :listing and months < offer_months
+        }
+
+        expect printed.count(it.name) == if matters { 1 } else { 0 }
+        if matters and it.months is some(months) {
+          expect printed.contains("{it.name} 할인은 {months}개월간.")
+        }
+      }
+    }
+  }
 }
