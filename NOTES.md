@@ -14,6 +14,7 @@ SPEC.md is a short brief, so these were decided here. The owner should confirm t
 3. I'm never shown an offer once a discount that it relies on has closed.
 4. The fine print has only approved sentences, and fits its space without being cut.
 5. Stores get only what a reviewer saw and released, and nobody releases their own draft.
+6. If the monthly price in a headline needs a discount that ends, that same edition tells me how long it lasts, or it's withheld. A marketer can't keep that out of the fine print by drafting the offer for fewer months.
 
 ## Other rules
 **Prices**
@@ -32,7 +33,7 @@ SPEC.md is a short brief, so these were decided here. The owner should confirm t
 **Releasing and coming down**
 - A draft belongs to whoever last saved it, and any marketer may edit it unless it's released.
 - A release gets 409 if the draft or its wording has changed since it was read, a discount has closed, or no edition fits.
-- Released wording stays as it is until the offer is released again. `GET /offers/:id` shows what a release would publish now, and /published shows what stores get.
+- Released wording stays as it is until the offer is released again, even if it lacks a period that rule 6 asks for. A release that's refused leaves the earlier one up. `GET /offers/:id` shows what a release would publish now, and /published shows what stores get.
 - Withdrawing a sentence takes down just the editions that use it.
 - When any of an offer's discounts closes, all of its editions come down, even those whose headline didn't need that discount.
 - A discount can't be edited, and closing it by hand is final. A last day is compared with the server's clock at each fetch.

@@ -71,15 +71,18 @@ A list has `items`, and `next` if there are more, which you pass as `?from=`. It
 | `family_lines` | `{family_lines}` | The same |
 | `card` | `{card}` `{card_spend}` | The same |
 | `autopay`, `number_transfer`, `trade_in` | | The same |
-| `discount_period` | `{discount}` `{discount_months}` | Such a discount runs out before the offer's last month |
-| `price_period` | `{first_month}` `{last_month}` `{highest_payment}` | Some month costs more than the headline's month |
+| `discount_period` | `{discount}` `{discount_months}` | Such a discount has `months`. For a `total` or a `device_price`, only if they're fewer than the offer's |
+| `price_period` | `{first_month}` `{last_month}` `{highest_payment}` | Some month of the offer costs more than the headline's month |
 | `deadline` | `{last_day}` | Such a discount has a last day |
+
+So a `payment_in_month` headline always says how long its discounts last, whether that's fewer months than the offer's, as many, or more. It prints each discount's own months. If no approved sentence covers that, or it doesn't fit, the edition is withheld.
 
 ## What's proved, and what's tested
 **Proved,** for every input:
 - An offer's total is the sum of its monthly payments. Each payment is whole won, and never negative. The device's price after discounts is repaid exactly.
 - A headline's price is what the bills come to, with the discounts that were found for it.
-- A headline's conditions name the plan and the installments, and the end and the deadline of each discount that went into its price. A customer who does what they ask meets all of those discounts' requirements. If an edition shows the payments, its conditions cover every discount in the offer.
+- If a `payment_in_month` headline's price needs a discount that ends, an edition is made only with that discount's name and months in its fine print, however few months the offer has. A listing of it has them for every discount that ends.
+- A headline's conditions name the plan and the installments. Of the discounts that went into its price, they give the earliest deadline, and the end of each that runs out before the offer does. A customer who does what they ask meets all of those discounts' requirements. If an edition shows the payments, its conditions cover every discount in the offer.
 - The editions that are picked for a store are exactly the released ones in that format whose sentences are still approved, and there are none once any of the offer's discounts has closed.
 - No route changes a discount's terms, or undoes closing it. None saves a release that's by the draft's author, or changes a draft and leaves it released.
 

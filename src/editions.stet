@@ -34,7 +34,7 @@ pub fn assemble(deal: Deal, headline: Headline, format: Format, library: Library
   // **Full disclosure.** The fine print has the terms of every discount that went into the price.
   claim if succeeds {
     result.quote == headlines.quote(basis(deal, headline, format), headline)
-      and headlines.states_terms(result.quote.conditions, basis(deal, headline, format))
+      and headlines.states_terms(result.quote.conditions, basis(deal, headline, format), headline)
       and fine_print.discloses_all(result.lines, result.quote.conditions)
   }
 
@@ -50,7 +50,8 @@ pub fn assemble(deal: Deal, headline: Headline, format: Format, library: Library
   }
 
   claim if succeeds and result.schedule is some(shown) {
-    shown == pricing.schedule(deal) and headlines.states_terms(result.quote.conditions, deal)
+    shown == pricing.schedule(deal)
+      and headlines.states_terms(result.quote.conditions, deal, headline)
   }
 
   claim if succeeds {

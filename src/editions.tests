@@ -38,6 +38,16 @@ test "an edition is withheld if any one of its sentences is missing" {
   ) fails Withheld.no_sentence(uncovered) and uncovered.kinds == missing.covers
 }
 
+test "a banner is withheld if it has no room to say how long a discount lasts" {
+  plan = Plan { name: "LTE", monthly_fee: 38_500 }
+  discounts = [discount("가".repeat(60), :won_off_plan(28_600), months: 7)]
+  deal = Deal { months: each(6, 7), plan, device: none, discounts: copy discounts }
+  library = samples.library_of(samples.wording())
+  expect assemble(deal, :payment_in_month(1), :banner, library) fails Withheld.too_long(_)
+  expect assemble(deal, :payment_in_month(1), :shelf_card, library) succeeds
+  expect assemble(deal, :total, :banner, library) succeeds
+}
+
 // These are small, so that a discount often ends just before the offer, with it or just after it.
 type Few = Int where 1 <= it <= 4
 data Promotion { is_percent: Bool, months: Few? }

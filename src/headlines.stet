@@ -41,7 +41,7 @@ fn lowers_price(discount: Discount, deal: Deal, headline: Headline) -> Bool {
 
 // The price and the conditions come from the same discounts, so none can lower the price unsaid.
 pub fn quote(deal: Deal, headline: Headline) -> Quote {
-  claim if succeeds { states_terms(result.conditions, deal) }
+  claim if succeeds { states_terms(result.conditions, deal, headline) }
 
   // **The advertised price is what's billed.**
   claim if succeeds {
@@ -60,7 +60,7 @@ pub fn quote(deal: Deal, headline: Headline) -> Quote {
   }
 
   schedule = pricing.schedule(deal)
-  var conditions = terms_of(deal)
+  var conditions = terms_of(deal, headline)
   subject = deal.device?.name else deal.plan.name
   match headline {
     :payment_in_month(month) => {
@@ -80,13 +80,13 @@ pub fn quote(deal: Deal, headline: Headline) -> Quote {
   }
 }
 
-fn terms_of(deal: Deal) -> List<Condition> {
-  claim states_terms(result, deal)
+fn terms_of(deal: Deal, headline: Headline) -> List<Condition> {
+  claim states_terms(result, deal, headline)
 
   var terms: List<Condition> = [:plan(deal.plan)]
   if deal.device is some(device) { terms.push(:installments(device)) }
   terms.append(requirement_terms(deal.discounts))
-  terms.append(period_terms(deal))
+  terms.append(period_terms(deal, headline))
   if deal.last_day() is some(day) { terms.push(:deadline(day)) }
   terms
 }
@@ -98,12 +98,15 @@ fn requirement_terms(discounts: [Discount]) -> List<Condition> {
   requirements.strictest(needs).map(need => Condition.requirement(need))
 }
 
-fn period_terms(deal: Deal) -> List<Condition> {
-  claim states_periods(result, deal.discounts, deal.months)
+// A customer goes on paying after the offer's months, so a monthly price needs the end of every
+// discount. The other headlines only speak for the offer's months.
+fn period_terms(deal: Deal, headline: Headline) -> List<Condition> {
+  claim states_periods(result, deal, headline)
 
   var periods = List<Condition>()
   for discount in deal.discounts {
-    if discount.months is some(months) and months < deal.months {
+    if discount.months is some(months)
+        and (headline is :payment_in_month(_) or months < deal.months) {
       periods.push_unique(:discount_period(discount.name, months))
     }
   }
@@ -125,11 +128,11 @@ fn price_period(schedule: Schedule, month: Months) -> Condition? {
 
 // The conditions name the plan and the installments, ask at least as much as each discount does,
 // and say when each one runs out or closes.
-pub spec fn states_terms(conditions: [Condition], deal: Deal) -> Bool {
+pub spec fn states_terms(conditions: [Condition], deal: Deal, headline: Headline) -> Bool {
   conditions.has(:plan(deal.plan))
     and (if deal.device is some(device) { conditions.has(:installments(device)) })
     and states_requirements(conditions, deal.discounts)
-    and states_periods(conditions, deal.discounts, deal.months)
+    and states_periods(conditions, deal, headline)
     and every discount in deal.discounts {
       if discount.last_day is some(day) {
         any it in conditions { it is :deadline(stated) and stated <= day }
@@ -145,9 +148,10 @@ spec fn states_requirements(conditions: [Condition], discounts: [Discount]) -> B
   }
 }
 
-spec fn states_periods(conditions: [Condition], discounts: [Discount], offer_months: Int) -> Bool {
-  every discount in discounts {
-    if discount.months is some(months) and months < offer_months {
+spec fn states_periods(conditions: [Condition], deal: Deal, headline: Headline) -> Bool {
+  every discount in deal.discounts {
+    if discount.months is some(months)
+        and (headline is :payment_in_month(_) or months < deal.months) {
       conditions.has(:discount_period(discount.name, months))
     }
   }
