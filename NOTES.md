@@ -1,12 +1,7 @@
 # Notes
 
 ## Open questions
-SPEC.md is a short brief, so these were decided here. The owner should confirm them.
-- **How much space does each format have?** The fine print may take 160 columns on a banner, 480 on a shelf card and 4,000 in a listing. A Hangul syllable takes two columns.
-- **Who approves legal sentences?** Reviewers do. No wording comes built in.
-- **Must stores sign in?** No. A released edition is an advertisement, so anyone may fetch it.
-- **How does the carrier's billing round?** Here a month's interest and a percentage discount are rounded down to a won, and the last installment takes up the difference.
-- **Are six kinds of requirement enough?** A discount that needs something else, such as an age, can't be described yet, and mustn't be entered without it. Nor does the service know which discounts can't be combined, so the reviewer has to check that.
+- **Should the listing of a `total` or a `device_price` give every discount's months too?** It shows each month's payment, but says nothing of a discount that ends with the offer or after it. The owner asked that those editions stay as they are, so rule 6 covers only `payment_in_month` headlines.
 
 ## Rules that must always hold
 1. Every condition that I have to meet to get the headline price is in the edition that I'm reading. If one can't be, the edition is withheld.
@@ -20,10 +15,15 @@ SPEC.md is a short brief, so these were decided here. The owner should confirm t
 **Prices**
 - Amounts include VAT, and are at most 100,000,000 won. An offer has up to 120 months, 20 discounts and 8 headlines, and a discount has up to 10 requirements.
 - Plan discounts begin with the first bill, and each percentage is of the full fee. Device discounts come off before interest.
-- Installments are the smallest equal amounts that repay the device, and the last may be less.
+- A month's interest and a percentage discount are rounded down to a won.
+- Installments are the smallest equal amounts that repay the device. The last takes up the difference, so it may be less.
+- There are six kinds of requirement. A discount that needs something else, such as an age, can't be described, and mustn't be entered without it.
+- The service doesn't know which discounts can be combined, so the reviewer checks that.
 - A draft gets 422 if its discounts exceed the plan's fee or the device's price, or if its installments or a required contract outlast it, since its total would then leave out payments.
 
 **Fine print**
+- It may take 160 columns on a banner, 480 on a shelf card and 4,000 in a listing. A Hangul syllable takes two columns.
+- Reviewers approve the sentences. No wording comes built in.
 - A banner or a shelf card has only the conditions of the discounts that lower its headline's price, and its highest payment is for a customer who gets no others. A listing shows every payment, so it has the conditions of them all.
 - Where discounts ask for different amounts of one thing, such as two family lines and three, only the strictest is printed.
 - A sentence is used only in its `formats`, and only if everything that it covers applies. Of wordings that are equally short, the earlier approval is preferred.
@@ -34,6 +34,7 @@ SPEC.md is a short brief, so these were decided here. The owner should confirm t
 - A draft belongs to whoever last saved it, and any marketer may edit it unless it's released.
 - A release gets 409 if the draft or its wording has changed since it was read, a discount has closed, or no edition fits.
 - Released wording stays as it is until the offer is released again, even if it lacks a period that rule 6 asks for. A release that's refused leaves the earlier one up. `GET /offers/:id` shows what a release would publish now, and /published shows what stores get.
+- Stores don't sign in. A released edition is an advertisement, so anyone may fetch it.
 - Withdrawing a sentence takes down just the editions that use it.
 - When any of an offer's discounts closes, all of its editions come down, even those whose headline didn't need that discount.
 - A discount can't be edited, and closing it by hand is final. A last day is compared with the server's clock at each fetch.
