@@ -81,8 +81,8 @@ So a `payment_in_month` headline always says how long its discounts last, whethe
 **Proved,** for every input:
 - An offer's total is the sum of its monthly payments. Each payment is whole won, and never negative. The device's price after discounts is repaid exactly.
 - A headline's price is what the bills come to, with the discounts that were found for it.
-- If a `payment_in_month` headline's price needs a discount that ends, an edition is made only with that discount's name and months in its fine print, however few months the offer has. A listing of it has them for every discount that ends.
-- A headline's conditions name the plan and the installments. Of the discounts that went into its price, they give the earliest deadline, and the end of each that runs out before the offer does. A customer who does what they ask meets all of those discounts' requirements. If an edition shows the payments, its conditions cover every discount in the offer.
+- If a `payment_in_month` headline's price needs a discount that ends, each of its editions has that discount's name and months among its conditions, however few months the offer has. Its listing has them for every discount that ends. That they're printed is checked on every call.
+- A headline's conditions name the plan and the installments. Of the discounts that went into its price, they give a deadline that's no later than any last day, and the end of each that runs out before the offer does. A customer who does what they ask meets all of those discounts' requirements. If an edition shows the payments, its conditions cover every discount in the offer.
 - The editions that are picked for a store are exactly the released ones in that format whose sentences are still approved, and there are none once any of the offer's discounts has closed.
 - No route changes a discount's terms, or undoes closing it. None saves a release that's by the draft's author, or changes a draft and leaves it released.
 
