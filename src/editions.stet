@@ -22,7 +22,27 @@ pub Edition is store.Row
 // A listing shows every payment and the total, so it relies on every discount, whatever its
 // headline is.
 pub fn quote_for(deal: Deal, headline: Headline, format: Format) -> Quote {
-  headlines.quote(basis(deal, headline, format), headline)
+  claim if succeeds {
+    result == headlines.quote(basis(deal, headline, format), headline)
+  }
+
+  claim if succeeds and pricing.schedule(deal) returns whole {
+    headlines.is_billed(result.price, headline, whole)
+  }
+
+  claim if succeeds and headline is :payment_in_month(month) {
+    every discount in deal.discounts {
+      if discount.months is some(months)
+          and (format is :listing or pricing.off_plan(discount, deal.plan, month) > 0) {
+        result.conditions.has(:discount_period(discount.name, months))
+      }
+    }
+  }
+
+  quoted = basis(deal, headline, format)
+  quote = headlines.quote(quoted, headline)
+  proof headlines.same_price(quoted, deal, headline, quote.price)
+  quote
 }
 
 fn basis(deal: Deal, headline: Headline, format: Format) -> Deal {
@@ -36,6 +56,11 @@ pub fn assemble(deal: Deal, headline: Headline, format: Format, library: Library
     result.quote == headlines.quote(basis(deal, headline, format), headline)
       and headlines.states_terms(result.quote.conditions, basis(deal, headline, format), headline)
       and fine_print.discloses_all(result.lines, result.quote.conditions)
+  }
+
+  // **One price.** In every format, it's what the whole offer's bills come to.
+  claim if succeeds and pricing.schedule(deal) returns whole {
+    headlines.is_billed(result.quote.price, headline, whole)
   }
 
   // **No price ends unannounced.** If a monthly price needs a discount that ends, the fine print

@@ -2,7 +2,7 @@
 import json { Json }
 import time
 import ./discounts { Discount }
-import ./pricing { Deal, Device, Plan, Schedule }
+import ./pricing { Deal, Device, Plan, Schedule, off_bill, owed }
 import ./requirements { Customer, Requirement, meets }
 import ./values { Months, Name }
 
@@ -26,6 +26,15 @@ pub type BadHeadline = month_is_after_offer | offer_has_no_device
 // Returns the deal without the discounts that make no difference to this headline. Its quote has
 // the same price as the whole deal's, and only the conditions that the price needs.
 pub fn relied_on(deal: Deal, headline: Headline) -> Deal {
+  claim is_enough(result, deal, headline)
+  claim every discount in result.discounts { deal.discounts.has(discount) }
+  claim if pricing.can_be_priced(deal) { pricing.can_be_priced(result) }
+  claim if headline is :payment_in_month(month) {
+    every discount in deal.discounts {
+      if pricing.off_plan(discount, deal.plan, month) > 0 { result.discounts.has(discount) }
+    }
+  }
+
   Deal { ..deal, discounts: deal.discounts.filter(it => lowers_price(it, deal, headline)) }
 }
 
@@ -44,13 +53,7 @@ pub fn quote(deal: Deal, headline: Headline) -> Quote {
   claim if succeeds { states_terms(result.conditions, deal, headline) }
 
   // **The advertised price is what's billed.**
-  claim if succeeds {
-    match headline {
-      :payment_in_month(month) => result.price == pricing.schedule(deal).bills[month - 1].payment
-      :total => result.price == pricing.schedule(deal).bills.sum(bill => bill.payment)
-      :device_price => result.price == pricing.schedule(deal).bills.sum(bill => bill.device)
-    }
-  }
+  claim if succeeds { is_billed(result.price, headline, pricing.schedule(deal)) }
 
   // **No surprises.** A customer who does what the conditions ask is refused no discount.
   claim every customer: Customer {
@@ -124,6 +127,50 @@ fn price_period(schedule: Schedule, month: Months) -> Condition? {
   while first > 1 and payments[first - 2] <= price { first -= 1 }
   while last < payments.size and payments[last] <= price { last += 1 }
   :price_period(first, last, highest)
+}
+
+pub spec fn is_billed(price: Int, headline: Headline, schedule: Schedule) -> Bool {
+  match headline {
+    :payment_in_month(month) =>
+      schedule.bills.get(month - 1) is some(bill) and price == bill.payment
+    :total => price == schedule.bills.sum(bill => bill.payment)
+    :device_price => price == schedule.bills.sum(bill => bill.device)
+  }
+}
+
+// Whether `basis` is the deal with only some of its discounts, which take off as much as all of
+// them do wherever the headline looks, and no more anywhere else.
+pub spec fn is_enough(basis: Deal, deal: Deal, headline: Headline) -> Bool {
+  basis.months == deal.months
+    and basis.plan == deal.plan
+    and basis.device == deal.device
+    and (every at in 0..deal.months { off_bill(basis, at + 1) <= off_bill(deal, at + 1) })
+    and match headline {
+      :payment_in_month(month) => off_bill(basis, month) == off_bill(deal, month)
+        and (if deal.device is some(device) and month <= device.installments {
+          owed(basis) == owed(deal)
+        })
+      :total => owed(basis) == owed(deal)
+        and every at in 0..deal.months { off_bill(basis, at + 1) == off_bill(deal, at + 1) }
+      :device_price => owed(basis) == owed(deal)
+    }
+}
+
+// A price that's billed with enough of the discounts is billed with all of them.
+pub proof fn same_price(basis: Deal, deal: Deal, headline: Headline, price: Int) {
+  require is_enough(basis, deal, headline)
+  claim if pricing.schedule(deal) returns whole
+      and pricing.schedule(basis) returns narrow
+      and is_billed(price, headline, narrow) {
+    is_billed(price, headline, whole)
+  }
+
+  if pricing.schedule(deal) returns whole and pricing.schedule(basis) returns narrow {
+    if headline is :total {
+      prove every at in 0..deal.months { whole.bills[at] == narrow.bills[at] }
+      prove whole.bills == narrow.bills
+    }
+  }
 }
 
 // The conditions name the plan and the installments, ask at least as much as each discount does,

@@ -41,7 +41,7 @@ pub fn schedule(deal: Deal) -> Schedule {
     every at, bill in result.bills {
       bill.month == at + 1
         and bill.plan_fee == deal.plan.monthly_fee
-        and bill.discount == deal.discounts.sum(it => off_plan(it, deal.plan, at + 1))
+        and bill.discount == off_bill(deal, at + 1)
         and bill.payment == bill.plan_fee - bill.discount + bill.device + bill.interest
     }
   }
@@ -51,7 +51,22 @@ pub fn schedule(deal: Deal) -> Schedule {
     every bill in result.bills { bill.payment >= 0 }
   }
 
-  claim if succeeds { result.bills.sum(bill => bill.device) == deal.device_price() }
+  claim if succeeds { result.bills.sum(bill => bill.device) == owed(deal) }
+
+  // The installments depend on the discounts only through the device's price.
+  claim if succeeds {
+    every at, bill in result.bills {
+      if deal.device is some(device) and at < device.installments {
+        installments.split(deal.device_price(), device.installments, device.annual_percent)[at]
+          == installments.Installment { principal: bill.device, interest: bill.interest }
+      } else {
+        bill.device == 0 and bill.interest == 0
+      }
+    }
+  }
+
+  // A deal is refused for these reasons, and no others.
+  claim succeeds == can_be_priced(deal)
 
   // The total would leave out payments that the customer is bound to.
   if deal.device is some(device) and device.installments > deal.months {
@@ -82,7 +97,41 @@ pub fn schedule(deal: Deal) -> Schedule {
   Schedule { total: bills.sum(bill => bill.payment), bills }
 }
 
+// The customer's commitments end within the deal, and no discount is more than what it comes off.
+pub spec fn can_be_priced(deal: Deal) -> Bool {
+  (if deal.device is some(device) { device.installments <= deal.months })
+    and (every discount in deal.discounts {
+      every need in discount.requires {
+        if need is :contract_months(n) { n <= deal.months }
+      }
+    })
+    and owed(deal) >= 0
+    and every at in 0..deal.months { off_bill(deal, at + 1) <= deal.plan.monthly_fee }
+}
+
+// What all of the deal's discounts take off one month's bill.
+pub spec fn off_bill(deal: Deal, month: Int) -> Int {
+  deal.discounts.sum(it => if it.months is some(last) and month > last {
+    0
+  } else {
+    match it.benefit {
+      :won_off_plan(won) => won
+      :percent_off_plan(percent) => deal.plan.monthly_fee * percent / 100
+      :won_off_device(_) => 0
+    }
+  })
+}
+
+// What's left of the device's price after all of the deal's discounts.
+pub spec fn owed(deal: Deal) -> Int {
+  (deal.device?.price else 0)
+    - deal.discounts.sum(it => if it.benefit is :won_off_device(won) { won } else { 0 })
+}
+
 fn bill_for(deal: Deal, month: Months, installment: installments.Installment) -> Bill {
+  claim succeeds == (off_bill(deal, month) <= deal.plan.monthly_fee)
+  claim if succeeds { result.discount == off_bill(deal, month) }
+
   plan_fee = deal.plan.monthly_fee
   discount = deal.discounts.sum(it => off_plan(it, deal.plan, month))
   if discount > plan_fee { fail Unpriceable.discounts_exceed_plan_fee }
@@ -99,6 +148,8 @@ fn bill_for(deal: Deal, month: Months, installment: installments.Installment) ->
 
 // The device's price after its discounts, and before interest. It's negative if they exceed it.
 pub fn Deal.device_price(self) -> Int {
+  claim result == owed(self)
+
   (@device?.price else 0) - @discounts.sum(it => off_device(it))
 }
 
