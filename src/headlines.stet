@@ -55,6 +55,21 @@ pub fn quote(deal: Deal, headline: Headline) -> Quote {
   // **The advertised price is what's billed.**
   claim if succeeds { is_billed(result.price, headline, pricing.schedule(deal)) }
 
+  // **No rise goes unannounced.** A monthly price has a period if any month costs more. Its months
+  // are all those around the headline's that don't, and its highest payment is the highest bill.
+  claim if succeeds and headline is :payment_in_month(_) {
+    warns_of_rises(result.conditions, result.price, pricing.schedule(deal))
+  }
+
+  claim if succeeds {
+    every it in result.conditions {
+      if it is :price_period(first, last, highest) {
+        headline is :payment_in_month(month)
+          and is_true_period(first, last, highest, month, pricing.schedule(deal))
+      }
+    }
+  }
+
   // **No surprises.** A customer who does what the conditions ask is refused no discount.
   claim every customer: Customer {
     if succeeds and follows(customer, result.conditions) {
@@ -85,6 +100,7 @@ pub fn quote(deal: Deal, headline: Headline) -> Quote {
 
 fn terms_of(deal: Deal, headline: Headline) -> List<Condition> {
   claim states_terms(result, deal, headline)
+  claim every it in result { it is not :price_period(_, _, _) }
 
   var terms: List<Condition> = [:plan(deal.plan)]
   if deal.device is some(device) { terms.push(:installments(device)) }
@@ -96,6 +112,7 @@ fn terms_of(deal: Deal, headline: Headline) -> List<Condition> {
 
 fn requirement_terms(discounts: [Discount]) -> List<Condition> {
   claim states_requirements(result, discounts)
+  claim every it in result { it is :requirement(_) }
 
   needs = discounts.flat_map(it => copy it.requires)
   requirements.strictest(needs).map(need => Condition.requirement(need))
@@ -105,6 +122,7 @@ fn requirement_terms(discounts: [Discount]) -> List<Condition> {
 // discount. The other headlines only speak for the offer's months.
 fn period_terms(deal: Deal, headline: Headline) -> List<Condition> {
   claim states_periods(result, deal, headline)
+  claim every it in result { it is :discount_period(_, _) }
 
   var periods = List<Condition>()
   for discount in deal.discounts {
@@ -119,6 +137,13 @@ fn period_terms(deal: Deal, headline: Headline) -> List<Condition> {
 
 // If some month costs more than the advertised one, returns the months around it that don't.
 fn price_period(schedule: Schedule, month: Months) -> Condition? {
+  require month <= schedule.bills.size
+  claim match result {
+    none => every bill in schedule.bills { bill.payment <= schedule.bills[month - 1].payment }
+    some(period) => period is :price_period(first, last, highest)
+      and is_true_period(first, last, highest, month, schedule)
+  }
+
   payments = schedule.bills.map(bill => bill.payment)
   (price, highest) = (payments[month - 1], try payments.max())
   if highest == price { return none }
@@ -136,6 +161,39 @@ pub spec fn is_billed(price: Int, headline: Headline, schedule: Schedule) -> Boo
     :total => price == schedule.bills.sum(bill => bill.payment)
     :device_price => price == schedule.bills.sum(bill => bill.device)
   }
+}
+
+// Each month that costs more than the price is outside a stated period, and within its highest
+// payment.
+pub spec fn warns_of_rises(conditions: [Condition], price: Int, schedule: Schedule) -> Bool {
+  every at, bill in schedule.bills {
+    if bill.payment > price {
+      any it in conditions {
+        it is :price_period(first, last, highest)
+          and not (first <= at + 1 <= last)
+          and bill.payment <= highest
+      }
+    }
+  }
+}
+
+spec fn is_true_period(
+  first: Int,
+  last: Int,
+  highest: Int,
+  month: Int,
+  schedule: Schedule,
+) -> Bool {
+  bills = schedule.bills
+  if not (1 <= first <= month <= last <= bills.size) { return false }
+
+  price = bills[month - 1].payment
+  (every at in first - 1..last { bills[at].payment <= price })
+    and (first == 1 or bills[first - 2].payment > price)
+    and (last == bills.size or bills[last].payment > price)
+    and highest > price
+    and (every bill in bills { bill.payment <= highest })
+    and any bill in bills { bill.payment == highest }
 }
 
 // Whether `basis` is the deal with only some of its discounts, which take off as much as all of
