@@ -23,7 +23,11 @@ pub Edition is store.Row
 // headline is.
 pub fn quote_for(deal: Deal, headline: Headline, format: Format) -> Quote {
   claim if succeeds {
-    result == headlines.quote(basis(deal, headline, format), headline)
+    result == headlines.quote(
+      basis(deal, headline, format),
+      headline,
+      earliest_month(basis(deal, headline, format), deal),
+    )
   }
 
   claim if succeeds and pricing.schedule(deal) returns whole {
@@ -39,9 +43,18 @@ pub fn quote_for(deal: Deal, headline: Headline, format: Format) -> Quote {
     }
   }
 
+  // **No edition contradicts the listing.** With all of the offer's discounts, no month of a stated
+  // period costs more than the price, and no other month costs more than is stated.
+  claim if succeeds and headline is :payment_in_month(_) and pricing.schedule(deal) returns whole {
+    headlines.warns_of_rises(result.conditions, result.price, whole)
+      and headlines.keeps_to_periods(result.conditions, result.price, whole)
+  }
+
   quoted = basis(deal, headline, format)
-  quote = headlines.quote(quoted, headline)
+  earliest = earliest_month(quoted, deal)
+  quote = headlines.quote(quoted, headline, earliest)
   proof headlines.same_price(quoted, deal, headline, quote.price)
+  proof headlines.same_warning(quoted, deal, headline, earliest)
   quote
 }
 
@@ -49,11 +62,19 @@ fn basis(deal: Deal, headline: Headline, format: Format) -> Deal {
   if format is :listing { deal } else { headlines.relied_on(deal, headline) }
 }
 
+// The first month whose bill can't be raised by the discounts that `quoted` leaves out. A device
+// discount makes the installments smaller, so it may leave something to pay in the last few, where
+// the full price's rounded ones leave nothing.
+fn earliest_month(quoted: Deal, deal: Deal) -> Int {
+  device = deal.device else return 1
+  if quoted.device_price() == deal.device_price() { 1 } else { device.installments + 1 }
+}
+
 // Fails with Withheld if the approved sentences can't disclose every condition in the space.
 pub fn assemble(deal: Deal, headline: Headline, format: Format, library: Library) -> Edition {
   // **Full disclosure.** The fine print has the terms of every discount that went into the price.
   claim if succeeds {
-    result.quote == headlines.quote(basis(deal, headline, format), headline)
+    result.quote == quote_for(deal, headline, format)
       and headlines.states_terms(result.quote.conditions, basis(deal, headline, format), headline)
       and fine_print.discloses_all(result.lines, result.quote.conditions)
   }

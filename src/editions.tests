@@ -48,6 +48,21 @@ test "a banner is withheld if it has no room to say how long a discount lasts" {
   expect assemble(deal, :total, :banner, library) succeeds
 }
 
+// At its full price this device is paid off in 20 months, at 5 won. With the discount it takes all
+// 24, at 4 won.
+test "a period has no month that a device discount would make dearer" {
+  plan = Plan { name: "LTE", monthly_fee: 50_000 }
+  device = Device { name: "S27", price: 100, installments: 24, annual_percent: 0 }
+  var deal = Deal { months: 36, plan, device, discounts: [] }
+  format = each(Format.all)
+  expect quote_for(deal, :payment_in_month(25), format).conditions.last()
+    == :price_period(21, 36, 50_005)
+
+  deal.discounts.push(discount("a", :won_off_device(4)))
+  expect quote_for(deal, :payment_in_month(25), format).conditions.last()
+    == :price_period(25, 36, if format is :listing { 50_004 } else { 50_005 })
+}
+
 // These are small, so that a discount often ends just before the offer, with it or just after it.
 type Few = Int where 1 <= it <= 4
 data Promotion { is_percent: Bool, months: Few? }

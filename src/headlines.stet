@@ -1,7 +1,10 @@
 // The prices that an offer can advertise, and the conditions that each one relies on.
+part proofs/headlines
+
 import json { Json }
 import time
 import ./discounts { Discount }
+import ./installments
 import ./pricing { Deal, Device, Plan, Schedule, off_bill, owed }
 import ./requirements { Customer, Requirement, meets }
 import ./values { Months, Name }
@@ -49,7 +52,9 @@ fn lowers_price(discount: Discount, deal: Deal, headline: Headline) -> Bool {
 }
 
 // The price and the conditions come from the same discounts, so none can lower the price unsaid.
-pub fn quote(deal: Deal, headline: Headline) -> Quote {
+// A monthly price's period doesn't reach back past the month `earliest`.
+pub fn quote(deal: Deal, headline: Headline, earliest: Int = 1) -> Quote {
+  require earliest >= 1
   claim if succeeds { states_terms(result.conditions, deal, headline) }
 
   // **The advertised price is what's billed.**
@@ -65,7 +70,7 @@ pub fn quote(deal: Deal, headline: Headline) -> Quote {
     every it in result.conditions {
       if it is :price_period(first, last, highest) {
         headline is :payment_in_month(month)
-          and is_true_period(first, last, highest, month, pricing.schedule(deal))
+          and is_true_period(first, last, highest, month, earliest, pricing.schedule(deal))
       }
     }
   }
@@ -83,7 +88,7 @@ pub fn quote(deal: Deal, headline: Headline) -> Quote {
   match headline {
     :payment_in_month(month) => {
       bill = schedule.bills.get(month - 1) else fail BadHeadline.month_is_after_offer
-      if price_period(schedule, month) is some(period) { conditions.push(period) }
+      if price_period(schedule, month, earliest) is some(period) { conditions.push(period) }
       Quote { text: "{subject} 월 {bill.payment.with_commas()}원", price: bill.payment, conditions }
     }
     :total => {
@@ -136,12 +141,12 @@ fn period_terms(deal: Deal, headline: Headline) -> List<Condition> {
 }
 
 // If some month costs more than the advertised one, returns the months around it that don't.
-fn price_period(schedule: Schedule, month: Months) -> Condition? {
-  require month <= schedule.bills.size
+fn price_period(schedule: Schedule, month: Months, earliest: Int) -> Condition? {
+  require month <= schedule.bills.size, earliest >= 1
   claim match result {
     none => every bill in schedule.bills { bill.payment <= schedule.bills[month - 1].payment }
     some(period) => period is :price_period(first, last, highest)
-      and is_true_period(first, last, highest, month, schedule)
+      and is_true_period(first, last, highest, month, earliest, schedule)
   }
 
   payments = schedule.bills.map(bill => bill.payment)
@@ -149,7 +154,7 @@ fn price_period(schedule: Schedule, month: Months) -> Condition? {
   if highest == price { return none }
 
   var first = month, last = month
-  while first > 1 and payments[first - 2] <= price { first -= 1 }
+  while first > earliest and payments[first - 2] <= price { first -= 1 }
   while last < payments.size and payments[last] <= price { last += 1 }
   :price_period(first, last, highest)
 }
@@ -177,11 +182,25 @@ pub spec fn warns_of_rises(conditions: [Condition], price: Int, schedule: Schedu
   }
 }
 
+// No month of a stated period costs more than the price.
+pub spec fn keeps_to_periods(conditions: [Condition], price: Int, schedule: Schedule) -> Bool {
+  every it in conditions {
+    if it is :price_period(first, last, _) {
+      every at, bill in schedule.bills {
+        if first <= at + 1 <= last { bill.payment <= price }
+      }
+    }
+  }
+}
+
+// The period is every month around `month` that costs no more, back to `earliest` at most, and
+// `highest` is the highest bill.
 spec fn is_true_period(
   first: Int,
   last: Int,
   highest: Int,
   month: Int,
+  earliest: Int,
   schedule: Schedule,
 ) -> Bool {
   bills = schedule.bills
@@ -189,7 +208,8 @@ spec fn is_true_period(
 
   price = bills[month - 1].payment
   (every at in first - 1..last { bills[at].payment <= price })
-    and (first == 1 or bills[first - 2].payment > price)
+    and (first >= earliest or first == month)
+    and (first <= earliest or bills[first - 2].payment > price)
     and (last == bills.size or bills[last].payment > price)
     and highest > price
     and (every bill in bills { bill.payment <= highest })
@@ -203,8 +223,11 @@ pub spec fn is_enough(basis: Deal, deal: Deal, headline: Headline) -> Bool {
     and basis.plan == deal.plan
     and basis.device == deal.device
     and (every at in 0..deal.months { off_bill(basis, at + 1) <= off_bill(deal, at + 1) })
+    and owed(basis) >= owed(deal)
     and match headline {
       :payment_in_month(month) => off_bill(basis, month) == off_bill(deal, month)
+        and (owed(basis) == owed(deal)
+          or every at in 0..month { off_bill(basis, at + 1) == off_bill(basis, 1) })
         and (if deal.device is some(device) and month <= device.installments {
           owed(basis) == owed(deal)
         })
@@ -212,23 +235,6 @@ pub spec fn is_enough(basis: Deal, deal: Deal, headline: Headline) -> Bool {
         and every at in 0..deal.months { off_bill(basis, at + 1) == off_bill(deal, at + 1) }
       :device_price => owed(basis) == owed(deal)
     }
-}
-
-// A price that's billed with enough of the discounts is billed with all of them.
-pub proof fn same_price(basis: Deal, deal: Deal, headline: Headline, price: Int) {
-  require is_enough(basis, deal, headline)
-  claim if pricing.schedule(deal) returns whole
-      and pricing.schedule(basis) returns narrow
-      and is_billed(price, headline, narrow) {
-    is_billed(price, headline, whole)
-  }
-
-  if pricing.schedule(deal) returns whole and pricing.schedule(basis) returns narrow {
-    if headline is :total {
-      prove every at in 0..deal.months { whole.bills[at] == narrow.bills[at] }
-      prove whole.bills == narrow.bills
-    }
-  }
 }
 
 // The conditions name the plan and the installments, ask at least as much as each discount does,

@@ -57,7 +57,7 @@ pub fn schedule(deal: Deal) -> Schedule {
   claim if succeeds {
     every at, bill in result.bills {
       if deal.device is some(device) and at < device.installments {
-        installments.split(deal.device_price(), device.installments, device.annual_percent)[at]
+        installments.split(owed(deal), device.installments, device.annual_percent)[at]
           == installments.Installment { principal: bill.device, interest: bill.interest }
       } else {
         bill.device == 0 and bill.interest == 0

@@ -1,0 +1,70 @@
+// Why a quote that's made from only the discounts that it relies on is true of the whole deal.
+part of headlines
+
+// A price that's billed with enough of the discounts is billed with all of them.
+pub proof fn same_price(basis: Deal, deal: Deal, headline: Headline, price: Int) {
+  require is_enough(basis, deal, headline)
+  claim if pricing.schedule(deal) returns whole
+      and pricing.schedule(basis) returns narrow
+      and is_billed(price, headline, narrow) {
+    is_billed(price, headline, whole)
+  }
+
+  if pricing.schedule(deal) returns whole and pricing.schedule(basis) returns narrow {
+    if headline is :total {
+      prove every at in 0..deal.months { whole.bills[at] == narrow.bills[at] }
+      prove whole.bills == narrow.bills
+    }
+  }
+}
+
+// The discounts that are left out make no month dearer, unless they change its installment.
+proof fn no_month_is_dearer(basis: Deal, deal: Deal, month: Months, at: Int) {
+  require is_enough(basis, deal, :payment_in_month(month)), 0 <= at < deal.months
+  claim if pricing.schedule(deal) returns whole and pricing.schedule(basis) returns narrow {
+    if deal.device is some(device) and at < device.installments and owed(basis) != owed(deal) {
+      whole.bills[at].payment <= narrow.bills[0].payment
+    } else {
+      whole.bills[at].payment <= narrow.bills[at].payment
+    }
+  }
+
+  if pricing.schedule(deal) returns _
+      and pricing.schedule(basis) returns _
+      and deal.device is some(device) {
+    installments.less_costs_no_more(
+      owed(deal),
+      owed(basis),
+      device.installments,
+      device.annual_percent,
+    )
+  }
+}
+
+// So a period that keeps clear of such installments is as true with all of the discounts.
+pub proof fn same_warning(basis: Deal, deal: Deal, headline: Headline, earliest: Int) {
+  require is_enough(basis, deal, headline)
+  require earliest
+    == if deal.device is some(device) and owed(basis) != owed(deal) {
+      device.installments + 1
+    } else {
+      1
+    }
+
+  claim if headline is :payment_in_month(_)
+      and quote(basis, headline, earliest) returns quoted
+      and pricing.schedule(deal) returns whole {
+    warns_of_rises(quoted.conditions, quoted.price, whole)
+      and keeps_to_periods(quoted.conditions, quoted.price, whole)
+  }
+
+  if headline is :payment_in_month(month)
+      and pricing.schedule(basis) returns narrow
+      and pricing.schedule(deal) returns whole {
+    prove every at in 0..deal.months {
+      whole.bills[at].payment <= narrow.bills[if at + 1 < earliest { 0 } else { at }].payment
+    } by {
+      no_month_is_dearer(basis, deal, month, at)
+    }
+  }
+}
