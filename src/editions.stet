@@ -4,6 +4,7 @@ import server/store
 import ./fine_print { Library, Line }
 import ./headlines { Headline, Quote }
 import ./pricing { Deal, Schedule }
+import ./requirements { Customer }
 import ./sentences { Format }
 
 // Only `assemble` makes one, and only an Edition can be released.
@@ -56,6 +57,34 @@ pub fn quote_for(deal: Deal, headline: Headline, format: Format) -> Quote {
   proof headlines.same_price(quoted, deal, headline, quote.price)
   proof headlines.same_warning(quoted, deal, headline, earliest)
   quote
+}
+
+// **No hidden conditions.** A customer who does what an edition asks, and gets just the discounts
+// that they qualify for, is billed its price.
+pub proof fn price_is_within_reach(
+  deal: Deal,
+  headline: Headline,
+  format: Format,
+  customer: Customer,
+) {
+  claim if quote_for(deal, headline, format) returns quote
+      and headlines.follows(customer, quote.conditions)
+      and pricing.schedule(headlines.earned_by(customer, deal)) returns theirs {
+    headlines.is_billed(quote.price, headline, theirs)
+  }
+
+  if quote_for(deal, headline, format) returns quote
+      and headlines.follows(customer, quote.conditions) {
+    quoted = basis(deal, headline, format)
+    earned = headlines.earned_by(customer, deal)
+    if format is :listing {
+      prove earned == deal
+    } else {
+      headlines.earns_enough(deal, headline, customer)
+    }
+
+    headlines.same_price(quoted, earned, headline, quote.price)
+  }
 }
 
 fn basis(deal: Deal, headline: Headline, format: Format) -> Deal {

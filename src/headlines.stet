@@ -268,7 +268,15 @@ spec fn states_periods(conditions: [Condition], deal: Deal, headline: Headline) 
   }
 }
 
-spec fn follows(customer: Customer, conditions: [Condition]) -> Bool {
+// The deal with just the discounts whose requirements this customer meets.
+pub spec fn earned_by(customer: Customer, deal: Deal) -> Deal {
+  Deal {
+    ..deal,
+    discounts: deal.discounts.filter(it => it.requires.all(need => meets(customer, need))),
+  }
+}
+
+pub spec fn follows(customer: Customer, conditions: [Condition]) -> Bool {
   every it in conditions {
     if it is :requirement(stated) { meets(customer, stated) }
   }

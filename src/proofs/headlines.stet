@@ -68,3 +68,30 @@ pub proof fn same_warning(basis: Deal, deal: Deal, headline: Headline, earliest:
     }
   }
 }
+
+// For a customer who has earned the discounts that a headline relies on, it relies on the same
+// ones.
+pub proof fn earns_enough(deal: Deal, headline: Headline, customer: Customer) {
+  require every it in relied_on(deal, headline).discounts {
+    it.requires.all(need => meets(customer, need))
+  }
+
+  claim relied_on(earned_by(customer, deal), headline) == relied_on(deal, headline)
+
+  earned = earned_by(customer, deal)
+  filter_same(
+    earned.discounts,
+    it => lowers_price(it, earned, headline),
+    it => lowers_price(it, deal, headline),
+  )
+  filter_twice(
+    deal.discounts,
+    it => it.requires.all(need => meets(customer, need)),
+    it => lowers_price(it, deal, headline),
+  )
+}
+
+proof fn filter_twice<T: Exact>(items: [T], wide: fn(T) -> Bool, narrow: fn(T) -> Bool) {
+  require every it in items { wide(it) or not narrow(it) }
+  claim identical(items.filter(wide).filter(narrow), items.filter(narrow))
+}
