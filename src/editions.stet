@@ -129,8 +129,13 @@ pub fn assemble(deal: Deal, headline: Headline, format: Format, library: Library
       and headlines.states_terms(result.quote.conditions, deal, headline)
   }
 
+  // **Only approved words,** which are about this quote and fit this format.
   claim if succeeds {
-    unicode.display_width(result.fine_print()) <= result.format.space
+    result.headline == headline
+      and result.format == format
+      and fine_print.is_approved(result.lines, format, library)
+      and fine_print.discloses_only(result.lines, result.quote.conditions)
+      and unicode.display_width(result.fine_print()) <= result.format.space
   }
 
   quote = quote_for(deal, headline, format)

@@ -20,14 +20,18 @@ pub Withheld is Json { tag = :member("reason") }
 // is ever dropped or cut to make it fit.
 pub fn compose(conditions: [Condition], format: Format, library: Library) -> List<Line> {
   claim if succeeds {
-    discloses_all(result, conditions) and is_approved(result, format, library)
+    discloses_all(result, conditions)
+      and discloses_only(result, conditions)
+      and is_approved(result, format, library)
   }
 
   claim if succeeds { unicode.display_width(text_of(result)) <= format.space }
 
   lines = propose(conditions, format, library)
-  if not (discloses_all(lines, conditions) and is_approved(lines, format, library)) {
-    panic("the search chose sentences that aren't approved, or that leave out a condition")
+  if not (discloses_all(lines, conditions)
+      and discloses_only(lines, conditions)
+      and is_approved(lines, format, library)) {
+    panic("the search wrote words that aren't approved, or that don't match the conditions")
   }
 
   columns = unicode.display_width(text_of(lines))
@@ -48,12 +52,26 @@ pub fn discloses_all(lines: [Line], conditions: [Condition]) -> Bool {
   }))
 }
 
-fn is_approved(lines: [Line], format: Format, library: Library) -> Bool {
-  lines.all(line => library.any(((id, sentence)) => {
-    id == line.sentence_id
-      and sentence.formats.has(format)
-      and line.discloses.all(condition => sentence.covers.has(disclosure(condition).kind))
-  }))
+// No line states a condition that doesn't apply.
+pub fn discloses_only(lines: [Line], conditions: [Condition]) -> Bool {
+  lines.all(line => line.discloses.all(condition => conditions.has(condition)))
+}
+
+pub fn is_approved(lines: [Line], format: Format, library: Library) -> Bool {
+  lines.all(
+    line => library.any(
+      ((id, sentence)) => id == line.sentence_id and line.is_from(sentence, format)
+    )
+  )
+}
+
+// Whether it's this sentence word for word, filled in with one condition of each kind that the
+// sentence covers, and in a format that the sentence is approved for.
+pub fn Line.is_from(self, sentence: Sentence, format: Format) -> Bool {
+  shown = @discloses.map(condition => disclosure(condition))
+  sentence.formats.has(format)
+    and shown.map(it => it.kind) == sentence.covers
+    and sentence.reads_as(@text, shown)
 }
 
 // The conditions of one kind, and the columns that their values take between them.

@@ -1,4 +1,5 @@
 import ./pricing { Plan }
+import ./requirements { Card }
 import ./samples { sentence }
 
 const plan = Condition.plan(Plan { name: "5G", monthly_fee: 75_000 })
@@ -77,4 +78,53 @@ test "a line discloses a condition only if it's about it, and prints its figures
     [family],
   )
   expect not discloses_all([Line { sentence_id: "a", text: "3회선", discloses: [plan] }], [family])
+}
+
+// Whether a line with this text passes as the sentence's.
+fn passes(approved: Sentence, text: Str, discloses: List<Condition>) -> Bool {
+  is_approved([Line { sentence_id: "0", text, discloses }], :banner, samples.library_of([approved]))
+}
+
+test "a line has each figure whole, and in its own place" {
+  approved = sentence(`{family_lines}회선, {card} {card_spend}원.`, [:family_lines, :card])
+  card = Condition.requirement(:card(Card { name: "신한", monthly_spend: 300_000 }))
+  expect passes(approved, "3회선, 신한 300,000원.", [family, card])
+
+  text = each(
+    "2회선, 신한 300,000원.",
+    "회선, 신한 300,000원.",
+    "13회선, 신한 300,000원.",
+    "3회선, 신한 1,300,000원.",
+    "300,000회선, 신한 3원.",
+  )
+  expect not passes(approved, text, [family, card])
+}
+
+test "a sentence with no placeholders is printed word for word" {
+  approved = sentence("자동이체 시.", [:autopay])
+  expect passes(approved, "자동이체 시.", [autopay])
+  expect not passes(
+    approved,
+    each("", "조건 없음.", "자동이체", "자동이체 시. 무료!", "비자동이체 시."),
+    [autopay],
+  )
+}
+
+test "a line discloses just what its sentence covers" {
+  approved = sentence(`{family_lines}회선.`, [:family_lines])
+  thirty = Condition.requirement(:family_lines(30))
+  expect passes(approved, "30회선.", [thirty])
+  expect not passes(approved, "30회선.", [thirty, each(family, autopay)])
+  expect not passes(sentence("자동이체·반납 시.", [:autopay, :trade_in]), "자동이체·반납 시.", [
+    autopay,
+  ])
+}
+
+test "a line needs its own sentence, in its format, and a condition that applies" {
+  line = Line { sentence_id: "0", text: "자동이체.", discloses: [autopay] }
+  library =
+    samples.library_of([Sentence { text: line.text, covers: [:autopay], formats: [:banner] }])
+  expect is_approved([line], :banner, library) and not is_approved([line], :listing, library)
+  expect not is_approved([line, Line { ..line, sentence_id: "1" }], :banner, library)
+  expect discloses_only([line], [plan, autopay]) and not discloses_only([line], [plan])
 }

@@ -47,6 +47,8 @@ pub data Disclosure { kind: Kind, values: Map<Text, Text> }
 pub Disclosure is Json
 
 pub fn disclosure(condition: Condition) -> Disclosure {
+  claim gives_figures(result, condition)
+
   match condition {
     :plan(plan) => with_values(:plan, [plan.name, plan.monthly_fee.with_commas()])
     :installments(device) => {
@@ -63,6 +65,37 @@ pub fn disclosure(condition: Condition) -> Disclosure {
     :price_period(first, last, highest) =>
       with_values(:price_period, ["{first}", "{last}", highest.with_commas()])
     :deadline(day) => with_values(:deadline, ["{day}"])
+  }
+}
+
+// What each placeholder stands for.
+spec fn gives_figures(shown: Disclosure, condition: Condition) -> Bool {
+  (kind, values) = (shown.kind, shown.values)
+  match condition {
+    :plan(plan) => kind is :plan
+      and values.get("plan") == plan.name
+      and values.get("plan_fee") == plan.monthly_fee.with_commas()
+    :installments(device) => kind is :installments
+      and values.get("installments") == "{device.installments}"
+      and values.get("annual_percent") == "{device.annual_percent.text().without_trailing_zeros()}"
+    :requirement(:contract_months(months)) =>
+      kind is :contract_months and values.get("contract_months") == "{months}"
+    :requirement(:family_lines(lines)) =>
+      kind is :family_lines and values.get("family_lines") == "{lines}"
+    :requirement(:card(card)) => kind is :card
+      and values.get("card") == card.name
+      and values.get("card_spend") == card.monthly_spend.with_commas()
+    :requirement(:autopay) => kind is :autopay
+    :requirement(:number_transfer) => kind is :number_transfer
+    :requirement(:trade_in) => kind is :trade_in
+    :discount_period(name, months) => kind is :discount_period
+      and values.get("discount") == name
+      and values.get("discount_months") == "{months}"
+    :price_period(first, last, highest) => kind is :price_period
+      and values.get("first_month") == "{first}"
+      and values.get("last_month") == "{last}"
+      and values.get("highest_payment") == highest.with_commas()
+    :deadline(day) => kind is :deadline and values.get("last_day") == "{day}"
   }
 }
 
@@ -116,6 +149,46 @@ pub fn Sentence.fill(self, disclosures: [Disclosure]) -> Text {
     disclosures.filter_map(it => it.values.get(name)).first()
       else panic("each placeholder belongs to a kind that the sentence covers")
   })
+}
+
+// Whether the text is exactly this sentence, with each value in its placeholder's place. This
+// checks what `fill` wrote, so it shares no code with it.
+pub fn Sentence.reads_as(self, text: Str, disclosures: [Disclosure]) -> Bool {
+  claim result == (filled_in(@text, disclosures) == some(text.bytes))
+
+  var template = @text[..], unread = text
+  loop {
+    invariant (filled_in(@text, disclosures) == some(text.bytes))
+      == (filled_in(template, disclosures) == some(unread.bytes))
+
+    (words, some(from_name)) = template.cut('{') else return unread == template
+    (name, some(rest)) = from_name.cut('}') else return false
+    value = value_named(name, disclosures) else return false
+    start = words + value
+    prove if filled_in(template, disclosures) is some(all) {
+      filled_in(rest, disclosures) is some(end) and all == start.bytes + end
+    }
+
+    prove if filled_in(template, disclosures) == some(unread.bytes) {
+      start.size <= unread.size and unread.bytes[..start.size] == start.bytes
+    }
+
+    unread = unread.strip_prefix(start) else return false
+    template = rest
+  }
+}
+
+fn value_named(name: Str, disclosures: [Disclosure]) -> Text? {
+  (try disclosures.first_where(it => it.values.has(name))).values.get(name)
+}
+
+// It's none if a placeholder isn't closed, or has no value.
+spec fn filled_in(template: Str, disclosures: [Disclosure]) -> [u8]? {
+  decreases template.size
+
+  (words, some(from_name)) = template.cut('{') else return template.bytes
+  (name, some(rest)) = from_name.cut('}') else return none
+  words + (try value_named(name, disclosures)).bytes + try filled_in(rest, disclosures)
 }
 
 // The columns that its own words take, without any values.

@@ -47,3 +47,19 @@ test "a sentence can't cover a condition without stating its figures" {
   )
   expect not has_placeholders(text, [:plan])
 }
+
+test "any words and any name are filled in, and read back as nothing else" (
+  words: [Text; 3],
+  plan: Plan,
+  other: Text,
+) {
+  [before, between, after] = words
+  text = Template.of("{before}\{plan_fee}{between}\{plan}{after}") else return
+  if not has_placeholders(text, [:plan]) { return }
+
+  (sentence, shown) =
+    (Sentence { text, covers: [:plan], formats: [:banner] }, [disclosure(:plan(plan))])
+  expected = "{before}{plan.monthly_fee.with_commas()}{between}{plan.name}{after}"
+  expect sentence.fill(shown) == expected and sentence.reads_as(expected, shown)
+  expect sentence.reads_as(expected + other, shown) == other.is_empty()
+}
