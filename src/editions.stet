@@ -133,10 +133,12 @@ pub fn assemble(deal: Deal, headline: Headline, format: Format, library: Library
   claim if succeeds {
     result.headline == headline
       and result.format == format
-      and fine_print.is_approved(result.lines, format, library)
+      and has_approved_words(result, library)
       and fine_print.discloses_only(result.lines, result.quote.conditions)
       and unicode.display_width(result.fine_print()) <= result.format.space
   }
+
+  claim if succeeds { belongs_to(result, deal) }
 
   quote = quote_for(deal, headline, format)
   lines = fine_print.compose(quote.conditions, format, library)
@@ -145,3 +147,31 @@ pub fn assemble(deal: Deal, headline: Headline, format: Format, library: Library
 }
 
 pub fn Edition.fine_print(self) -> Text { fine_print.text_of(@lines) }
+
+// Whether it has this deal's price, conditions and payments.
+pub fn Edition.is_for(self, deal: Deal) -> Bool {
+  claim result == belongs_to(self, deal)
+
+  quote = quote_for(deal, @headline, @format) catch _ { return false }
+  if @quote != quote { return false }
+  if @format is not :listing { return @schedule is none }
+
+  schedule = pricing.schedule(deal) catch _ { return false }
+  @schedule == schedule
+}
+
+pub spec fn belongs_to(edition: Edition, deal: Deal) -> Bool {
+  quote_for(deal, edition.headline, edition.format) returns quote
+    and edition.quote == quote
+    and if edition.format is :listing {
+      pricing.schedule(deal) returns schedule and edition.schedule == schedule
+    } else {
+      edition.schedule is none
+    }
+}
+
+pub spec fn has_approved_words(edition: Edition, library: Library) -> Bool {
+  library.size <= Size.max_items()
+    and fine_print.is_approved(edition.lines, edition.format, library) returns _
+    and fine_print.is_approved(edition.lines, edition.format, library)
+}

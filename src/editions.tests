@@ -108,3 +108,13 @@ test "the fine print gives the months of just the discounts whose end matters to
     }
   }
 }
+
+test "a listing isn't for a deal that has the same total, but other payments" {
+  plan = Plan { name: "LTE", monthly_fee: 100 }
+  device = Device { name: "S27", price: 100, installments: 1, annual_percent: 0 }
+  deal = Deal { months: 2, plan, device, discounts: [discount("a", :won_off_plan(10))] }
+  other = Deal { ..deal, discounts: [discount("a", :won_off_device(20))] }
+  listing = assemble(deal, :total, :listing, samples.library_of(samples.wording()))
+  expect listing.quote == quote_for(other, :total, :listing)
+  expect listing.is_for(deal) and not listing.is_for(other)
+}

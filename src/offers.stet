@@ -6,7 +6,7 @@ import ./editions { Edition }
 import ./fine_print { Library, Withheld }
 import ./headlines { Headline, Quote }
 import ./pricing { Deal, Device, Plan, Schedule }
-import ./sentences { Format }
+import ./sentences { Format, Sentence }
 import ./values { Months, Name, is_distinct }
 
 pub type Catalog = store.Table<Text, CatalogEntry>
@@ -34,6 +34,38 @@ pub data Offer { draft: Draft, drafted_by: Text, release: Release? = none }
 // The editions are kept as the reviewer read them, whatever sentences are approved later.
 pub data Release { by: Text, editions: List<Edition> }
 
+// Whether each edition is of one of this draft's headlines, with the draft's price, conditions and
+// payments, in words that are approved now.
+pub fn Release.is_of(
+  self,
+  draft: Draft,
+  catalog: Catalog,
+  approved: store.Table<Text, Sentence>,
+) -> Bool {
+  // What the draft's preview has passes.
+  claim if draft.deal(catalog) returns deal and every it in @editions {
+    draft.headlines.has(it.headline)
+      and editions.belongs_to(it, deal)
+      and editions.has_approved_words(it, approved.entries())
+  } {
+    result
+  }
+
+  deal = draft.deal(catalog) catch UnknownDiscount(_) { return false }
+  @editions.all(
+    it => draft.headlines.has(it.headline) and it.is_for(deal) and is_worded_from(it, approved)
+  )
+}
+
+fn is_worded_from(edition: Edition, approved: store.Table<Text, Sentence>) -> Bool {
+  // What's composed from a list of these sentences passes.
+  claim if editions.has_approved_words(edition, approved.entries()) { result }
+
+  edition.lines.all(line => {
+    approved.get(line.sentence_id) is some(sentence) and line.is_from(sentence, edition.format)
+  })
+}
+
 pub type Status = draft | released | discount_closed
 
 pub fn Offer.status(self, catalog: Catalog, now: Moment) -> Status {
@@ -49,6 +81,16 @@ pub fn Draft.is_open(self, catalog: Catalog, now: Moment) -> Bool {
 pub data UnknownDiscount {}
 
 pub fn Draft.deal(self, catalog: Catalog) -> Deal {
+  // It has the draft's own terms, and just the discounts that the draft lists.
+  claim succeeds == every id in @discounts { catalog.row(id) is not none }
+  claim if succeeds {
+    result.months == @months
+      and result.plan == @plan
+      and result.device == @device
+      and result.discounts.size == @discounts.size
+      and every at, id in @discounts { catalog.row(id)?.discount == result.discounts[at] }
+  }
+
   var discounts = List<discounts.Discount>()
   for id in @discounts {
     entry = catalog.get(id) else fail UnknownDiscount {}
@@ -64,24 +106,56 @@ pub data Candidate { headline: Headline, format: Format, quote: Quote, outcome: 
 pub type Outcome = fits(Edition) | withheld(Withheld)
 
 pub fn Draft.preview(self, catalog: Catalog, library: Library) -> Preview {
+  claim if succeeds {
+    @deal(catalog) returns deal
+      and result.schedule == pricing.schedule(deal)
+      and every it in result.editions {
+        @headlines.has(it.headline) and is_faithful(it, deal, library)
+      }
+  }
+
   deal = @deal(catalog)
   var candidates = List<Candidate>()
   for headline in @headlines {
     for format in Format.all {
-      outcome = Outcome.fits(
-        editions.assemble(deal, headline, format, library)
-      ) catch Withheld(why) {
-        :withheld(why)
-      }
-
-      quote = editions.quote_for(deal, headline, format)
-      candidates.push(Candidate { headline, format, quote, outcome })
+      candidates.push(candidate_for(deal, headline, format, library))
     }
   }
 
   Preview { schedule: pricing.schedule(deal), editions: candidates }
 }
 
+fn candidate_for(deal: Deal, headline: Headline, format: Format, library: Library) -> Candidate {
+  claim if succeeds {
+    result.headline == headline and is_faithful(result, deal, library)
+  }
+
+  outcome = Outcome.fits(editions.assemble(deal, headline, format, library)) catch Withheld(why) {
+    :withheld(why)
+  }
+
+  Candidate { headline, format, quote: editions.quote_for(deal, headline, format), outcome }
+}
+
+// If it fits, its edition is the one that it describes, is of this deal, and has approved words.
+spec fn is_faithful(candidate: Candidate, deal: Deal, library: Library) -> Bool {
+  if candidate.outcome is :fits(edition) {
+    edition.headline == candidate.headline
+      and edition.format == candidate.format
+      and edition.quote == candidate.quote
+      and editions.belongs_to(edition, deal)
+      and editions.has_approved_words(edition, library)
+  }
+}
+
 pub fn Preview.editions_that_fit(self) -> List<Edition> {
+  claim every edition in result {
+    any it in @editions { it.outcome == :fits(edition) }
+  }
+
+  claim every it in @editions {
+    if it.outcome is :fits(edition) { result.has(edition) }
+  }
+
   @editions.filter_map(it => if it.outcome is :fits(edition) { some(edition) } else { none })
 }

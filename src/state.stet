@@ -65,6 +65,16 @@ pub State is saved_state.Stored {
     kept_reviewed = tx.keeps_rule("a release is of someone else's draft, as it was saved", reviewed)
     proved require kept_reviewed
 
+    true_to_draft = offers.all_changes(before.offers, (_, _, now) => {
+      offer = now else return true
+      release = offer.release else return true
+      release.is_of(offer.draft, discounts, sentences)
+    })
+
+    kept_true_to_draft =
+      tx.keeps_rule("a release has its draft's editions, in approved words", true_to_draft)
+    proved require kept_true_to_draft
+
     releaser = offers.all_new_values(
       before.offers,
       it => it.release,

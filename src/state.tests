@@ -1,9 +1,11 @@
 // These tests break each rule in `State.rules` on purpose. The routes never do, so nothing else
 // would notice if a rule were weakened or removed.
 import ./discounts { CatalogEntry, Discount }
+import ./editions { Edition }
 import ./offers { Draft, Release }
 import ./pricing { Plan }
-import ./sentences { Template }
+import ./samples
+import ./sentences { Format, Sentence, Template }
 
 // Returns the rule that this user would break by making this edit.
 fn broken_rule(before: State, user: Str, role: Int, make_edit: fn(edit State)) -> Text? {
@@ -82,6 +84,7 @@ test "a draft names the marketer who last saved it" {
 
 test "only a reviewer releases an offer, and only someone else's draft as it was saved" {
   var before = State {}
+  before.discounts.put("d", entry(1))
   before.offers.put("o", offer("a", "mina"))
   by_ro = Offer { ..offer("a", "mina"), release: Release { by: "ro", editions: [] } }
   by_mina = Offer { ..by_ro, release: Release { by: "mina", editions: [] } }
@@ -95,4 +98,54 @@ test "only a reviewer releases an offer, and only someone else's draft as it was
   expect broken_rule(before, "mina", 2, state => state.offers.put("o", by_ro)) == rule
   expect broken_rule(before, "ro", 2, state => state.offers.put("o", edited)) == rule
   expect broken_rule(before, "ro", 2, state => state.offers.put("new", edited)) == rule
+}
+
+const editions_rule = "a release has its draft's editions, in approved words"
+
+// The offer "o" is drafted with the discount "d", and the sample sentences are approved.
+fn drafted() -> State {
+  var state = State {}
+  for (id, it) in samples.library_of(samples.wording()) { state.sentences.put(id, it) }
+  discount = samples.discount("a", :won_off_plan(1), [:autopay])
+  state.discounts.put("d", CatalogEntry { discount })
+  state.discounts.put("unconditional", entry(1))
+  state.offers.put("o", offer("a", "mina"))
+  state
+}
+
+fn editions_of(state: State, draft: Draft) -> List<Edition> {
+  draft.preview(state.discounts, state.sentences.all().to_list()).editions_that_fit()
+}
+
+fn broken_by_releasing(before: State, editions: List<Edition>) -> Text? {
+  released = Offer { ..offer("a", "mina"), release: Release { by: "ro", editions } }
+  broken_rule(before, "ro", 2, state => state.offers.put("o", released))
+}
+
+test "a release can't have an edition of another draft, even one with the same price" {
+  (before, draft) = (drafted(), offer("a", "mina").draft)
+  own = editions_of(before, draft)
+  expect own.size == 3 and broken_by_releasing(before, own) is none
+
+  other = each(
+    Draft { ..draft, discounts: ["unconditional"] },
+    Draft { ..draft, discounts: [] },
+    Draft { ..draft, months: 2 },
+    Draft { ..draft, plan: Plan { name: "b", monthly_fee: 1 } },
+    Draft { ..draft, headlines: [:payment_in_month(1)] },
+  )
+  stray = editions_of(before, other)[each(0..3)]
+  expect broken_by_releasing(before, own + [stray]) == editions_rule
+}
+
+test "a release can't have a sentence that's withdrawn, or that's approved in another form" {
+  var before = drafted()
+  editions = editions_of(before, offer("a", "mina").draft)
+  autopay = samples.wording()[5]
+  each(
+    before.sentences.remove("5"),
+    before.sentences.put("5", Sentence { ..autopay, text: "자동이체 필수." }),
+    before.sentences.put("5", Sentence { ..autopay, formats: [:banner] }),
+  )
+  expect broken_by_releasing(before, editions) == editions_rule
 }
