@@ -42,7 +42,12 @@ pub fn compose(conditions: [Condition], format: Format, library: Library) -> Lis
   lines
 }
 
-pub fn text_of(lines: [Line]) -> Text { lines.map(line => line.text).join(" ") }
+pub fn text_of(lines: [Line]) -> Text {
+  // No line is dropped or cut.
+  claim every line in lines { result.contains(line.text) }
+
+  lines.map(line => line.text).join(" ")
+}
 
 // Each condition has a line that's about it, and that prints all of its names and figures.
 pub fn discloses_all(lines: [Line], conditions: [Condition]) -> Bool {

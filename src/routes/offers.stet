@@ -71,29 +71,50 @@ data Reviewed is Json { fingerprint: Text }
 // Releasing an offer again replaces its editions, as when a new sentence lets a banner fit.
 fn release(by: Reviewer, request: Request, id: Str, reviewed: Reviewed) -> Response {
   database.write(request, by.caller, (state, tx) => {
-    var offer = error.found(state.offers.get(id))
-    if offer.drafted_by == tx.user_id {
-      fail error.forbidden("Another reviewer has to release your draft.", code: "own_draft")
-    }
-
-    if not offer.draft.is_open(state.discounts, tx.now) {
-      fail error.conflict("A discount in this offer has closed.", code: "discount_closed")
-    }
-
-    preview = preview_of(state, offer.draft)
-    if reviewed.fingerprint != views.fingerprint(offer.draft, preview) {
-      fail error.conflict("The offer or its wording has changed. Read it again.", code: "changed")
-    }
-
-    editions = preview.editions_that_fit()
-    if editions.is_empty() {
-      fail error.conflict("Every edition is withheld.", code: "nothing_fits")
-    }
-
-    offer.release = Release { by: tx.user_id, editions }
-    state.offers.put(id, offer)
-    http.json_of(200, offer_view(state, id, offer, preview, tx.now))
+    http.json_of(200, save_release(edit state, tx, id, reviewed.fingerprint))
   })
+}
+
+fn save_release(edit state: State, tx: Tx, id: Str, fingerprint: Str) -> OfferView {
+  // **Released as read.** It's accepted just if it's someone else's draft, whose discounts are
+  // open, with this fingerprint and an edition that fits. Then every edition that fits is saved.
+  claim if (old state).offers.row(id) is some(offer)
+      and preview_of(old state, offer.draft) returns seen {
+    succeeds
+        == (offer.drafted_by != tx.user_id
+          and offer.draft.is_open((old state).discounts, tx.now)
+          and fingerprint == views.fingerprint(offer.draft, seen)
+          and not seen.editions_that_fit().is_empty())
+      and if succeeds {
+        state.offers.row(id)?.release
+          == Release { by: tx.user_id, editions: seen.editions_that_fit() }
+      }
+  } else {
+    fails
+  }
+
+  var offer = error.found(state.offers.get(id))
+  if offer.drafted_by == tx.user_id {
+    fail error.forbidden("Another reviewer has to release your draft.", code: "own_draft")
+  }
+
+  if not offer.draft.is_open(state.discounts, tx.now) {
+    fail error.conflict("A discount in this offer has closed.", code: "discount_closed")
+  }
+
+  preview = preview_of(state, offer.draft)
+  if fingerprint != views.fingerprint(offer.draft, preview) {
+    fail error.conflict("The offer or its wording has changed. Read it again.", code: "changed")
+  }
+
+  editions = preview.editions_that_fit()
+  if editions.is_empty() {
+    fail error.conflict("Every edition is withheld.", code: "nothing_fits")
+  }
+
+  offer.release = Release { by: tx.user_id, editions }
+  state.offers.put(id, offer)
+  offer_view(state, id, offer, preview, tx.now)
 }
 
 // Taking an offer down can't mislead anyone, so it doesn't wait for a reviewer.

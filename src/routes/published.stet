@@ -35,6 +35,28 @@ fn advertisement(
   format: Format,
   now: Moment,
 ) -> Advertisement? {
+  // Each edition that may be shown goes out once, with its own price, fine print and payments.
+  spec shown = published.editions_of(state, offer, format, now)
+  claim (result is none) == shown.is_empty()
+  claim if result is some(sent) {
+    sent.id == id and sent.editions.size == shown.size and every at, it in sent.editions {
+      it.headline == shown[at].headline
+        and it.text == shown[at].quote.text
+        and it.price == shown[at].quote.price
+        and it.fine_print == shown[at].fine_print()
+        and it.schedule == shown[at].schedule
+    }
+  }
+
+  // A store is never told to keep it up past a discount's last day.
+  claim if result is some(sent) {
+    every discount_id in offer.draft.discounts {
+      if state.discounts.row(discount_id)?.discount.last_day is some(day) {
+        sent.last_day is some(stated) and stated <= day
+      }
+    }
+  }
+
   editions = published.editions_of(state, offer, format, now).map(it => EditionView {
     headline: it.headline,
     text: it.quote.text,

@@ -56,6 +56,16 @@ pub fn fingerprint(draft: Draft, preview: Preview) -> Text {
 }
 
 fn candidate_view(candidate: Candidate) -> CandidateView {
+  // A reviewer is shown the fine print of just the editions that a release would save.
+  claim result.headline == candidate.headline
+    and result.format == candidate.format
+    and result.text == candidate.quote.text
+    and result.price == candidate.quote.price
+    and match candidate.outcome {
+      :fits(edition) => result.fine_print == edition.fine_print()
+      :withheld(_) => result.fine_print is none
+    }
+
   Candidate { headline, format, quote, outcome } = candidate
   conditions = quote.conditions.map(it => disclosure(it))
   shown = CandidateView { headline, format, text: quote.text, price: quote.price, conditions }
