@@ -5,6 +5,7 @@ import tasks
 import server/access_test { Customer }
 import server/request_search
 import server/scenarios { Reply, TestClient, anonymous, as_user, move_clock, power_loss, start }
+import server/two_worlds
 import ./samples
 
 with scenarios
@@ -447,6 +448,36 @@ test "whatever fails, an offer stays down once its discount's closing is acknowl
     // A marketer who got no answer tries again.
     if closed.end is not :status(200) { expect office.mina.post(close, "").status() == 200 }
     expect formats_of(live) == [] and formats_of(racing.text_at("id")) == []
+  })
+}
+
+test "nobody outside the staff can tell that there's a draft" {
+  set_time_limit(5m)
+  two_worlds.run(with_server, worlds => {
+    office = open_office()
+    outsider = as_user("out").with_login(join("out"))
+    _ = office.publish()
+    _ = worlds.secretly(
+      owner: office.mina,
+      outsiders: [outsider, anonymous()],
+      () => office.mina.post("/offers", office.draft().replace("봄", "비밀 행사")),
+    )
+    worlds.also_get(["/published/banner?limit=1"])
+  })
+}
+
+test "an offer's title stays with the staff, even once it's released" {
+  set_time_limit(5m)
+  two_worlds.run(with_server, worlds => {
+    office = open_office()
+    drafted = worlds.secretly_either(
+      owner: office.mina,
+      outsiders: [anonymous()],
+      () => office.mina.post("/offers", office.draft().replace("봄", "재고 처분")),
+      () => office.mina.post("/offers", office.draft().replace("봄", "경쟁사 대응")),
+    )
+    seen = office.ro.get("/offers/{drafted.text_at("id")}")
+    expect release(office.ro, seen).status() == 200
   })
 }
 

@@ -85,10 +85,40 @@ fn list(_: Anyone, request: Request, format: Format, wanted: Wanted) -> Response
 // A draft, a withheld edition and an offer that has come down all get the same 404.
 fn show(_: Anyone, request: Request, format: Format, id: Str) -> Response {
   now = Clock.now()
-  uncached(database.read(request, state => {
-    offer = error.found(state.offers.get(id))
-    http.json_of(200, error.found(advertisement(state, id, offer, format, now)))
-  }))
+  uncached(database.read(request, state => http.json_of(200, find(state, id, format, now))))
+}
+
+fn find(state: State, id: Str, format: Format, now: Moment) -> Advertisement {
+  offer = error.found(state.offers.get(id))
+  error.found(advertisement(state, id, offer, format, now))
+}
+
+// **Drafts are for staff.** Adding or editing one makes no difference to what a store gets for any
+// id, or to how it's refused. Nothing calls this, since it's only here to be proved.
+pub fn hides_drafts(
+  edit state: State,
+  draft_id: Str,
+  draft: Offer,
+  id: Str,
+  format: Format,
+  now: Moment,
+) -> ProofOnly<Bool> fails nothing {
+  claim result
+
+  if draft.release is not none or state.offers.get(draft_id)?.release is not none {
+    return proof_only(true)
+  }
+
+  before = answer(state, id, format, now)
+  state.offers.put(draft_id, draft)
+  after = answer(state, id, format, now)
+  proof_only(identical(before, after))
+}
+
+type Answer = found(Advertisement) | refused(error.Error)
+
+fn answer(state: State, id: Str, format: Format, now: Moment) -> Answer {
+  :found(find(state, id, format, now) catch refusal { return :refused(refusal) })
 }
 
 // A cache would go on showing an offer that has come down.
