@@ -415,6 +415,138 @@ test "a monthly price is withheld if no sentence can say how long its discount l
   })
 }
 
+// There are two offers. The first has a discount with no last day, and the second also has one that
+// closes tonight, which its banner's price doesn't need.
+type Which = Int where 0 <= it <= 1
+
+type Action =
+  | change_fee(Which)
+  | release(Which)
+  | withdraw(Which)
+  | close_discount(Which)
+  | replace_sentence
+  | withdraw_sentence
+  | pass_midnight
+  | lose_power
+
+type Actions = List<Action> where it.size <= 8
+
+data ModelOffer { id: Text, draft: Text, fee: Int = 75_000, release: ModelRelease? = none }
+data ModelRelease { fee: Int, sentence_id: Text }
+
+// `sentence_id` is the one sentence for the plan, which every edition needs.
+data Model {
+  office: Office,
+  offers: List<ModelOffer>,
+  discount_ids: [Text; 2],
+  is_closed: [Bool; 2] = [false, false],
+  sentence_id: Text?,
+}
+
+fn Model.new() -> Model {
+  office = open_office()
+  tonight = `{"name":"오늘","benefit":{"won_off_plan":500},"requires":[],"months":1,"last_day":"2027-03-01"}`
+  (lasting, closing) = (office.discount_id, office.mina.post("/discounts", tonight).text_at("id"))
+  first = office.draft().replace(`"payment_in_month":1`, `"payment_in_month":2`)
+  offers = [first, first.replace(lasting, "{lasting}\",\"{closing}")].map(draft => {
+    ModelOffer { id: office.mina.post("/offers", draft).text_at("id"), draft }
+  })
+
+  sentence_id = office.ro.get("/sentences").text_at("items.0.id")
+  Model { offers, discount_ids: [lasting, closing], sentence_id, office }
+}
+
+fn Model.is_open(self, which: Which) -> Bool { not @is_closed[..which + 1].has(true) }
+
+// Takes the action on the server and in the model, and compares their answers.
+fn Model.apply(edit self, action: Action) {
+  (mina, ro) = (@office.mina, @office.ro)
+  match action {
+    :change_fee(which) => {
+      edit offer = @offers[which]
+      saved = mina.put("/offers/{offer.id}", offer.draft.replace("75000}", "{offer.fee + 1}}"))
+      expect saved.status() == if offer.release is none { 200 } else { 409 }
+      if offer.release is none { offer.fee += 1 }
+    }
+    :release(which) => {
+      reply = release(ro, ro.get("/offers/{@offers[which].id}"))
+      if not @is_open(which) {
+        expect reply.text_at("error") == "discount_closed"
+      } else if @sentence_id is some(sentence_id) {
+        expect reply.status() == 200
+        @offers[which].release = ModelRelease { fee: @offers[which].fee, sentence_id }
+      } else {
+        expect reply.text_at("error") == "nothing_fits"
+      }
+    }
+    :withdraw(which) => {
+      expect mina.delete("/offers/{@offers[which].id}/release").status() == 204
+      @offers[which].release = none
+    }
+    :close_discount(which) => {
+      expect mina.post("/discounts/{@discount_ids[which]}/close", "").status() == 200
+      @is_closed[which] = true
+    }
+    :replace_sentence => {
+      @apply(:withdraw_sentence)
+      @sentence_id = ro.post("/sentences", json.encode(samples.wording()[0])).text_at("id")
+    }
+    :withdraw_sentence => if @sentence_id.take() is some(id) {
+      expect ro.delete("/sentences/{id}").status() == 204
+    }
+    :pass_midnight => {
+      move_clock(6h)
+      @is_closed[1] = true
+    }
+    :lose_power => {
+      power_loss()
+      start([])
+    }
+  }
+
+  @expect_stores_agree()
+}
+
+fn Model.expect_stores_agree(self) {
+  for which, offer in @offers {
+    if offer.release is some(it) and @is_open(which) and it.sentence_id == @sentence_id {
+      expect formats_of(offer.id).size == 3
+      expect anonymous().get("/published/banner/{offer.id}").int_at("editions.0.price")
+        == it.fee - 10_000 + 44_276
+    } else {
+      expect formats_of(offer.id) == []
+    }
+  }
+}
+
+test "stores get what a plain model says, whatever the staff do" (actions: Actions) {
+  set_time_limit(5m)
+  with_server(() => {
+    var model = Model()
+    for action in [Action.release(0), :release(1)] + actions + [:release(0), :release(1)] {
+      model.apply(action)
+    }
+  })
+}
+
+test "a release that races the withdrawal of its sentence is never published" {
+  with_server(() => {
+    office = open_office()
+    drafted = office.mina.post("/offers", office.draft())
+    sentence_id = office.ro.get("/sentences").text_at("items.0.id")
+    (released, withdrawn) = simulate(
+      only: [],
+      () => tasks.all(
+        () => release(office.ro, drafted),
+        () => office.ro.delete("/sentences/{sentence_id}"),
+      ),
+    )
+
+    expect released.status() == 200 or released.text_at("error") == "changed"
+    expect withdrawn.status() == 204 and formats_of(drafted.text_at("id")) == []
+  })
+}
+
 test "an edit that races a release is never published unread" {
   with_server(() => {
     office = open_office()
