@@ -71,6 +71,70 @@ test "fine print may fill its space exactly, where Hangul is twice as wide" {
   })
 }
 
+test "each format has the space that the owner gave it" {
+  (format, space) = each((Format.banner, 160), (Format.shelf_card, 480), (Format.listing, 4_000))
+  library = samples.library_of([sentence(`{discount}{discount_months}`, [:discount_period])])
+
+  // Each of these takes 40 columns with the space after it, and so does the last without one.
+  filler = List.filled_by(space / 40 - 1, at => Condition.discount_period(at.zero_pad(38), 1))
+  expect text_of(
+    compose(filler + [Condition.discount_period("a".repeat(39), 1)], format, library)
+  ).size == space
+  expect compose(
+    filler + [Condition.discount_period("a".repeat(40), 1)],
+    format,
+    library,
+  ) fails Withheld.too_long(_)
+}
+
+// `kinds` has a bit for each of `topics`. The last of those never applies.
+type TopicBits = Int where 1 <= it <= 15
+type Padding = Int where 1 <= it <= 60
+data Wording { kinds: TopicBits, syllables: Padding, is_for_listing: Bool }
+
+// Each kind, with its placeholders and the columns that their values take.
+const topics: List<(Kind, Text, Int)> = [
+  (:plan, `{plan}{plan_fee}`, 8),
+  (:family_lines, `{family_lines}`, 1),
+  (:autopay, "", 0),
+  (:trade_in, "", 0),
+]
+
+test "no choice of sentences is shorter, and a banner is withheld only if none fits" (
+  drawn: [Wording; 6],
+) {
+  // `choices` has every set of the banner's sentences, as its kinds and its columns.
+  var approved = List<Sentence>(), choices: List<(Int, Int)> = [(0, -1)]
+  for it in drawn {
+    var text = "가".repeat(it.syllables), covers = List<Kind>(), columns = 2 * it.syllables
+    for bit, (kind, placeholders, values_columns) in topics {
+      if ((it.kinds >> bit) & 1) == 0 { continue }
+      text.add(placeholders)
+      covers.push(kind)
+      columns += values_columns
+    }
+
+    approved.push(Sentence {
+      text,
+      covers,
+      formats: [if it.is_for_listing { :listing } else { :banner }],
+    })
+
+    if not it.is_for_listing {
+      choices.append(choices.map(((kinds, taken)) => (kinds | it.kinds, taken + 1 + columns)))
+    }
+  }
+
+  conditions = [plan, family, autopay]
+  match choices.filter(it => it.0 == 0b111).map(it => it.1).min() {
+    none => expect banner(conditions, approved) fails Withheld.no_sentence(_)
+    some(least) if least <= 160 =>
+      expect unicode.display_width(banner(conditions, approved)) == least
+    some(least) =>
+      expect banner(conditions, approved) fails Withheld.too_long(over) and over.columns == least
+  }
+}
+
 test "a line discloses a condition only if it's about it, and prints its figures" {
   expect discloses_all([Line { sentence_id: "a", text: "3회선", discloses: [family] }], [family])
   expect not discloses_all(

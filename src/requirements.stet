@@ -36,6 +36,9 @@ pub fn strictest(needs: [Requirement]) -> List<Requirement> {
   }
 
   claim every kept in result { needs.has(kept) }
+  claim every i, kept in result {
+    every j, other in result { i == j or not kept.includes(other) }
+  }
 
   var kept = List<Requirement>()
   for need in needs {
