@@ -179,6 +179,18 @@ test "a draft that can't be priced honestly isn't saved" {
   })
 }
 
+test "a name or a sentence can't be hidden with blank braille" {
+  with_server(() => {
+    (office, blank) = (open_office(), "\u{2800}")
+    id = office.mina.post("/offers", office.draft()).text_at("id")
+    expect office.mina.post("/discounts", family_discount.replace("가족결합", blank)).status()
+      == 400
+    expect office.mina.post("/offers", office.draft().replace("5G", blank)).status() == 400
+    expect office.mina.put("/offers/{id}", office.draft().replace("S27", blank)).status() == 400
+    expect approve(office.ro, blank, "autopay").status() == 400
+  })
+}
+
 // Releases the offer as it was in this reply.
 fn release(by: TestClient, seen: Reply) -> Reply {
   body = json.object().put("fingerprint", seen.text_at("fingerprint")).finish()

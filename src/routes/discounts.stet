@@ -6,6 +6,7 @@ import server/verbs { Verbs }
 import ../access { Marketer }
 import ../discounts { CatalogEntry, Discount }
 import ../state { database }
+import ./blanks { refuse_blanks }
 import ./paging { Page, Wanted }
 
 pub fn add_routes(edit router: http.Router<Text>) {
@@ -30,6 +31,7 @@ fn list(_: Marketer, request: Request, wanted: Wanted) -> Page<DiscountView> {
 }
 
 fn add(by: Marketer, request: Request, discount: Discount) -> Response {
+  refuse_blanks(discount)
   database.write(request, by.caller, (state, tx) => {
     (id, entry) = (tx.new_id(), CatalogEntry { discount })
     state.discounts.insert(id, entry)

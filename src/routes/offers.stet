@@ -9,6 +9,7 @@ import ../headlines { BadHeadline }
 import ../offers { Draft, Offer, Preview, Release, Status, UnknownDiscount }
 import ../pricing { Unpriceable }
 import ../state { State, database }
+import ./blanks { refuse_blanks }
 import ./paging { Page, Wanted }
 import ./views { OfferView, offer_view }
 
@@ -43,6 +44,7 @@ fn show(_: Marketer, request: Request, id: Str) -> OfferView {
 }
 
 fn create(by: Marketer, request: Request, draft: Draft) -> Response {
+  refuse_blanks(draft)
   database.write(request, by.caller, (state, tx) => {
     id = tx.new_id()
     Created(save_draft(edit state, tx, id, draft)).respond()
@@ -50,6 +52,7 @@ fn create(by: Marketer, request: Request, draft: Draft) -> Response {
 }
 
 fn replace_draft(by: Marketer, request: Request, id: Str, draft: Draft) -> Response {
+  refuse_blanks(draft)
   database.write(request, by.caller, (state, tx) => {
     if error.found(state.offers.get(id)).release is not none {
       fail error.conflict("Withdraw the release before changing the draft.", code: "released")

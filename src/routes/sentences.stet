@@ -6,6 +6,7 @@ import server/verbs { Verbs }
 import ../access { Marketer, Reviewer }
 import ../sentences { Sentence }
 import ../state { database }
+import ./blanks { refuse_blanks }
 import ./paging { Page, Wanted }
 
 pub fn add_routes(edit router: http.Router<Text>) {
@@ -27,6 +28,7 @@ fn list(_: Marketer, request: Request, wanted: Wanted) -> Page<SentenceView> {
 }
 
 fn approve(by: Reviewer, request: Request, sentence: Sentence) -> Response {
+  refuse_blanks(sentence)
   database.write(request, by.caller, (state, tx) => {
     id = tx.new_id()
     state.sentences.insert(id, sentence)
