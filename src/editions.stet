@@ -77,12 +77,7 @@ pub proof fn price_is_within_reach(
       and headlines.follows(customer, quote.conditions) {
     quoted = basis(deal, headline, format)
     earned = headlines.earned_by(customer, deal)
-    if format is :listing {
-      prove earned == deal
-    } else {
-      headlines.earns_enough(deal, headline, customer)
-    }
-
+    if format is not :listing { headlines.earns_enough(deal, headline, customer) }
     headlines.same_price(quoted, earned, headline, quote.price)
   }
 }

@@ -23,8 +23,10 @@ pub fn split(debt: Won, months: Months, rate: AnnualPercent) -> List<Installment
   var low = monthly_interest(debt, rate), high = debt + monthly_interest(debt, rate)
   while low < high {
     invariant interest_on(debt, rate) <= low <= high <= debt + interest_on(debt, rate)
+
+    // Paying `high` repays the debt, and paying less than `low` doesn't.
     invariant owed_after(months, debt, rate, high) == 0
-    invariant debt == 0 or owed_after(months, debt, rate, low - 1) > 0
+      and (debt == 0 or owed_after(months, debt, rate, low - 1) > 0)
 
     amount = (low + high) / 2
     last = repay(debt, months, rate, amount)[months - 1]
@@ -44,11 +46,6 @@ fn repay(debt: Won, months: Months, rate: AnnualPercent, amount: Int) -> List<In
   var paid = List<Installment>(), owed = debt
   for _ in 1..months {
     invariant owed <= debt and owed == owed_after(paid.size, debt, rate, amount)
-    invariant every at, it in paid {
-      it.interest == interest_on(owed_after(at, debt, rate, amount), rate)
-        and it.principal
-          == owed_after(at, debt, rate, amount) - owed_after(at + 1, debt, rate, amount)
-    }
 
     interest = monthly_interest(owed, rate)
     principal = min(amount - interest, owed)

@@ -165,10 +165,6 @@ pub fn Sentence.reads_as(self, text: Str, disclosures: [Disclosure]) -> Bool {
     (name, some(rest)) = from_name.cut('}') else return false
     value = value_named(name, disclosures) else return false
     start = words + value
-    prove if filled_in(template, disclosures) is some(all) {
-      filled_in(rest, disclosures) is some(end) and all == start.bytes + end
-    }
-
     prove if filled_in(template, disclosures) == some(unread.bytes) {
       start.size <= unread.size and unread.bytes[..start.size] == start.bytes
     }

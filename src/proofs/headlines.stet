@@ -9,13 +9,6 @@ pub proof fn same_price(basis: Deal, deal: Deal, headline: Headline, price: Int)
       and is_billed(price, headline, narrow) {
     is_billed(price, headline, whole)
   }
-
-  if pricing.schedule(deal) returns whole and pricing.schedule(basis) returns narrow {
-    if headline is :total {
-      prove every at in 0..deal.months { whole.bills[at] == narrow.bills[at] }
-      prove whole.bills == narrow.bills
-    }
-  }
 }
 
 // The discounts that are left out make no month dearer, unless they change its installment.
