@@ -8,7 +8,7 @@
 2. My monthly payments add up to the advertised total, in whole won.
 3. I'm never shown an offer once a discount that it relies on has closed.
 4. The fine print has only approved sentences, and fits its space without being cut.
-5. Stores get only what a reviewer saw and released, and nobody releases their own draft.
+5. Stores get only what a reviewer saw and released, an offer's editions are those of its own draft, and nobody releases their own draft.
 6. If the monthly price in a headline needs a discount that ends, that same edition tells me how long it lasts, or it's withheld. A marketer can't keep that out of the fine print by drafting the offer for fewer months.
 7. Only staff can tell that a draft exists, or see an offer's title.
 

@@ -79,15 +79,36 @@ So a `payment_in_month` headline always says how long its discounts last, whethe
 
 ## What's proved, and what's tested
 **Proved,** for every input:
-- An offer's total is the sum of its monthly payments. Each payment is whole won, and never negative. The device's price after discounts is repaid exactly.
-- A headline's price is what the bills come to, with the discounts that were found for it.
-- If a `payment_in_month` headline's price needs a discount that ends, each of its editions has that discount's name and months among its conditions, however few months the offer has. Its listing has them for every discount that ends. That they're printed is checked on every call.
-- A headline's conditions name the plan and the installments. Of the discounts that went into its price, they give a deadline that's no later than any last day, and the end of each that runs out before the offer does. A customer who does what they ask meets all of those discounts' requirements. If an edition shows the payments, its conditions cover every discount in the offer.
-- The editions that are picked for a store are exactly the released ones in that format whose sentences are still approved, and there are none once any of the offer's discounts has closed.
+
+*Prices*
+- An offer's total is the sum of its monthly payments. Each payment is whole won, and never negative. It's the plan's fee, less that month's discounts, plus that month's installment.
+- The device's price after discounts is repaid exactly, in the smallest equal installments that repay it, with interest on what's still owed.
+- An offer has no price just when its discounts exceed the plan's fee or the device's price, or its installments or a contract outlast it.
+- In every format, a headline's price is what the whole offer's bills come to, which are the bills that its listing shows.
+
+*Conditions*
+- A customer who does what an edition's conditions ask, and gets just the discounts that they qualify for, is billed its price.
+- A headline's conditions name the plan and the installments. Of the discounts that went into its price, they give a deadline that's no later than any last day, and the end of each that runs out before the offer does. If an edition shows the payments, its conditions cover every discount in the offer.
+- If a `payment_in_month` headline's price needs a discount that ends, each of its editions has that discount's name and months among its conditions, however few months the offer has. Its listing has them for every discount that ends.
+- If any month of the offer costs more than a monthly price, each edition has a `price_period`. No month in that period costs more than the price, and no other month more than its highest payment. That payment is exactly the highest bill with the discounts that the edition relies on, and the period is as long as NOTES.md allows.
+- Each placeholder stands for its own name or figure.
+
+*Releases*
+- No route saves a release unless each edition has one of the draft's headlines, the draft's price, conditions and payments, and sentences that are approved at that moment.
 - No route changes a discount's terms, or undoes closing it. None saves a release that's by the draft's author, or changes a draft and leaves it released.
+- The function that releases an offer accepts just when it's someone else's draft, its discounts are open, the fingerprint matches and some edition fits. It then saves every edition that fits.
+- The editions that are picked for a store are exactly the released ones in that format whose sentences are still approved, and there are none once any of the offer's discounts has closed. Each goes into the reply with its own price, payments and whole fine print, and the reply's `last_day` is no later than any discount's.
+- Adding or editing a draft makes no difference to what a store finds by an id, or to how it's refused.
 
-**Checked on every call:** an edition is made only if each condition has an approved sentence that prints its names and figures, and the fine print fits its space. Each change to the data is checked against its author's role.
+**Where the proofs stop.** They're about calls that don't panic, and they trust Stet's store and libraries. They end at the values that a handler is given and returns, so they don't cover signing in, reading the clock, paging or JSON. They describe editions as they're made and released today, and one that an earlier version released isn't checked again.
 
-**Only tested:** how much each discount and the interest come to, which drafts are refused, finding the discounts that a headline relies on, the months and the highest payment of a `price_period`, that the fine print is the shortest and isn't withheld needlessly, the headline's words, that a release is what its reviewer read, the JSON that's sent, and surviving races, crashes and disk faults.
+**Checked on every call:** an edition is made only if each condition has a line, no line is about a condition that doesn't apply, and the fine print fits its space. Each line has to be a sentence that's approved for that format, word for word, with each name and figure in its placeholder's place. Each change to the data is checked against its author's role, and for rewording a sentence, approving over 500 or naming a false author.
+
+**Only tested:**
+- That the search finds fine print which passes those checks, is the shortest, and isn't withheld needlessly, and that a banner leaves out the discounts that it doesn't need.
+- The headline's words, the three spaces, and which requests are refused as malformed.
+- That a preview has every headline in every format, and that the fingerprint changes with the draft or its wording.
+- That the lists and the other routes give away no draft, and that no reply to a store depends on a title.
+- The JSON that's sent, and surviving races, crashes and disk faults.
 
 Whether a sentence's words really mean what it `covers` is for the reviewer to judge.
