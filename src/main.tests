@@ -191,6 +191,15 @@ test "a name or a sentence can't be hidden with blank braille" {
   })
 }
 
+test "a card's name can't print as nothing, or take more room than is counted for it" {
+  name = each("\u{301}", "\u{1d159}", "a" + "\u{1161}".repeat(59))
+  with_server(() => {
+    card = `{"card":{"name":"NAME","monthly_spend":300000}}`.replace("NAME", name)
+    discount = family_discount.replace(`{"family_lines":3}`, card)
+    expect log_in("boss").post("/discounts", discount).status() == 400
+  })
+}
+
 // Releases the offer as it was in this reply.
 fn release(by: TestClient, seen: Reply) -> Reply {
   body = json.object().put("fingerprint", seen.text_at("fingerprint")).finish()
