@@ -30,7 +30,8 @@
 - Where discounts ask for different amounts of one thing, such as two family lines and three, only the strictest is printed.
 - A sentence is used only in its `formats`, and only if everything that it covers applies. Of wordings that are equally short, the earlier approval is preferred.
 - A sentence that covers one kind is repeated for each condition of that kind. One that covers several is used only if the edition has exactly one of each.
-- There can be 500 approved sentences, of up to 500 characters. Names and sentences can't have line breaks or invisible characters.
+- There can be 500 approved sentences, of up to 500 characters.
+- Names and sentences can't have line breaks or invisible characters. An accent has to be on a letter, and a joining Hangul vowel or final consonant has to be in a modern syllable.
 
 **Releasing and coming down**
 - A draft belongs to whoever last saved it, and any marketer may edit it unless it's released.
