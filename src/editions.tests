@@ -1,5 +1,6 @@
 import ./fine_print { Withheld }
 import ./pricing { Device, Plan }
+import ./requirements { Card }
 import ./samples { discount, family_deal }
 
 fn edition(headline: Headline, format: Format) -> Edition {
@@ -46,6 +47,24 @@ test "a banner is withheld if it has no room to say how long a discount lasts" {
   expect assemble(deal, :payment_in_month(1), :banner, library) fails Withheld.too_long(_)
   expect assemble(deal, :payment_in_month(1), :shelf_card, library) succeeds
   expect assemble(deal, :total, :banner, library) succeeds
+}
+
+test "a card is printed once, with its highest spend, however its name was typed" {
+  retyped: Text = each("KB국민카드 ", "kb국민카드", unicode.nfd("KB국민카드"))
+  cards = [
+    Card { name: retyped, monthly_spend: 300_000 },
+    Card { name: "KB국민카드", monthly_spend: 700_000 },
+  ]
+  discounts = cards.map(card => discount("제휴", :won_off_plan(5_000), [:card(card)]))
+  deal = Deal {
+    months: 24,
+    plan: Plan { name: "LTE", monthly_fee: 38_500 },
+    device: none,
+    discounts,
+  }
+
+  expect assemble(deal, :total, :banner, samples.library_of(samples.wording())).fine_print()
+    == "LTE 요금제(월 38,500원) 기준. KB국민카드 월 700,000원 이상 사용 시."
 }
 
 // At its full price this device is paid off in 20 months, at 5 won. With the discount it takes all
