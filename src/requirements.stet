@@ -1,4 +1,5 @@
 // What a customer has to do to get a discount.
+import unicode
 import ./values { Months, Name, Won }
 
 pub type FamilyLines = Int where 2 <= it <= 99
@@ -38,6 +39,15 @@ pub fn strictest(needs: [Requirement]) -> List<Requirement> {
   claim every kept in result { needs.has(kept) }
   claim every i, kept in result {
     every j, other in result { i == j or not kept.includes(other) }
+  }
+
+  // **One spend for each card.** A customer never reads two, of which only the higher is enough.
+  claim every i, kept in result {
+    every j, other in result {
+      if i != j and kept is :card(a) and other is :card(b) {
+        unicode.name_key(a.name) != unicode.name_key(b.name)
+      }
+    }
   }
 
   var kept = List<Requirement>()
