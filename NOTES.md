@@ -28,6 +28,7 @@
 - A banner or a shelf card has only the conditions of the discounts that lower its headline's price, and its highest payment is for a customer who gets no others. A listing shows every payment, so it has the conditions of them all.
 - A `price_period` is all the months around the headline's that cost no more. If the edition leaves out a device discount, it starts after the installments, since that discount could make one of the last few dearer.
 - Where discounts ask for different amounts of one thing, such as two family lines and three, only the strictest is printed.
+- Two names are of one card if they differ only in case, in spaces at either end, or in whether their letters are typed whole or in parts. "신한 카드" and "신한카드" are two cards.
 - A sentence is used only in its `formats`, and only if everything that it covers applies. Of wordings that are equally short, the earlier approval is preferred.
 - A sentence that covers one kind is repeated for each condition of that kind. One that covers several is used only if the edition has exactly one of each.
 - There can be 500 approved sentences, of up to 500 characters.

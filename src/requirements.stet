@@ -21,12 +21,36 @@ pub fn Requirement.includes(self, other: Requirement) -> Bool {
     if result and meets(customer, self) { meets(customer, other) }
   }
 
-  match (self, other) {
-    (:family_lines(a), :family_lines(b)) => a >= b
-    (:contract_months(a), :contract_months(b)) => a >= b
-    (:card(a), :card(b)) => a.name == b.name and a.monthly_spend >= b.monthly_spend
-    else => self == other
+  @demand().includes(other.demand())
+}
+
+// What a requirement is about, and how much of it is needed.
+data Demand { subject: Subject, minimum: Int = 0 }
+
+type Subject =
+  | family_lines
+  | contract_months
+  | card(key: Text)
+  | autopay
+  | number_transfer
+  | trade_in
+
+fn Requirement.demand(self) -> Demand {
+  match self {
+    :family_lines(lines) => Demand { subject: :family_lines, minimum: lines }
+    :contract_months(months) => Demand { subject: :contract_months, minimum: months }
+    :card(card) => Demand {
+      subject: :card(unicode.name_key(card.name)),
+      minimum: card.monthly_spend,
+    }
+    :autopay => Demand { subject: :autopay }
+    :number_transfer => Demand { subject: :number_transfer }
+    :trade_in => Demand { subject: :trade_in }
   }
+}
+
+fn Demand.includes(self, other: Demand) -> Bool {
+  @subject == other.subject and @minimum >= other.minimum
 }
 
 // Leaves out each requirement that another includes. Fine print that asked for both two family
@@ -50,21 +74,32 @@ pub fn strictest(needs: [Requirement]) -> List<Requirement> {
     }
   }
 
-  var kept = List<Requirement>()
-  for need in needs {
-    if kept.any(it => it.includes(need)) { continue }
-    kept.retain(it => not need.includes(it))
-    kept.push(need)
+  // A name's key is too slow to work out for every pair of cards.
+  var kept = List<(Demand, Requirement)>()
+  for at, need in needs {
+    invariant every it in kept { it.0 == it.1.demand() and needs.has(it.1) }
+    invariant every done in needs[..at] {
+      done.demand() returns _ and any it in kept { it.0.includes(done.demand()) }
+    }
+
+    invariant every i, it in kept {
+      every j, other in kept { i == j or it.0.subject != other.0.subject }
+    }
+
+    demand = need.demand()
+    if kept.any(((other, _)) => other.includes(demand)) { continue }
+    kept.retain(((other, _)) => not demand.includes(other))
+    kept.push((demand, need))
   }
 
-  kept
+  kept.map(((_, need)) => need)
 }
 
 // What the requirements mean, for the claims.
 pub spec data Customer {
   family_lines: Int,
   contract_months: Int,
-  monthly_spend: Map<Text, Int>,
+  monthly_spend: Map<Text, Int>,  // by the key of the card's name
   has_autopay: Bool,
   transfers_number: Bool,
   trades_in: Bool,
@@ -74,7 +109,8 @@ pub spec fn meets(customer: Customer, need: Requirement) -> Bool {
   match need {
     :family_lines(lines) => customer.family_lines >= lines
     :contract_months(months) => customer.contract_months >= months
-    :card(card) => customer.monthly_spend.get(card.name) is some(won) and won >= card.monthly_spend
+    :card(card) => customer.monthly_spend.get(unicode.name_key(card.name)) is some(won)
+      and won >= card.monthly_spend
     :autopay => customer.has_autopay
     :number_transfer => customer.transfers_number
     :trade_in => customer.trades_in
