@@ -84,7 +84,7 @@ So a `payment_in_month` headline always says how long its discounts last, whethe
 - An offer's total is the sum of its monthly payments. Each payment is whole won, and never negative. It's the plan's fee, less that month's discounts, plus that month's installment.
 - The device's price after discounts is repaid exactly, in the smallest equal installments that repay it, with interest on what's still owed.
 - An offer has no price just when its discounts exceed the plan's fee or the device's price, or its installments or a contract outlast it.
-- In every format, a headline's price is what the whole offer's bills come to, which are the bills that its listing shows.
+- In every format, a headline's price is what the whole offer's bills come to, which are the bills that its listing shows. The headline's words end with that price.
 
 *Conditions*
 - A customer who does what an edition's conditions ask, and gets just the discounts that they qualify for, is billed its price.
@@ -94,6 +94,7 @@ So a `payment_in_month` headline always says how long its discounts last, whethe
 - Each placeholder stands for its own name or figure.
 
 *Releases*
+- A draft's preview has every headline in every format, as an edition or as withheld.
 - No route saves a release unless each edition has one of the draft's headlines, the draft's price, conditions and payments, and sentences that are approved at that moment.
 - No route changes a discount's terms, or undoes closing it. None saves a release that's by the draft's author, or changes a draft and leaves it released.
 - The function that releases an offer accepts just when it's someone else's draft, its discounts are open, the fingerprint matches and some edition fits. It then saves every edition that fits.
@@ -106,8 +107,8 @@ So a `payment_in_month` headline always says how long its discounts last, whethe
 
 **Only tested:**
 - That the search finds fine print which passes those checks, is the shortest, and isn't withheld needlessly, and that a banner leaves out the discounts that it doesn't need.
-- The headline's words, the three spaces, and which requests are refused as malformed.
-- That a preview has every headline in every format, and that the fingerprint changes with the draft or its wording.
+- The rest of a headline's words, the three spaces, and which requests are refused as malformed.
+- That the fingerprint changes with the draft or its wording.
 - That the lists and the other routes give away no draft, and that no reply to a store depends on a title.
 - The JSON that's sent, and surviving races, crashes and disk faults.
 

@@ -60,6 +60,9 @@ pub fn quote(deal: Deal, headline: Headline, earliest: Int = 1) -> Quote {
   // **The advertised price is what's billed.**
   claim if succeeds { is_billed(result.price, headline, pricing.schedule(deal)) }
 
+  // A customer reads the words, so they end with that price.
+  claim if succeeds { result.text.ends_with(" {result.price.with_commas()}원") }
+
   // **No rise goes unannounced.** A monthly price has a period if any month costs more. Its months
   // are all those around the headline's that don't, and its highest payment is the highest bill.
   claim if succeeds and headline is :payment_in_month(_) {

@@ -114,6 +114,15 @@ pub fn Draft.preview(self, catalog: Catalog, library: Library) -> Preview {
       }
   }
 
+  // No edition is left out without the reviewer's seeing why.
+  claim if succeeds {
+    every headline in @headlines {
+      every format in Format.all {
+        any it in result.editions { it.headline == headline and it.format == format }
+      }
+    }
+  }
+
   deal = @deal(catalog)
   var candidates = List<Candidate>()
   for headline in @headlines {
@@ -127,7 +136,7 @@ pub fn Draft.preview(self, catalog: Catalog, library: Library) -> Preview {
 
 fn candidate_for(deal: Deal, headline: Headline, format: Format, library: Library) -> Candidate {
   claim if succeeds {
-    result.headline == headline and is_faithful(result, deal, library)
+    result.headline == headline and result.format == format and is_faithful(result, deal, library)
   }
 
   outcome = Outcome.fits(editions.assemble(deal, headline, format, library)) catch Withheld(why) {
