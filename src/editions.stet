@@ -54,6 +54,8 @@ pub fn quote_for(deal: Deal, headline: Headline, format: Format) -> Quote {
   quoted = basis(deal, headline, format)
   earliest = earliest_month(quoted, deal)
   quote = headlines.quote(quoted, headline, earliest)
+
+  // What's true with the quoted discounts is true with all of them.
   proof headlines.same_price(quoted, deal, headline, quote.price)
   proof headlines.same_warning(quoted, deal, headline, earliest)
   quote

@@ -45,6 +45,7 @@ fn repay(debt: Won, months: Months, rate: AnnualPercent, amount: Int) -> List<In
 
   var paid = List<Installment>(), owed = debt
   for _ in 1..months {
+    // The debt never grows, so `amount` always covers the interest.
     invariant owed <= debt and owed == owed_after(paid.size, debt, rate, amount)
 
     interest = monthly_interest(owed, rate)
