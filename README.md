@@ -90,13 +90,14 @@ So a `payment_in_month` headline always says how long its discounts last, whethe
 - A customer who does what an edition's conditions ask, and gets just the discounts that they qualify for, is billed its price.
 - A headline's conditions name the plan and the installments. Of the discounts that went into its price, they give a deadline that's no later than any last day, and the end of each that runs out before the offer does. If an edition shows the payments, its conditions cover every discount in the offer.
 - If a `payment_in_month` headline's price needs a discount that ends, each of its editions has that discount's name and months among its conditions, however few months the offer has. Its listing has them for every discount that ends.
-- If any month of the offer costs more than a monthly price, each edition has a `price_period`. No month in that period costs more than the price, and no other month more than its highest payment. That payment is exactly the highest bill with the discounts that the edition relies on, and the period is as long as NOTES.md allows.
+- If any month of the offer costs more than a monthly price, each edition has a `price_period`. No month in that period costs more than the price, and no other month of the offer more than its highest payment. A bill after the offer's months may be higher. That payment is exactly the highest bill with the discounts that the edition relies on, and the period is as long as NOTES.md allows.
+- Of the spends that a headline's discounts ask on one card, just the highest is picked.
 - Each placeholder stands for its own name or figure.
 
 *Releases*
 - A draft's preview has every headline in every format, as an edition or as withheld.
 - No route saves a release unless each edition has one of the draft's headlines, the draft's price, conditions and payments, and sentences that are approved at that moment.
-- No route changes a discount's terms, or undoes closing it. None saves a release that's by the draft's author, or changes a draft and leaves it released.
+- No route changes a discount's terms, or undoes closing it. None saves a release that's by whoever last saved the draft, or changes a draft and leaves it released.
 - The function that releases an offer accepts just when it's someone else's draft, its discounts are open, the fingerprint matches and some edition fits. It then saves every edition that fits.
 - The editions that are picked for a store are exactly the released ones in that format whose sentences are still approved, and there are none once any of the offer's discounts has closed. Each goes into the reply with its own price, payments and whole fine print, and the reply's `last_day` is no later than any discount's.
 - Adding or editing a draft makes no difference to what a store finds by an id, or to how it's refused.
@@ -109,6 +110,7 @@ So a `payment_in_month` headline always says how long its discounts last, whethe
 - That the search finds fine print which passes those checks, is the shortest, and isn't withheld needlessly, and that a banner leaves out the discounts that it doesn't need.
 - The rest of a headline's words, the three spaces, and which requests are refused as malformed.
 - That the fingerprint changes with the draft or its wording.
+- That the routes which close a discount, withdraw a sentence or take an offer down do so.
 - That the lists and the other routes give away no draft, and that no reply to a store depends on a title.
 - The JSON that's sent, and surviving races, crashes and disk faults.
 
