@@ -24,18 +24,24 @@ test "no installment is more than the first" (debt: Won, months: Months, rate: A
   expect all.all(amount => amount <= all[0])
 }
 
+// The formula is written as a sum, since its closed form loses digits at a low rate.
+fn won_from_annuity(debt: Won, months: Months, rate: AnnualPercent) -> F64 {
+  growth = 1.0 + F64(rate.units) / 120_000.0
+  var present_value = 0.0
+  for _ in 0..months { present_value = (present_value + 1.0) / growth }
+  (F64(amounts(debt, months, rate)[0]) - F64(debt) / present_value).abs()
+}
+
 // Rounding the interest down saves under a won a month, and rounding the amount up adds under one.
 test "the amount is within a won of the annuity formula's" (
   debt: Won,
   months: Months,
   rate: AnnualPercent,
 ) {
-  monthly = F64(rate.units) / 120_000.0
-  exact = if rate == 0 {
-    F64(debt) / F64(months)
-  } else {
-    F64(debt) * monthly / (1.0 - (1.0 + monthly).pow(-F64(months)))
-  }
+  expect won_from_annuity(debt, months, rate) <= 1.0
+}
 
-  expect (F64(amounts(debt, months, rate)[0]) - exact).abs() <= 1.0
+test "interest of 624.999925 won is rounded down" {
+  expect split(24_999_997, 1, 0.03) == [Installment { principal: 24_999_997, interest: 624 }]
+  expect won_from_annuity(24_999_997, 1, 0.03) <= 1.0
 }
