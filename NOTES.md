@@ -4,10 +4,8 @@
 - **Should the listing of a `total` or a `device_price` give every discount's months too?** It shows each month's payment, but says nothing of a discount that ends with the offer or after it. The owner asked that those editions stay as they are, so rule 6 covers only `payment_in_month` headlines.
 - **Should a highest payment look past the offer's months?** The owner asked that it doesn't, but a short draft then understates it. Take a 75,000-won plan with 1,000 off for three months and 50,000 off for six. Drafted for six months, it says "그 외 최대 월 25,000원", and the seventh bill is 75,000. The alternative is to count the bills after the offer too.
 - **Should a reviewer be able to release what they wrote, once someone else has saved it?** They can, even if that save changed nothing. The alternative is to refuse everyone who has ever saved the draft, which could leave a small team with nobody to release it.
-- **Should editions that wouldn't be released today come down, or be flagged?** They stay up, even with a missing `discount_period` or a `price_period` that's too long, and staff just see `released` beside today's wording. Likewise, a discount, draft or sentence that was saved with invisible characters can still go into a release. The alternative is to withhold all of those.
-- **Should passing a last day be final?** If the server's clock is set back over midnight, the offer is up again until midnight comes round. Saving the closing would stop that, but then a clock that jumped ahead would close discounts for good.
+- **Should editions that wouldn't be released today come down, or be flagged?** They stay up, even with a missing `discount_period` or a `price_period` that's too long, and staff just see `released` beside today's wording.
 - **Should a release that's sent again put back an offer that was taken down?** It does, since the fingerprint is the same, unless it repeats its `idempotency-key`. The alternative is 409 until the reviewer reads the offer again.
-- **Should an admin be able to lower another admin's role?** That gets 403, so an admin who leaves can go on releasing offers. The alternative lets any one admin lock out the rest.
 - **Do stores print ※, ★ and Ⅱ as wide as Hangul?** Korean fonts often do. Such characters are counted as one column, so fine print that has them could overflow. Counting two would withhold more editions.
 
 ## Rules that must always hold
@@ -40,6 +38,7 @@
 - A sentence that covers one kind is repeated for each condition of that kind. One that covers several is used only if the edition has exactly one of each.
 - There can be 500 approved sentences, of up to 500 characters.
 - Names and sentences can't have line breaks or invisible characters. An accent has to be on a letter, and a joining Hangul vowel or final consonant has to be in a modern syllable.
+- A discount, draft or sentence that was already saved with invisible characters is left as it is, and can go into a release.
 
 **Releasing and coming down**
 - A draft belongs to whoever last saved it, and any marketer may edit it unless it's released.
@@ -48,4 +47,8 @@
 - Stores don't sign in. A released edition is an advertisement, so anyone may fetch it.
 - Withdrawing a sentence takes down just the editions that use it.
 - When any of an offer's discounts closes, all of its editions come down, even those whose headline didn't need that discount.
-- A discount can't be edited, and closing it by hand is final. A last day is compared with the server's clock at each fetch.
+- A discount can't be edited, and closing it by hand is final.
+- A last day is compared with the server's clock at each fetch, and passing it isn't saved. So if the clock is set back over midnight, the offer is up again.
+
+**Roles**
+- An admin's role can't be lowered, even by another admin.

@@ -41,7 +41,7 @@ curl -s 127.0.0.1:8080/published/banner
 The banner reads "갤럭시 S27 월 109,276원", with the fine print "5G 스탠다드(월 75,000원), 24개월 할부(연 5.9%) 기준. 가족 3회선 결합 시."
 
 ## Routes
-Each role includes the ones above it in this table. Someone who has just joined has the role `no_access`.
+Each role includes the ones above it in this table. Someone who has just joined has the role `no_access`. **An admin's role can't be lowered,** even by another admin, so an admin who leaves can go on releasing offers.
 
 | Who | Route | What it does |
 |-|-|-|

@@ -89,6 +89,16 @@ test "someone who joins can do nothing, except while an admin gives them a role"
   })
 }
 
+test "an admin's role can't be lowered" {
+  with_server(() => {
+    (boss, joined) = (log_in("boss"), join("ada"))
+    (ada, id) = (as_user("ada").with_login(joined), joined.text_at("id"))
+    expect set_role(boss, id, "admin").status() == 204
+    expect set_role(boss, id, "reviewer").status() == 403
+    expect set_role(ada, id, "reviewer").status() == 403
+  })
+}
+
 test "a closed discount stays closed, even after a power failure" {
   with_server(() => {
     boss = log_in("boss")
@@ -351,6 +361,10 @@ test "an offer comes down at midnight in Korea, after a discount's last day" {
     expect formats_of(id).size == 3
     move_clock(2m)
     expect formats_of(id) == []
+
+    // Passing a last day isn't saved.
+    move_clock(-2m)
+    expect formats_of(id).size == 3
   })
 }
 
