@@ -450,6 +450,62 @@ test "a monthly price is withheld if no sentence can say how long its discount l
   })
 }
 
+const half_year_discount = """
+  \{"name":"반년","benefit":\{"won_off_plan":50000},"requires":[],"months":6}
+  """
+
+const brief_discount = """
+  \{"name":"웰컴","benefit":\{"won_off_plan":1000},"requires":[],"months":3}
+  """
+
+const terms_5g = "5G 요금제(월 75,000원) 기준."
+const both_periods = "웰컴 할인은 3개월간. 반년 할인은 6개월간."
+
+fn Office.add_discount(self, discount: Str) -> Text {
+  @mina.post("/discounts", discount).text_at("id")
+}
+
+// A draft of a 75,000-won plan, with no device.
+fn draft_5g(
+  discount_ids: List<Text>,
+  months: Int = 6,
+  headline: Str = `{"payment_in_month":1}`,
+) -> Text {
+  `{"title":"봄","plan":{"name":"5G","monthly_fee":75000},`
+    + "\"months\":{months},\"discounts\":{json.encode(discount_ids)},\"headlines\":[{headline}]}"
+}
+
+test "a highest payment counts the bills after the offer's months" {
+  months = each(6, 4)
+  with_server(() => {
+    office = open_office(half_year_discount)
+    var ids: List<Text> = [office.add_discount(brief_discount), office.discount_id]
+    office.expect_published(
+      office.mina.post("/offers", draft_5g(ids, months)),
+      "5G 월 24,000원",
+      "{terms_5g} {both_periods} 1~3개월차 기준, 그 외 최대 월 75,000원.",
+    )
+
+    ids.push(office.add_discount(`{"name":"평생","benefit":{"won_off_plan":5000},"requires":[]}`))
+    office.expect_published(
+      office.mina.post("/offers", draft_5g(ids, months)),
+      "5G 월 19,000원",
+      "{terms_5g} {both_periods} 1~3개월차 기준, 그 외 최대 월 70,000원.",
+    )
+  })
+}
+
+test "a price that only rises after the offer's months needs no highest payment" {
+  with_server(() => {
+    office = open_office(half_year_discount)
+    office.expect_published(
+      office.mina.post("/offers", draft_5g([office.discount_id])),
+      "5G 월 25,000원",
+      "{terms_5g} 반년 할인은 6개월간.",
+    )
+  })
+}
+
 // There are two offers. The first has a discount with no last day, and the second also has one that
 // closes tonight, which its banner's price doesn't need.
 type Which = Int where 0 <= it <= 1
