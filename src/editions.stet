@@ -84,6 +84,16 @@ pub proof fn price_is_within_reach(
   }
 }
 
+// **The highest payment is the highest.** That same customer never gets a bill for more than the
+// edition states, during the offer or after it.
+pub proof fn no_bill_is_higher(deal: Deal, headline: Headline, format: Format, customer: Customer) {
+  claim if quote_for(deal, headline, format) returns quote
+      and headlines.follows(customer, quote.conditions)
+      and pricing.schedule(headlines.earned_by(customer, deal)) returns theirs {
+    headlines.caps_every_bill(quote.conditions, headlines.earned_by(customer, deal), theirs)
+  }
+}
+
 fn basis(deal: Deal, headline: Headline, format: Format) -> Deal {
   if format is :listing { deal } else { headlines.relied_on(deal, headline) }
 }

@@ -87,10 +87,7 @@ type Few = Int where 1 <= it <= 4
 data Promotion { is_percent: Bool, months: Few? }
 type Promotions = List<Promotion> where it.size <= 4
 
-test "the fine print gives the months of just the discounts whose end matters to its headline" (
-  promotions: Promotions,
-  offer_months: Few,
-) {
+fn promoted_deal(promotions: Promotions, months: Few, has_device: Bool) -> Deal {
   discounts = List.filled_by(
     promotions.size,
     at => discount(
@@ -102,7 +99,14 @@ test "the fine print gives the months of just the discounts whose end matters to
 
   plan = Plan { name: "LTE", monthly_fee: 38_500 }
   device = Device { name: "S27", price: 50_000, installments: 1, annual_percent: 0 }
-  deal = Deal { months: offer_months, plan, device, discounts }
+  Deal { months, plan, device: if has_device { some(device) } else { none }, discounts }
+}
+
+test "the fine print gives the months of just the discounts whose end matters to its headline" (
+  promotions: Promotions,
+  offer_months: Few,
+) {
+  deal = promoted_deal(promotions, offer_months, has_device: true)
   library = samples.library_of(samples.wording())
   monthly = List.filled_by(offer_months, at => Headline.payment_in_month(at + 1))
   for headline in monthly + [Headline.total, :device_price] {
@@ -112,7 +116,7 @@ test "the fine print gives the months of just the discounts whose end matters to
         continue
       }
 
-      for it in discounts {
+      for it in deal.discounts {
         matters = it.months is some(months) and match headline {
           :payment_in_month(month) => format is :listing or month <= months
           :total => months < offer_months
@@ -124,6 +128,26 @@ test "the fine print gives the months of just the discounts whose end matters to
           expect printed.contains("{it.name} 할인은 {months}개월간.")
         }
       }
+    }
+  }
+}
+
+test "a highest payment is the highest bill of a customer who stays on" (
+  promotions: Promotions,
+  offer_months: Few,
+  has_device: Bool,
+) {
+  deal = promoted_deal(promotions, offer_months, has_device)
+  for month in 1..=offer_months {
+    for format in Format.all {
+      counted = deal.discounts.filter(it => format is :listing or month <= (it.months else month))
+      bills = pricing.schedule(Deal { ..deal, months: 12, discounts: counted }).bills
+      payments = bills.map(bill => bill.payment)
+      rises = payments[..offer_months].any(it => it > payments[month - 1])
+
+      stated = quote_for(deal, :payment_in_month(month), format).conditions
+        .filter_map(it => if it is :price_period(_, _, highest) { some(highest) } else { none })
+      expect stated.first() == if rises { payments.max() } else { none }
     }
   }
 }

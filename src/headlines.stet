@@ -196,6 +196,18 @@ pub spec fn keeps_to_periods(conditions: [Condition], price: Int, schedule: Sche
   }
 }
 
+// No bill is more than a stated highest payment, in the deal's months or in any month after them.
+pub spec fn caps_every_bill(conditions: [Condition], deal: Deal, schedule: Schedule) -> Bool {
+  every it in conditions {
+    if it is :price_period(_, _, highest) {
+      (every bill in schedule.bills { bill.payment <= highest })
+        and every month: Int {
+          if month > deal.months { pricing.later_payment(deal, month) <= highest }
+        }
+    }
+  }
+}
+
 // The period is every month around `month` that costs no more, back to `earliest` at most, and
 // `highest` is the highest bill.
 spec fn is_true_period(

@@ -122,6 +122,11 @@ pub spec fn off_bill(deal: Deal, month: Int) -> Int {
   })
 }
 
+// The payment in a month after the deal's own, by when the installments are over.
+pub spec fn later_payment(deal: Deal, month: Int) -> Int {
+  deal.plan.monthly_fee - off_bill(deal, month)
+}
+
 // What's left of the device's price after all of the deal's discounts.
 pub spec fn owed(deal: Deal) -> Int {
   (deal.device?.price else 0)
