@@ -2,7 +2,6 @@
 
 ## Open questions
 - **Should the listing of a `total` or a `device_price` give every discount's months too?** It shows each month's payment, but says nothing of a discount that ends with the offer or after it. The owner asked that those editions stay as they are, so rule 6 covers only `payment_in_month` headlines.
-- **Should a highest payment look past the offer's months?** The owner asked that it doesn't, but a short draft then understates it. Take a 75,000-won plan with 1,000 off for three months and 50,000 off for six. Drafted for six months, it says "그 외 최대 월 25,000원", and the seventh bill is 75,000. The alternative is to count the bills after the offer too.
 - **Should a reviewer be able to release what they wrote, once someone else has saved it?** They can, even if that save changed nothing. The alternative is to refuse everyone who has ever saved the draft, which could leave a small team with nobody to release it.
 - **Should editions that wouldn't be released today come down, or be flagged?** They stay up, even with a missing `discount_period` or a `price_period` that's too long, and staff just see `released` beside today's wording.
 - **Should a release that's sent again put back an offer that was taken down?** It does, since the fingerprint is the same, unless it repeats its `idempotency-key`. The alternative is 409 until the reviewer reads the offer again.
@@ -16,6 +15,7 @@
 5. Stores get only what a reviewer saw and released, an offer's editions are those of its own draft, and nobody releases their own draft.
 6. If the monthly price in a headline needs a discount that ends, that same edition tells me how long it lasts, or it's withheld. A marketer can't keep that out of the fine print by drafting the offer for fewer months.
 7. Only staff can tell that a draft exists, or see an offer's title.
+8. If I meet an edition's conditions, none of my bills is more than the highest payment that it states, during the offer or after it.
 
 ## Other rules
 **Prices**

@@ -92,6 +92,14 @@ pub proof fn no_bill_is_higher(deal: Deal, headline: Headline, format: Format, c
       and pricing.schedule(headlines.earned_by(customer, deal)) returns theirs {
     headlines.caps_every_bill(quote.conditions, headlines.earned_by(customer, deal), theirs)
   }
+
+  if quote_for(deal, headline, format) returns quote
+      and headlines.follows(customer, quote.conditions) {
+    quoted = basis(deal, headline, format)
+    earned = headlines.earned_by(customer, deal)
+    if format is not :listing { headlines.earns_enough(deal, headline, customer) }
+    headlines.same_cap(quoted, earned, headline, quote.conditions)
+  }
 }
 
 fn basis(deal: Deal, headline: Headline, format: Format) -> Deal {

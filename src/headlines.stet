@@ -64,7 +64,8 @@ pub fn quote(deal: Deal, headline: Headline, earliest: Int = 1) -> Quote {
   claim if succeeds { result.text.ends_with(" {result.price.with_commas()}원") }
 
   // **No rise goes unannounced.** A monthly price has a period if any month costs more. Its months
-  // are all those around the headline's that don't, and its highest payment is the highest bill.
+  // are all those around the headline's that don't, and its highest payment is the highest bill,
+  // during the deal or after it.
   claim if succeeds and headline is :payment_in_month(_) {
     warns_of_rises(result.conditions, result.price, pricing.schedule(deal))
   }
@@ -73,7 +74,7 @@ pub fn quote(deal: Deal, headline: Headline, earliest: Int = 1) -> Quote {
     every it in result.conditions {
       if it is :price_period(first, last, highest) {
         headline is :payment_in_month(month)
-          and is_true_period(first, last, highest, month, earliest, pricing.schedule(deal))
+          and is_true_period(first, last, highest, month, earliest, deal, pricing.schedule(deal))
       }
     }
   }
@@ -91,7 +92,7 @@ pub fn quote(deal: Deal, headline: Headline, earliest: Int = 1) -> Quote {
   match headline {
     :payment_in_month(month) => {
       bill = schedule.bills.get(month - 1) else fail BadHeadline.month_is_after_offer
-      if price_period(schedule, month, earliest) is some(period) { conditions.push(period) }
+      if price_period(deal, schedule, month, earliest) is some(period) { conditions.push(period) }
       Quote { text: "{subject} 월 {bill.payment.with_commas()}원", price: bill.payment, conditions }
     }
     :total => {
@@ -143,13 +144,14 @@ fn period_terms(deal: Deal, headline: Headline) -> List<Condition> {
   periods
 }
 
-// If some month costs more than the advertised one, returns the months around it that don't.
-fn price_period(schedule: Schedule, month: Months, earliest: Int) -> Condition? {
+// If some month costs more than the advertised one, returns the months around it that don't. A
+// customer goes on paying after the deal's months, so the highest payment counts those bills too.
+fn price_period(deal: Deal, schedule: Schedule, month: Months, earliest: Int) -> Condition? {
   require month <= schedule.bills.size, earliest >= 1
   claim match result {
     none => every bill in schedule.bills { bill.payment <= schedule.bills[month - 1].payment }
     some(period) => period is :price_period(first, last, highest)
-      and is_true_period(first, last, highest, month, earliest, schedule)
+      and is_true_period(first, last, highest, month, earliest, deal, schedule)
   }
 
   payments = schedule.bills.map(bill => bill.payment)
@@ -159,7 +161,7 @@ fn price_period(schedule: Schedule, month: Months, earliest: Int) -> Condition? 
   var first = month, last = month
   while first > earliest and payments[first - 2] <= price { first -= 1 }
   while last < payments.size and payments[last] <= price { last += 1 }
-  :price_period(first, last, highest)
+  :price_period(first, last, max(highest, deal.lasting_payment()))
 }
 
 pub spec fn is_billed(price: Int, headline: Headline, schedule: Schedule) -> Bool {
@@ -199,23 +201,25 @@ pub spec fn keeps_to_periods(conditions: [Condition], price: Int, schedule: Sche
 // No bill is more than a stated highest payment, in the deal's months or in any month after them.
 pub spec fn caps_every_bill(conditions: [Condition], deal: Deal, schedule: Schedule) -> Bool {
   every it in conditions {
-    if it is :price_period(_, _, highest) {
-      (every bill in schedule.bills { bill.payment <= highest })
-        and every month: Int {
-          if month > deal.months { pricing.later_payment(deal, month) <= highest }
-        }
-    }
+    if it is :price_period(_, _, highest) { is_never_exceeded(highest, deal, schedule) }
+  }
+}
+
+spec fn is_never_exceeded(highest: Int, deal: Deal, schedule: Schedule) -> Bool {
+  (every bill in schedule.bills { bill.payment <= highest }) and every month: Int {
+    if month > deal.months { pricing.later_payment(deal, month) <= highest }
   }
 }
 
 // The period is every month around `month` that costs no more, back to `earliest` at most, and
-// `highest` is the highest bill.
+// `highest` is the highest bill, during the deal or after it.
 spec fn is_true_period(
   first: Int,
   last: Int,
   highest: Int,
   month: Int,
   earliest: Int,
+  deal: Deal,
   schedule: Schedule,
 ) -> Bool {
   bills = schedule.bills
@@ -226,9 +230,11 @@ spec fn is_true_period(
     and (first >= earliest or first == month)
     and (first <= earliest or bills[first - 2].payment > price)
     and (last == bills.size or bills[last].payment > price)
-    and highest > price
-    and (every bill in bills { bill.payment <= highest })
-    and any bill in bills { bill.payment == highest }
+    and (any bill in bills { bill.payment > price })
+    and is_never_exceeded(highest, deal, schedule)
+    and ((any bill in bills { bill.payment == highest }) or any later: Int {
+      later > deal.months and pricing.later_payment(deal, later) == highest
+    })
 }
 
 // Whether `basis` is the deal with only some of its discounts, which take off as much as all of
@@ -237,7 +243,7 @@ pub spec fn is_enough(basis: Deal, deal: Deal, headline: Headline) -> Bool {
   basis.months == deal.months
     and basis.plan == deal.plan
     and basis.device == deal.device
-    and (every at in 0..deal.months { off_bill(basis, at + 1) <= off_bill(deal, at + 1) })
+    and (every month: Int { off_bill(basis, month) <= off_bill(deal, month) })
     and owed(basis) >= owed(deal)
     and match headline {
       :payment_in_month(month) => off_bill(basis, month) == off_bill(deal, month)

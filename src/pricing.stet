@@ -158,6 +158,15 @@ pub fn Deal.device_price(self) -> Int {
   (@device?.price else 0) - @discounts.sum(it => off_device(it))
 }
 
+// What each month costs once the device is paid off, and every discount that ends has ended.
+pub fn Deal.lasting_payment(self) -> Int {
+  claim every month: Int { later_payment(self, month) <= result }
+  claim result == later_payment(self, 121)  // No deal or discount has that many months.
+
+  @plan.monthly_fee
+    - @discounts.sum(it => if it.months is none { off_plan(it, @plan, 1) } else { 0 })
+}
+
 // The last day on which a customer can sign up for all of its discounts.
 pub fn Deal.last_day(self) -> time.Date? { @discounts.filter_map(it => it.last_day).min() }
 

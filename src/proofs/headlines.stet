@@ -62,6 +62,27 @@ pub proof fn same_warning(basis: Deal, deal: Deal, headline: Headline, earliest:
   }
 }
 
+// A highest payment holds with all of the discounts too, wherever its period is.
+pub proof fn same_cap(basis: Deal, deal: Deal, headline: Headline, conditions: [Condition]) {
+  require is_enough(basis, deal, headline)
+  claim if headline is :payment_in_month(_)
+      and pricing.schedule(basis) returns narrow
+      and pricing.schedule(deal) returns whole
+      and caps_every_bill(conditions, basis, narrow) {
+    caps_every_bill(conditions, deal, whole)
+  }
+
+  if headline is :payment_in_month(month)
+      and pricing.schedule(basis) returns narrow
+      and pricing.schedule(deal) returns whole {
+    prove every at in 0..deal.months {
+      whole.bills[at].payment <= max(narrow.bills[0].payment, narrow.bills[at].payment)
+    } by {
+      no_month_is_dearer(basis, deal, month, at)
+    }
+  }
+}
+
 // For a customer who has earned the discounts that a headline relies on, it relies on the same
 // ones.
 pub proof fn earns_enough(deal: Deal, headline: Headline, customer: Customer) {
