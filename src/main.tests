@@ -4,7 +4,9 @@ import json
 import tasks
 import server/access_test { Customer }
 import server/request_search
-import server/scenarios { Reply, TestClient, anonymous, as_user, move_clock, power_loss, start }
+import server/scenarios {
+  Reply, TestClient, anonymous, as_user, move_clock, power_loss, start, write_file,
+}
 import server/two_worlds
 import ./samples
 
@@ -503,6 +505,94 @@ test "a price that only rises after the offer's months needs no highest payment"
       "5G 월 25,000원",
       "{terms_5g} 반년 할인은 6개월간.",
     )
+  })
+}
+
+// Expects a release of the offer as it was in this reply to be refused, and the offer to stay down.
+fn Office.expect_stale(self, seen: Reply) {
+  refused = release(@ro, seen)
+  expect refused.status() == 409 and refused.text_at("error") == "changed"
+  expect formats_of(seen.text_at("id")) == []
+}
+
+test "after a takedown, an offer stays down until a reviewer reads it again" {
+  with_server(() => {
+    office = open_office(half_year_discount)
+    (mina, ro, draft) = (office.mina, office.ro, draft_5g([office.discount_id]))
+    first = mina.post("/offers", draft)
+    path = "/offers/{first.text_at("id")}"
+    expect release(ro, first).status() == 200 and release(ro, first).status() == 200
+
+    expect mina.delete("{path}/release").status() == 204
+    office.expect_stale(first)
+    expect mina.put(path, draft).status() == 200
+    office.expect_stale(first)
+    power_loss()
+    start([])
+    office.expect_stale(first)
+
+    second = ro.get(path)
+    expect release(ro, second).status() == 200
+    expect mina.delete("{path}/release").status() == 204
+    office.expect_stale(first)
+    office.expect_stale(second)
+  })
+}
+
+test "a takedown of an offer that has no release changes nothing" {
+  with_server(() => {
+    office = open_office()
+    drafted = office.mina.post("/offers", office.draft())
+    path = "/offers/{drafted.text_at("id")}"
+    expect office.mina.delete("{path}/release").status() == 204
+    expect office.mina.get(path).body == drafted.body
+    expect release(office.ro, drafted).status() == 200
+    expect office.mina.delete("/offers/unknown/release").status() == 404
+  })
+}
+
+// The build at commit 175cd58 wrote this data. Mina drafted these three offers, and the boss
+// released them. Mina then took the last one down.
+const old_data = embed "../test/old-data/"
+const old_understated = "066484e2354ec8519aea291117f77053"
+const old_still_up = "066484e2355e68d595937d316639eff2"
+const old_taken_down = "066484e2356a20daa4daab235c94112e"
+
+// A scene can't check a password that was hashed outside it, so this adds an admin, Ada.
+fn with_old_data(scene: fn()) {
+  variables = ["DATA=data", "ADMIN_NAME=ada", "ADMIN_PASSWORD=ada password"]
+  scenarios.run(main, autostart: false, settings: variables, () => {
+    for (name, bytes) in old_data { write_file("data/{name}", bytes) }
+    start([])
+    scene()
+  })
+}
+
+test "stores get what an earlier build released, as it was worded" {
+  with_old_data(() => {
+    for format in ["banner", "shelf_card", "listing"] {
+      expect anonymous()
+          .get("/published/{format}/{old_understated}")
+          .text_at("editions.0.fine_print")
+        == "{terms_5g} {both_periods} 1~3개월차 기준, 그 외 최대 월 25,000원."
+    }
+  })
+}
+
+test "a release from before an upgrade can be repeated, but doesn't undo a takedown" {
+  with_old_data(() => {
+    ada = log_in("ada")
+    up = `{"fingerprint":"65e089d70d20cb1d9a2b801c7903d4bdabb8316690c4ea991eb4023abb68b17f"}`
+    down = `{"fingerprint":"5c4ef0fef8a18e1d22df126494cbe3e23fc2097664186535b195307983c85d3b"}`
+    expect ada.post("/offers/{old_still_up}/release", up).status() == 200
+
+    refused = ada.post("/offers/{old_taken_down}/release", down)
+    expect refused.status() == 409 and refused.text_at("error") == "changed"
+    expect formats_of(old_taken_down) == []
+    expect release(ada, ada.get("/offers/{old_taken_down}")).status() == 200
+
+    expect ada.delete("/offers/{old_still_up}/release").status() == 204
+    expect ada.post("/offers/{old_still_up}/release", up).text_at("error") == "changed"
   })
 }
 
