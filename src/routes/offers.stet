@@ -124,9 +124,13 @@ fn save_release(edit state: State, tx: Tx, id: Str, fingerprint: Str) -> OfferVi
 fn withdraw(by: Marketer, request: Request, id: Str) -> Response {
   database.write(request, by.caller, (state, tx) => {
     tx.allow_when_full()
-    if not state.offers.update(id, offer => { offer.release = none }) { fail error.not_found() }
+    take_down(edit state, id)
     http.empty(204)
   })
+}
+
+fn take_down(edit state: State, id: Str) {
+  if not state.offers.update(id, offer => { offer.release = none }) { fail error.not_found() }
 }
 
 // A draft that can't be priced gets 422, so it's never saved.
