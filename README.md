@@ -57,6 +57,8 @@ Each role includes the ones above it in this table. Someone who has just joined 
 
 A list has `items`, and `next` if there are more, which you pass as `?from=`. It takes a `limit` of up to 200. An error has a code in `error`, and a `message`.
 
+**After a takedown,** every fingerprint that was read before it gets 409 `changed`, so a reviewer has to read the offer again. A release can be repeated while the offer is up. Taking down an offer that has no release changes nothing.
+
 **A discount's** `benefit` is `{"won_off_plan": 10000}`, `{"percent_off_plan": 25}` or `{"won_off_device": 300000}`. It `requires` any of `{"family_lines": 3}`, `{"contract_months": 24}`, `{"card": {"name": "신한카드", "monthly_spend": 300000}}`, `"autopay"`, `"number_transfer"` and `"trade_in"`. With `"months": 6`, a plan discount is only on the first six bills. With `"last_day": "2027-03-31"`, a discount closes at the end of that day in Korea.
 
 **A headline** is `{"payment_in_month": 1}`, `"total"` or `"device_price"`. The service writes its words and its price.
@@ -101,6 +103,7 @@ A `highest_payment` also counts every bill after the offer's months, when the in
 - A draft's preview has every headline in every format, as an edition or as withheld.
 - No route saves a release unless each edition has one of the draft's headlines, the draft's price, conditions and payments, and sentences that are approved at that moment.
 - No route changes a discount's terms, or undoes closing it. None saves a release that's by whoever last saved the draft, or changes a draft and leaves it released.
+- No route takes an offer down without counting that, or changes the count in any other way.
 - The function that releases an offer accepts just when it's someone else's draft, its discounts are open, the fingerprint matches and some edition fits. It then saves every edition that fits.
 - The editions that are picked for a store are exactly the released ones in that format whose sentences are still approved, and there are none once any of the offer's discounts has closed. Each goes into the reply with its own price, payments and whole fine print, and the reply's `last_day` is no later than any discount's.
 - Adding or editing a draft makes no difference to what a store finds by an id, or to how it's refused.
@@ -112,7 +115,7 @@ A `highest_payment` also counts every bill after the offer's months, when the in
 **Only tested:**
 - That the search finds fine print which passes those checks, is the shortest, and isn't withheld needlessly, and that a banner leaves out the discounts that it doesn't need.
 - The rest of a headline's words, the three spaces, and which requests are refused as malformed.
-- That the fingerprint changes with the draft or its wording.
+- That the fingerprint changes with the draft, its wording or the count of takedowns, which is what keeps an offer down.
 - That the routes which close a discount, withdraw a sentence or take an offer down do so.
 - That the lists and the other routes give away no draft, and that no reply to a store depends on a title.
 - The JSON that's sent, and surviving races, crashes and disk faults.

@@ -539,6 +539,17 @@ test "after a takedown, an offer stays down until a reviewer reads it again" {
   })
 }
 
+test "a release that repeats its idempotency key after a takedown just gets its first reply" {
+  with_server(() => {
+    office = open_office()
+    ro = office.ro.with_header("idempotency-key", "release-of-the-spring-offer")
+    drafted = office.mina.post("/offers", office.draft())
+    (id, first) = (drafted.text_at("id"), release(ro, drafted))
+    expect office.mina.delete("/offers/{id}/release").status() == 204
+    expect release(ro, drafted).body == first.body and formats_of(id) == []
+  })
+}
+
 test "a takedown of an offer that has no release changes nothing" {
   with_server(() => {
     office = open_office()
@@ -747,6 +758,24 @@ test "an edit that races a release is never published unread" {
     } else {
       expect released == 409 and edited == 200 and formats_of(id) == []
     }
+  })
+}
+
+test "a repeated release that races a takedown leaves the offer down" {
+  with_server(() => {
+    office = open_office()
+    seen = office.ro.get("/offers/{office.publish()}")
+    (repeated, withdrawn) = simulate(
+      only: [],
+      () => tasks.all(
+        () => release(office.ro, seen),
+        () => office.mina.delete("/offers/{seen.text_at("id")}/release"),
+      ),
+    )
+
+    expect repeated.status() == 200 or repeated.text_at("error") == "changed"
+    expect withdrawn.status() == 204
+    office.expect_stale(seen)
   })
 }
 

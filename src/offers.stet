@@ -29,7 +29,20 @@ pub data Draft {
 pub Draft is Json
 
 // `drafted_by` is the member who last saved the draft.
-pub data Offer { draft: Draft, drafted_by: Text, release: Release? = none }
+pub data Offer { draft: Draft, drafted_by: Text, release: Release? = none, takedowns: Size = 0 }
+
+pub Offer is store.Row {
+  version = 2
+
+  // Version 1 didn't count takedowns, so any offer with no release may have had one.
+  fn upgrade(take old: OfferV1) -> Offer {
+    takedowns = if old.release is none { 1 } else { 0 }
+    Offer { draft: old.draft, drafted_by: old.drafted_by, release: old.release, takedowns }
+  }
+}
+
+data OfferV1 { draft: Draft, drafted_by: Text, release: Release? = none }
+pub OfferV1 is store.Row
 
 // The editions are kept as the reviewer read them, whatever sentences are approved later.
 pub data Release { by: Text, editions: List<Edition> }

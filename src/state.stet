@@ -75,6 +75,16 @@ pub State is saved_state.Stored {
       tx.keeps_rule("a release has its draft's editions, in approved words", true_to_draft)
     proved require kept_true_to_draft
 
+    counted = offers.all_changes(before.offers, (_, was, now) => match (was, now) {
+      (none, _) => true
+      (some(_), none) => false
+      (some(a), some(b)) => b.takedowns - a.takedowns
+        == if a.release is not none and b.release is none { 1 } else { 0 }
+    })
+
+    kept_counted = tx.keeps_rule("an offer keeps count of its takedowns", counted)
+    proved require kept_counted
+
     releaser = offers.all_new_values(
       before.offers,
       it => it.release,

@@ -100,6 +100,19 @@ test "only a reviewer releases an offer, and only someone else's draft as it was
   expect broken_rule(before, "ro", 2, state => state.offers.put("new", edited)) == rule
 }
 
+test "an offer keeps count of its takedowns" {
+  var before = State {}
+  down = Offer { ..offer("a", "mina"), takedowns: 1 }
+  before.offers.put("down", down)
+  before.offers.put("up", Offer { ..down, release: Release { by: "ro", editions: [] } })
+  rule = "an offer keeps count of its takedowns"
+
+  (id, right) = each(("down", 1), ("up", 2))
+  takedowns = each(0..4)
+  expect broken_rule(before, "mina", 1, state => state.offers.put(id, Offer { ..down, takedowns }))
+    == if takedowns == right { none } else { some(rule) }
+}
+
 const editions_rule = "a release has its draft's editions, in approved words"
 
 // The offer "o" is drafted with the discount "d", and the sample sentences are approved.

@@ -64,7 +64,7 @@ fn replace_draft(by: Marketer, request: Request, id: Str, draft: Draft) -> Respo
 
 fn save_draft(edit state: State, tx: Tx, id: Str, draft: Draft) -> OfferView {
   preview = preview_of(state, draft)
-  offer = Offer { draft, drafted_by: tx.user_id }
+  offer = Offer { draft, drafted_by: tx.user_id, takedowns: state.offers.get(id)?.takedowns else 0 }
   state.offers.put(id, offer)
   offer_view(state, id, offer, preview, tx.now)
 }
@@ -86,7 +86,7 @@ fn save_release(edit state: State, tx: Tx, id: Str, fingerprint: Str) -> OfferVi
     succeeds
         == (offer.drafted_by != tx.user_id
           and offer.draft.is_open((old state).discounts, tx.now)
-          and fingerprint == views.fingerprint(offer.draft, seen)
+          and fingerprint == views.fingerprint(id, offer, seen)
           and not seen.editions_that_fit().is_empty())
       and if succeeds {
         state.offers.row(id)?.release
@@ -106,7 +106,7 @@ fn save_release(edit state: State, tx: Tx, id: Str, fingerprint: Str) -> OfferVi
   }
 
   preview = preview_of(state, offer.draft)
-  if fingerprint != views.fingerprint(offer.draft, preview) {
+  if fingerprint != views.fingerprint(id, offer, preview) {
     fail error.conflict("The offer or its wording has changed. Read it again.", code: "changed")
   }
 
@@ -130,7 +130,9 @@ fn withdraw(by: Marketer, request: Request, id: Str) -> Response {
 }
 
 fn take_down(edit state: State, id: Str) {
-  if not state.offers.update(id, offer => { offer.release = none }) { fail error.not_found() }
+  offer = error.found(state.offers.get(id))
+  if offer.release is none { return }
+  state.offers.put(id, Offer { ..offer, release: none, takedowns: offer.takedowns + 1 })
 }
 
 // A draft that can't be priced gets 422, so it's never saved.

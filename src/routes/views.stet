@@ -44,15 +44,18 @@ pub fn offer_view(state: State, id: Str, offer: Offer, preview: Preview, now: Mo
     released_by: offer.release?.by,
     schedule: preview.schedule,
     editions: preview.editions.map(it => candidate_view(it)),
-    fingerprint: fingerprint(offer.draft, preview),
+    fingerprint: fingerprint(id, offer, preview),
   }
 }
 
-// A release sends this back, to say what the reviewer read. It changes with the draft, and with any
-// edition's wording.
-pub fn fingerprint(draft: Draft, preview: Preview) -> Text {
-  seen = json.encode(draft) + json.encode(preview.editions.map(it => candidate_view(it)))
-  codec.hex(sha256.sha256(seen))
+// A release sends this back, to say what the reviewer read. It changes with the draft, with any
+// edition's wording, and at each takedown.
+pub fn fingerprint(id: Str, offer: Offer, preview: Preview) -> Text {
+  seen = json.encode(offer.draft) + json.encode(preview.editions.map(it => candidate_view(it)))
+
+  // Without the id, it could be read in advance from another offer with the same draft.
+  takedown = if offer.takedowns == 0 { "" } else { "takedown {offer.takedowns} of {id}" }
+  codec.hex(sha256.sha256(seen + takedown))
 }
 
 fn candidate_view(candidate: Candidate) -> CandidateView {
