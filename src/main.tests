@@ -508,6 +508,26 @@ test "a price that only rises after the offer's months needs no highest payment"
   })
 }
 
+test "a draft stays its author's until someone else changes its terms" {
+  with_server(() => {
+    office = open_office(half_year_discount)
+    (mina, ro, draft) = (office.mina, office.ro, draft_5g([office.discount_id]))
+    drafted = ro.post("/offers", draft)
+    path = "/offers/{drafted.text_at("id")}"
+    for title in ["봄", "여름"] {
+      saved = mina.put(path, draft.replace("봄", title))
+      expect saved.text_at("draft.title") == title and ro.get(path).body == saved.body
+      refused = release(ro, saved)
+      expect refused.status() == 403 and refused.text_at("error") == "own_draft"
+      expect saved.text_at("drafted_by") == drafted.text_at("drafted_by")
+    }
+
+    changed = mina.put(path, draft_5g([office.discount_id], months: 7))
+    expect changed.text_at("drafted_by") == mina.post("/offers", draft).text_at("drafted_by")
+    expect release(ro, changed).status() == 200
+  })
+}
+
 // Expects a release of the offer as it was in this reply to be refused, and the offer to stay down.
 fn Office.expect_stale(self, seen: Reply) {
   refused = release(@ro, seen)
