@@ -28,6 +28,9 @@ pub data Draft {
 
 pub Draft is Json
 
+// A draft's terms are all of it but its title.
+pub fn Draft.has_terms_of(self, other: Draft) -> Bool { Draft { ..self, title: other.title } == other }
+
 // `drafted_by` is the member who last saved the draft.
 pub data Offer { draft: Draft, drafted_by: Text, release: Release? = none, takedowns: Size = 0 }
 

@@ -47,13 +47,17 @@ pub State is saved_state.Stored {
       message: "There are already 500 approved sentences.",
     )
 
-    true_author = offers.all_changes(before.offers, (_, was, now) => {
-      tx.role >= access.marketer
-        and ((was?.draft == now?.draft and was?.drafted_by == now?.drafted_by)
-          or now?.drafted_by == tx.user_id)
+    by_staff = offers.all_changes(before.offers, (_, _, _) => tx.role >= access.marketer)
+    tx.guard_rule("only a marketer changes offers", by_staff)
+
+    true_author = offers.all_changes(before.offers, (_, was, now) => match (was, now) {
+      (_, none) => false
+      (some(a), some(b)) if b.draft.has_terms_of(a.draft) => b.drafted_by == a.drafted_by
+      (_, some(b)) => b.drafted_by == tx.user_id
     })
 
-    tx.guard_rule("a draft names the marketer who last saved it", true_author)
+    kept_true_author = tx.keeps_rule("a draft names whoever last changed its terms", true_author)
+    proved require kept_true_author
 
     reviewed = offers.all_changes(before.offers, (_, was, now) => match (was, now?.release) {
       (_, none) => true

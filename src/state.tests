@@ -3,7 +3,7 @@
 import ./discounts { CatalogEntry, Discount }
 import ./editions { Edition }
 import ./offers { Draft, Release }
-import ./pricing { Plan }
+import ./pricing { Device, Plan }
 import ./samples
 import ./sentences { Format, Sentence, Template }
 
@@ -71,15 +71,32 @@ fn offer(title: Str, drafted_by: Str) -> Offer {
   }
 }
 
-test "a draft names the marketer who last saved it" {
+test "only a marketer changes offers" {
+  expect broken_rule(State {}, "bo", 1, state => state.offers.put("o", offer("a", "bo"))) is none
+  expect broken_rule(State {}, "bo", 0, state => state.offers.put("o", offer("a", "bo")))
+    == "only a marketer changes offers"
+}
+
+test "a draft names whoever last changed its terms" {
   var before = State {}
   before.offers.put("o", offer("a", "mina"))
-  rule = "a draft names the marketer who last saved it"
+  first = offer("a", "mina").draft
+  device = Device { name: "a", price: 1, installments: 1, annual_percent: 0 }
+  rule = "a draft names whoever last changed its terms"
 
-  expect broken_rule(before, "ro", 2, state => state.offers.put("o", offer("b", "ro"))) is none
-  expect broken_rule(before, "ro", 2, state => state.offers.put("o", offer("b", "mina"))) == rule
-  expect broken_rule(before, "ro", 2, state => state.offers.put("o", offer("a", "bo"))) == rule
-  expect broken_rule(before, "bo", 0, state => state.offers.put("o", offer("b", "bo"))) == rule
+  (id, draft, author) = each(
+    ("o", first, "mina"),
+    ("o", Draft { ..first, title: "b" }, "mina"),
+    ("o", Draft { ..first, months: 2 }, "ro"),
+    ("o", Draft { ..first, plan: Plan { name: "b", monthly_fee: 1 } }, "ro"),
+    ("o", Draft { ..first, device }, "ro"),
+    ("o", Draft { ..first, discounts: [] }, "ro"),
+    ("o", Draft { ..first, headlines: [:payment_in_month(1)] }, "ro"),
+    ("new", first, "ro"),
+  )
+  drafted_by = each("mina", "ro", "bo")
+  expect broken_rule(before, "ro", 2, state => state.offers.put(id, Offer { draft, drafted_by }))
+    == if drafted_by == author { none } else { some(rule) }
 }
 
 test "only a reviewer releases an offer, and only someone else's draft as it was saved" {
@@ -88,7 +105,8 @@ test "only a reviewer releases an offer, and only someone else's draft as it was
   before.offers.put("o", offer("a", "mina"))
   by_ro = Offer { ..offer("a", "mina"), release: Release { by: "ro", editions: [] } }
   by_mina = Offer { ..by_ro, release: Release { by: "mina", editions: [] } }
-  edited = Offer { ..offer("b", "ro"), release: by_ro.release }
+  retitled = Offer { ..offer("b", "mina"), release: by_ro.release }
+  edited = Offer { ..by_ro, draft: Draft { ..by_ro.draft, months: 2 }, drafted_by: "ro" }
   rule = "a release is of someone else's draft, as it was saved"
 
   expect broken_rule(before, "ro", 2, state => state.offers.put("o", by_ro)) is none
@@ -96,6 +114,7 @@ test "only a reviewer releases an offer, and only someone else's draft as it was
     == "only a reviewer releases an offer"
   expect broken_rule(before, "mina", 2, state => state.offers.put("o", by_mina)) == rule
   expect broken_rule(before, "mina", 2, state => state.offers.put("o", by_ro)) == rule
+  expect broken_rule(before, "ro", 2, state => state.offers.put("o", retitled)) == rule
   expect broken_rule(before, "ro", 2, state => state.offers.put("o", edited)) == rule
   expect broken_rule(before, "ro", 2, state => state.offers.put("new", edited)) == rule
 }
