@@ -2,7 +2,6 @@
 
 ## Open questions
 - **Should the listing of a `total` or a `device_price` give every discount's months too?** It shows each month's payment, but says nothing of a discount that ends with the offer or after it. The owner asked that those editions stay as they are, so rule 6 covers only `payment_in_month` headlines.
-- **Should a reviewer be able to release what they wrote, once someone else has saved it?** They can, even if that save changed nothing. The alternative is to refuse everyone who has ever saved the draft, which could leave a small team with nobody to release it.
 - **Should editions that wouldn't be released today come down, or be flagged?** They stay up, even with a missing `discount_period` or a `price_period` that's too long, and staff just see `released` beside today's wording.
 - **Do stores print ※, ★ and Ⅱ as wide as Hangul?** Korean fonts often do. Such characters are counted as one column, so fine print that has them could overflow. Counting two would withhold more editions.
 
@@ -16,6 +15,7 @@
 7. Only staff can tell that a draft exists, or see an offer's title.
 8. If I meet an edition's conditions, none of my bills is more than the highest payment that it states, during the offer or after it.
 9. An offer that's taken down stays down until a reviewer reads it again and releases it.
+10. Saving a draft without changing its terms never changes who may release it.
 
 ## Other rules
 **Prices**
@@ -41,7 +41,7 @@
 - A discount, draft or sentence that was already saved with invisible characters is left as it is, and can go into a release.
 
 **Releasing and coming down**
-- A draft belongs to whoever last saved it, and any marketer may edit it unless it's released.
+- Any marketer may edit a draft unless it's released. Reordering its discounts or headlines counts as changing its terms.
 - A release gets 409 if the draft or its wording has changed since it was read, a discount has closed, or no edition fits.
 - A release that repeats its `idempotency-key` gets its first reply and does nothing, even after a takedown.
 - An offer that had no release when takedowns began to be counted is treated as taken down then, so it has to be read again.

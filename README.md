@@ -57,6 +57,8 @@ Each role includes the ones above it in this table. Someone who has just joined 
 
 A list has `items`, and `next` if there are more, which you pass as `?from=`. It takes a `limit` of up to 200. An error has a code in `error`, and a `message`.
 
+**A draft's** `drafted_by` is whoever last changed its terms, and they get 403 `own_draft` if they release it. A save that changes nothing, or only the title, leaves that as it was.
+
 **After a takedown,** every fingerprint that was read before it gets 409 `changed`, so a reviewer has to read the offer again. A release can be repeated while the offer is up. Taking down an offer that has no release changes nothing.
 
 **A discount's** `benefit` is `{"won_off_plan": 10000}`, `{"percent_off_plan": 25}` or `{"won_off_device": 300000}`. It `requires` any of `{"family_lines": 3}`, `{"contract_months": 24}`, `{"card": {"name": "신한카드", "monthly_spend": 300000}}`, `"autopay"`, `"number_transfer"` and `"trade_in"`. With `"months": 6`, a plan discount is only on the first six bills. With `"last_day": "2027-03-31"`, a discount closes at the end of that day in Korea.
@@ -102,7 +104,8 @@ A `highest_payment` also counts every bill after the offer's months, when the in
 *Releases*
 - A draft's preview has every headline in every format, as an edition or as withheld.
 - No route saves a release unless each edition has one of the draft's headlines, the draft's price, conditions and payments, and sentences that are approved at that moment.
-- No route changes a discount's terms, or undoes closing it. None saves a release that's by whoever last saved the draft, or changes a draft and leaves it released.
+- No route changes a discount's terms, or undoes closing it. None saves a release that's by the draft's `drafted_by`, or changes a draft and leaves it released.
+- A save makes a draft the saver's if it changes anything but the title, and otherwise leaves `drafted_by` as it was.
 - No route takes an offer down without counting that, or changes the count in any other way.
 - The function that releases an offer accepts just when it's someone else's draft, its discounts are open, the fingerprint matches and some edition fits. It then saves every edition that fits.
 - The editions that are picked for a store are exactly the released ones in that format whose sentences are still approved, and there are none once any of the offer's discounts has closed. Each goes into the reply with its own price, payments and whole fine print, and the reply's `last_day` is no later than any discount's.
@@ -110,7 +113,7 @@ A `highest_payment` also counts every bill after the offer's months, when the in
 
 **Where the proofs stop.** They're about calls that don't panic, and they trust Stet's store and libraries. They end at the values that a handler is given and returns, so they don't cover signing in, reading the clock, paging or JSON. They describe editions as they're made and released today, and one that an earlier version released isn't checked again.
 
-**Checked on every call:** an edition is made only if each condition has a line, no line is about a condition that doesn't apply, and the fine print fits its space. Each line has to be a sentence that's approved for that format, word for word, with each name and figure in its placeholder's place. Each change to the data is checked against its author's role, and for rewording a sentence, approving over 500 or naming a false author.
+**Checked on every call:** an edition is made only if each condition has a line, no line is about a condition that doesn't apply, and the fine print fits its space. Each line has to be a sentence that's approved for that format, word for word, with each name and figure in its placeholder's place. Each change to the data is checked against its author's role, and for rewording a sentence or approving over 500.
 
 **Only tested:**
 - That the search finds fine print which passes those checks, is the shortest, and isn't withheld needlessly, and that a banner leaves out the discounts that it doesn't need.

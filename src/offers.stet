@@ -29,9 +29,11 @@ pub data Draft {
 pub Draft is Json
 
 // A draft's terms are all of it but its title.
-pub fn Draft.has_terms_of(self, other: Draft) -> Bool { Draft { ..self, title: other.title } == other }
+pub fn Draft.has_terms_of(self, other: Draft) -> Bool {
+  Draft { ..self, title: other.title } == other
+}
 
-// `drafted_by` is the member who last saved the draft.
+// `drafted_by` is the member who last changed the draft's terms.
 pub data Offer { draft: Draft, drafted_by: Text, release: Release? = none, takedowns: Size = 0 }
 
 pub Offer is store.Row {

@@ -54,17 +54,20 @@ fn create(by: Marketer, request: Request, draft: Draft) -> Response {
 fn replace_draft(by: Marketer, request: Request, id: Str, draft: Draft) -> Response {
   refuse_blanks(draft)
   database.write(request, by.caller, (state, tx) => {
-    if error.found(state.offers.get(id)).release is not none {
-      fail error.conflict("Withdraw the release before changing the draft.", code: "released")
-    }
-
+    if not state.offers.has(id) { fail error.not_found() }
     http.json_of(200, save_draft(edit state, tx, id, draft))
   })
 }
 
 fn save_draft(edit state: State, tx: Tx, id: Str, draft: Draft) -> OfferView {
+  var offer = state.offers.get(id) else Offer { draft, drafted_by: tx.user_id }
+  if offer.release is not none {
+    fail error.conflict("Withdraw the release before changing the draft.", code: "released")
+  }
+
   preview = preview_of(state, draft)
-  offer = Offer { draft, drafted_by: tx.user_id, takedowns: state.offers.get(id)?.takedowns else 0 }
+  if not draft.has_terms_of(offer.draft) { offer.drafted_by = tx.user_id }
+  offer.draft = draft
   state.offers.put(id, offer)
   offer_view(state, id, offer, preview, tx.now)
 }
