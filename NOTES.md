@@ -1,10 +1,5 @@
 # Notes
 
-## Open questions
-- **Should the listing of a `total` or a `device_price` give every discount's months too?** It shows each month's payment, but says nothing of a discount that ends with the offer or after it. The owner asked that those editions stay as they are, so rule 6 covers only `payment_in_month` headlines.
-- **Should editions that wouldn't be released today come down, or be flagged?** They stay up, even with a missing `discount_period` or a `price_period` that's too long, and staff just see `released` beside today's wording.
-- **Do stores print ※, ★ and Ⅱ as wide as Hangul?** Korean fonts often do. Such characters are counted as one column, so fine print that has them could overflow. Counting two would withhold more editions.
-
 ## Rules that must always hold
 1. Every condition that I have to meet to get the headline price is in the edition that I'm reading. If one can't be, the edition is withheld.
 2. My monthly payments add up to the advertised total, in whole won.
@@ -28,9 +23,9 @@
 - A draft gets 422 if its discounts exceed the plan's fee or the device's price, or if its installments or a required contract outlast it, since its total would then leave out payments.
 
 **Fine print**
-- It may take 160 columns on a banner, 480 on a shelf card and 4,000 in a listing. A Hangul syllable takes two columns.
+- It may take 160 columns on a banner, 480 on a shelf card and 4,000 in a listing. An ASCII character takes one column, and any other that takes room takes two. An accent that's typed apart from its letter takes none, and a flag is two characters.
 - Reviewers approve the sentences. No wording comes built in.
-- A banner or a shelf card has only the conditions of the discounts that lower its headline's price, and its highest payment is for a customer who gets no others. A listing shows every payment, so it has the conditions of them all.
+- A banner or a shelf card has only the conditions of the discounts that lower its headline's price, and its highest payment is for a customer who gets no others. A listing shows every payment, so it has the conditions of them all, and the months of each that ends, whatever its headline is.
 - A `price_period` is all the months around the headline's that cost no more. If the edition leaves out a device discount, it starts after the installments, since that discount could make one of the last few dearer.
 - Where discounts ask for different amounts of one thing, such as two family lines and three, only the strictest is printed.
 - Two names are of one card if they differ only in case, in spaces at either end, or in whether their letters are typed whole or in parts. "신한 카드" and "신한카드" are two cards.
@@ -45,7 +40,8 @@
 - A release gets 409 if the draft or its wording has changed since it was read, a discount has closed, or no edition fits.
 - A release that repeats its `idempotency-key` gets its first reply and does nothing, even after a takedown.
 - An offer that had no release when takedowns began to be counted is treated as taken down then, so it has to be read again.
-- Released wording stays as it is until the offer is released again, even if it lacks a period that rule 6 asks for. A release that's refused leaves the earlier one up. `GET /offers/:id` shows what a release would publish now, and /published shows what stores get.
+- Released wording stays as it is until the offer is released again or taken down, even if an earlier version wrote it and it falls short of rule 4, 6 or 8. A release that's refused leaves the earlier one up. `GET /offers/:id` shows what a release would publish now, and /published shows what stores get.
+- A released offer is `outdated` if those two differ. Only what stores get is compared, and not which sentences it was made from. An edition that's down, and that a release would withhold too, makes no difference.
 - Stores don't sign in. A released edition is an advertisement, so anyone may fetch it.
 - Withdrawing a sentence takes down just the editions that use it.
 - When any of an offer's discounts closes, all of its editions come down, even those whose headline didn't need that discount.
