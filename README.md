@@ -75,11 +75,11 @@ A list has `items`, and `next` if there are more, which you pass as `?from=`. It
 | `family_lines` | `{family_lines}` | The same |
 | `card` | `{card}` `{card_spend}` | The same |
 | `autopay`, `number_transfer`, `trade_in` | | The same |
-| `discount_period` | `{discount}` `{discount_months}` | Such a discount has `months`. For a `total` or a `device_price`, only if they're fewer than the offer's |
+| `discount_period` | `{discount}` `{discount_months}` | Such a discount has `months`. On the banner or shelf card of a `total` or a `device_price`, only if they're fewer than the offer's |
 | `price_period` | `{first_month}` `{last_month}` `{highest_payment}` | Some month of the offer costs more than the headline's month |
 | `deadline` | `{last_day}` | Such a discount has a last day |
 
-So a `payment_in_month` headline always says how long its discounts last, whether that's fewer months than the offer's, as many, or more. It prints each discount's own months. If no approved sentence covers that, or it doesn't fit, the edition is withheld.
+So a listing or a `payment_in_month` headline always says how long its discounts last, whether that's fewer months than the offer's, as many, or more. It prints each discount's own months. If no approved sentence covers that, or it doesn't fit, the edition is withheld.
 
 A `highest_payment` also counts every bill after the offer's months, when the installments are over and each discount runs for its own months. A price that only rises after the offer has no `price_period`.
 
@@ -95,7 +95,7 @@ A `highest_payment` also counts every bill after the offer's months, when the in
 *Conditions*
 - A customer who does what an edition's conditions ask, and gets just the discounts that they qualify for, is billed its price.
 - A headline's conditions name the plan and the installments. Of the discounts that went into its price, they give a deadline that's no later than any last day, and the end of each that runs out before the offer does. If an edition shows the payments, its conditions cover every discount in the offer.
-- If a `payment_in_month` headline's price needs a discount that ends, each of its editions has that discount's name and months among its conditions, however few months the offer has. Its listing has them for every discount that ends.
+- If a `payment_in_month` headline's price needs a discount that ends, each of its editions has that discount's name and months among its conditions, however few months the offer has. Every listing has them for every discount that ends, whatever its headline is.
 - If any month of the offer costs more than a monthly price, each edition has a `price_period`. No month in that period costs more than the price, and the period is as long as NOTES.md allows.
 - A customer who does what an edition's conditions ask gets no bill for more than a highest payment that it states, during the offer or after it. That payment is exactly the highest bill with the discounts that the edition relies on.
 - Of the spends that a headline's discounts ask on one card, just the highest is picked.

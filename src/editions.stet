@@ -28,6 +28,7 @@ pub fn quote_for(deal: Deal, headline: Headline, format: Format) -> Quote {
       basis(deal, headline, format),
       headline,
       earliest_month(basis(deal, headline, format), deal),
+      format is :listing,
     )
   }
 
@@ -35,10 +36,12 @@ pub fn quote_for(deal: Deal, headline: Headline, format: Format) -> Quote {
     headlines.is_billed(result.price, headline, whole)
   }
 
-  claim if succeeds and headline is :payment_in_month(month) {
+  claim if succeeds {
     every discount in deal.discounts {
       if discount.months is some(months)
-          and (format is :listing or pricing.off_plan(discount, deal.plan, month) > 0) {
+          and (format is :listing
+            or (headline is :payment_in_month(month)
+              and pricing.off_plan(discount, deal.plan, month) > 0)) {
         result.conditions.has(:discount_period(discount.name, months))
       }
     }
@@ -53,11 +56,11 @@ pub fn quote_for(deal: Deal, headline: Headline, format: Format) -> Quote {
 
   quoted = basis(deal, headline, format)
   earliest = earliest_month(quoted, deal)
-  quote = headlines.quote(quoted, headline, earliest)
+  quote = headlines.quote(quoted, headline, earliest, format is :listing)
 
   // What's true with the quoted discounts is true with all of them.
   proof headlines.same_price(quoted, deal, headline, quote.price)
-  proof headlines.same_warning(quoted, deal, headline, earliest)
+  proof headlines.same_warning(quoted, deal, headline, earliest, format is :listing)
   quote
 }
 
@@ -119,7 +122,12 @@ pub fn assemble(deal: Deal, headline: Headline, format: Format, library: Library
   // **Full disclosure.** The fine print has the terms of every discount that went into the price.
   claim if succeeds {
     result.quote == quote_for(deal, headline, format)
-      and headlines.states_terms(result.quote.conditions, basis(deal, headline, format), headline)
+      and headlines.states_terms(
+        result.quote.conditions,
+        basis(deal, headline, format),
+        headline,
+        format is :listing,
+      )
       and fine_print.discloses_all(result.lines, result.quote.conditions)
   }
 
@@ -129,11 +137,13 @@ pub fn assemble(deal: Deal, headline: Headline, format: Format, library: Library
   }
 
   // **No price ends unannounced.** If a monthly price needs a discount that ends, the fine print
-  // says how long that lasts, however few months the offer has. A listing says so of them all.
-  claim if succeeds and headline is :payment_in_month(month) {
+  // says how long that lasts, however few months the offer has. Every listing says so of them all.
+  claim if succeeds {
     every discount in deal.discounts {
       if discount.months is some(months)
-          and (format is :listing or pricing.off_plan(discount, deal.plan, month) > 0) {
+          and (format is :listing
+            or (headline is :payment_in_month(month)
+              and pricing.off_plan(discount, deal.plan, month) > 0)) {
         fine_print.discloses_all(result.lines, [:discount_period(discount.name, months)])
       }
     }
@@ -141,7 +151,7 @@ pub fn assemble(deal: Deal, headline: Headline, format: Format, library: Library
 
   claim if succeeds and result.schedule is some(shown) {
     shown == pricing.schedule(deal)
-      and headlines.states_terms(result.quote.conditions, deal, headline)
+      and headlines.states_terms(result.quote.conditions, deal, headline, is_listing: true)
   }
 
   // **Only approved words,** which are about this quote and fit this format.

@@ -102,7 +102,7 @@ fn promoted_deal(promotions: Promotions, months: Few, has_device: Bool) -> Deal 
   Deal { months, plan, device: if has_device { some(device) } else { none }, discounts }
 }
 
-test "the fine print gives the months of just the discounts whose end matters to its headline" (
+test "the fine print gives the months of just the discounts whose end matters to its edition" (
   promotions: Promotions,
   offer_months: Few,
 ) {
@@ -119,8 +119,8 @@ test "the fine print gives the months of just the discounts whose end matters to
       for it in deal.discounts {
         matters = it.months is some(months) and match headline {
           :payment_in_month(month) => format is :listing or month <= months
-          :total => months < offer_months
-          :device_price => format is :listing and months < offer_months
+          :total => format is :listing or months < offer_months
+          :device_price => format is :listing
         }
 
         expect printed.count(it.name) == if matters { 1 } else { 0 }

@@ -53,9 +53,9 @@ fn lowers_price(discount: Discount, deal: Deal, headline: Headline) -> Bool {
 
 // The price and the conditions come from the same discounts, so none can lower the price unsaid.
 // A monthly price's period doesn't reach back past the month `earliest`.
-pub fn quote(deal: Deal, headline: Headline, earliest: Int = 1) -> Quote {
+pub fn quote(deal: Deal, headline: Headline, earliest: Int = 1, is_listing: Bool = false) -> Quote {
   require earliest >= 1
-  claim if succeeds { states_terms(result.conditions, deal, headline) }
+  claim if succeeds { states_terms(result.conditions, deal, headline, is_listing) }
 
   // **The advertised price is what's billed.**
   claim if succeeds { is_billed(result.price, headline, pricing.schedule(deal)) }
@@ -87,7 +87,7 @@ pub fn quote(deal: Deal, headline: Headline, earliest: Int = 1) -> Quote {
   }
 
   schedule = pricing.schedule(deal)
-  var conditions = terms_of(deal, headline)
+  var conditions = terms_of(deal, headline, is_listing)
   subject = deal.device?.name else deal.plan.name
   match headline {
     :payment_in_month(month) => {
@@ -107,14 +107,14 @@ pub fn quote(deal: Deal, headline: Headline, earliest: Int = 1) -> Quote {
   }
 }
 
-fn terms_of(deal: Deal, headline: Headline) -> List<Condition> {
-  claim states_terms(result, deal, headline)
+fn terms_of(deal: Deal, headline: Headline, is_listing: Bool) -> List<Condition> {
+  claim states_terms(result, deal, headline, is_listing)
   claim every it in result { it is not :price_period(_, _, _) }
 
   var terms: List<Condition> = [:plan(deal.plan)]
   if deal.device is some(device) { terms.push(:installments(device)) }
   terms.append(requirement_terms(deal.discounts))
-  terms.append(period_terms(deal, headline))
+  terms.append(period_terms(deal, headline, is_listing))
   if deal.last_day() is some(day) { terms.push(:deadline(day)) }
   terms
 }
@@ -128,15 +128,15 @@ fn requirement_terms(discounts: [Discount]) -> List<Condition> {
 }
 
 // A customer goes on paying after the offer's months, so a monthly price needs the end of every
-// discount. The other headlines only speak for the offer's months.
-fn period_terms(deal: Deal, headline: Headline) -> List<Condition> {
-  claim states_periods(result, deal, headline)
+// discount, and so do a listing's payments. Other editions only speak for the offer's months.
+fn period_terms(deal: Deal, headline: Headline, is_listing: Bool) -> List<Condition> {
+  claim states_periods(result, deal, headline, is_listing)
   claim every it in result { it is :discount_period(_, _) }
 
   var periods = List<Condition>()
   for discount in deal.discounts {
     if discount.months is some(months)
-        and (headline is :payment_in_month(_) or months < deal.months) {
+        and (is_listing or headline is :payment_in_month(_) or months < deal.months) {
       periods.push_unique(:discount_period(discount.name, months))
     }
   }
@@ -260,11 +260,16 @@ pub spec fn is_enough(basis: Deal, deal: Deal, headline: Headline) -> Bool {
 
 // The conditions name the plan and the installments, ask at least as much as each discount does,
 // and say when each one runs out or closes.
-pub spec fn states_terms(conditions: [Condition], deal: Deal, headline: Headline) -> Bool {
+pub spec fn states_terms(
+  conditions: [Condition],
+  deal: Deal,
+  headline: Headline,
+  is_listing: Bool,
+) -> Bool {
   conditions.has(:plan(deal.plan))
     and (if deal.device is some(device) { conditions.has(:installments(device)) })
     and states_requirements(conditions, deal.discounts)
-    and states_periods(conditions, deal, headline)
+    and states_periods(conditions, deal, headline, is_listing)
     and every discount in deal.discounts {
       if discount.last_day is some(day) {
         any it in conditions { it is :deadline(stated) and stated <= day }
@@ -280,10 +285,15 @@ spec fn states_requirements(conditions: [Condition], discounts: [Discount]) -> B
   }
 }
 
-spec fn states_periods(conditions: [Condition], deal: Deal, headline: Headline) -> Bool {
+spec fn states_periods(
+  conditions: [Condition],
+  deal: Deal,
+  headline: Headline,
+  is_listing: Bool,
+) -> Bool {
   every discount in deal.discounts {
     if discount.months is some(months)
-        and (headline is :payment_in_month(_) or months < deal.months) {
+        and (is_listing or headline is :payment_in_month(_) or months < deal.months) {
       conditions.has(:discount_period(discount.name, months))
     }
   }

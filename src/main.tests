@@ -386,9 +386,11 @@ fn Office.draft_lte(self, months: Int, headline: Str = `{"payment_in_month":1}`)
 }
 
 // Releases the draft, and expects these words in each format, for the reviewer and for stores.
-fn Office.expect_published(self, drafted: Reply, text: Str, fine_print: Str) {
+// A listing's fine print goes on with `listing_adds`.
+fn Office.expect_published(self, drafted: Reply, text: Str, words: Str, listing_adds: Str = "") {
   expect release(@ro, drafted).status() == 200
   for at, format in ["banner", "shelf_card", "listing"] {
+    fine_print = words + if format == "listing" { listing_adds } else { "" }
     expect drafted.text_at("editions.{at}.text") == text
     expect drafted.text_at("editions.{at}.fine_print") == fine_print
 
@@ -421,10 +423,15 @@ test "a monthly price that rises during the offer also says how high it goes" {
   })
 }
 
-test "a total needs no period for a discount that's on all of its bills" {
+test "only a total's listing needs a period for a discount that's on all of its bills" {
   with_server(() => {
     office = open_office(welcome_discount)
-    office.expect_published(office.draft_lte(7, `"total"`), "LTE 11GB 7개월 총 69,300원", lte_terms)
+    office.expect_published(
+      office.draft_lte(7, `"total"`),
+      "LTE 11GB 7개월 총 69,300원",
+      lte_terms,
+      listing_adds: " 웰컴 할인은 7개월간.",
+    )
   })
 }
 
@@ -504,6 +511,19 @@ test "a price that only rises after the offer's months needs no highest payment"
       office.mina.post("/offers", draft_5g([office.discount_id])),
       "5G 월 25,000원",
       "{terms_5g} 반년 할인은 6개월간.",
+    )
+  })
+}
+
+test "a total's listing gives the months of every discount that ends" {
+  with_server(() => {
+    office = open_office(half_year_discount)
+    draft = draft_5g([office.add_discount(brief_discount), office.discount_id], headline: `"total"`)
+    office.expect_published(
+      office.mina.post("/offers", draft),
+      "5G 6개월 총 147,000원",
+      "{terms_5g} 웰컴 할인은 3개월간.",
+      listing_adds: " 반년 할인은 6개월간.",
     )
   })
 }

@@ -35,7 +35,13 @@ proof fn no_month_is_dearer(basis: Deal, deal: Deal, month: Months, at: Int) {
 }
 
 // So a period that keeps clear of such installments is as true with all of the discounts.
-pub proof fn same_warning(basis: Deal, deal: Deal, headline: Headline, earliest: Int) {
+pub proof fn same_warning(
+  basis: Deal,
+  deal: Deal,
+  headline: Headline,
+  earliest: Int,
+  is_listing: Bool,
+) {
   require is_enough(basis, deal, headline)
   require earliest
     == if deal.device is some(device) and owed(basis) != owed(deal) {
@@ -45,7 +51,7 @@ pub proof fn same_warning(basis: Deal, deal: Deal, headline: Headline, earliest:
     }
 
   claim if headline is :payment_in_month(_)
-      and quote(basis, headline, earliest) returns quoted
+      and quote(basis, headline, earliest, is_listing) returns quoted
       and pricing.schedule(deal) returns whole {
     warns_of_rises(quoted.conditions, quoted.price, whole)
       and keeps_to_periods(quoted.conditions, quoted.price, whole)
