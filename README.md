@@ -83,6 +83,8 @@ So a listing or a `payment_in_month` headline always says how long its discounts
 
 A `highest_payment` also counts every bill after the offer's months, when the installments are over and each discount runs for its own months. A price that only rises after the offer has no `price_period`.
 
+Fine print is measured in columns, to choose the shortest and to see whether it fits. Only ASCII counts as one column, so ※ takes two, as Hangul does. That overcounts some characters, such as é, and may withhold an edition that would have fit.
+
 ## What's proved, and what's tested
 **Proved,** for every input:
 
@@ -117,7 +119,7 @@ A `highest_payment` also counts every bill after the offer's months, when the in
 
 **Only tested:**
 - That the search finds fine print which passes those checks, is the shortest, and isn't withheld needlessly, and that a banner leaves out the discounts that it doesn't need.
-- The rest of a headline's words, the three spaces, and which requests are refused as malformed.
+- The rest of a headline's words, the three spaces, how columns are counted, and which requests are refused as malformed.
 - That the fingerprint changes with the draft, its wording or the count of takedowns, which is what keeps an offer down.
 - That the routes which close a discount, withdraw a sentence or take an offer down do so.
 - That the lists and the other routes give away no draft, and that no reply to a store depends on a title.

@@ -1,5 +1,4 @@
 // An edition is one headline in one format, with its fine print.
-import unicode
 import server/store
 import ./fine_print { Library, Line }
 import ./headlines { Headline, Quote }
@@ -160,7 +159,7 @@ pub fn assemble(deal: Deal, headline: Headline, format: Format, library: Library
       and result.format == format
       and has_approved_words(result, library)
       and fine_print.discloses_only(result.lines, result.quote.conditions)
-      and unicode.display_width(result.fine_print()) <= result.format.space
+      and sentences.columns_of(result.fine_print()) <= result.format.space
   }
 
   claim if succeeds { belongs_to(result, deal) }

@@ -1,3 +1,4 @@
+import unicode
 import ./fine_print { Withheld }
 import ./pricing { Device, Plan }
 import ./requirements { Card }

@@ -1,9 +1,8 @@
 // Choosing the approved sentences that disclose a list of conditions in the least space.
 import json { Json }
-import unicode
 import ./cover
 import ./headlines { Condition }
-import ./sentences { Disclosure, Format, Kind, Sentence, disclosure }
+import ./sentences { Disclosure, Format, Kind, Sentence, columns_of, disclosure }
 
 // The approved sentences, by id, with the oldest first.
 pub type Library = List<(Text, Sentence)>
@@ -25,7 +24,7 @@ pub fn compose(conditions: [Condition], format: Format, library: Library) -> Lis
       and is_approved(result, format, library)
   }
 
-  claim if succeeds { unicode.display_width(text_of(result)) <= format.space }
+  claim if succeeds { columns_of(text_of(result)) <= format.space }
 
   lines = propose(conditions, format, library)
   if not (discloses_all(lines, conditions)
@@ -34,7 +33,7 @@ pub fn compose(conditions: [Condition], format: Format, library: Library) -> Lis
     panic("the search wrote words that aren't approved, or that don't match the conditions")
   }
 
-  columns = unicode.display_width(text_of(lines))
+  columns = columns_of(text_of(lines))
   if columns > format.space {
     fail Withheld.too_long(Overflow { columns, space: format.space })
   }
@@ -130,9 +129,7 @@ fn width(sentence: Sentence, groups: [Group]) -> Int {
     + sentence.covers.sum(kind => groups[Int(kind)].values_width)
 }
 
-fn values_width(shown: Disclosure) -> Int {
-  shown.values.values().sum(value => unicode.display_width(value))
-}
+fn values_width(shown: Disclosure) -> Int { shown.values.values().sum(value => columns_of(value)) }
 
 fn mask(kinds: [Kind]) -> u16 {
   var bits: u16 = 0

@@ -71,6 +71,27 @@ test "fine print may fill its space exactly, where Hangul is twice as wide" {
   })
 }
 
+test "※ takes two columns of the space" {
+  marked = `{plan} {plan_fee}` + "※".repeat(75)
+  expect banner([plan], [sentence(marked, [:plan])]) succeeds
+  expect banner([plan], [sentence("{marked}※", [:plan])]) fails Withheld.too_long(Overflow {
+    columns: 161,
+    space: 160,
+  })
+}
+
+test "※ counts as two in choosing the shortest, whether it's in a sentence or a name" {
+  expect banner([autopay], [sentence("※※", [:autopay]), sentence("abc", [:autopay])]) == "abc"
+
+  marked = Condition.plan(Plan { name: "※※※", monthly_fee: 0 })
+  approved = [
+    sentence(`{plan}{plan_fee}`, [:plan, :autopay]),
+    sentence(`{plan}{plan_fee}{family_lines}`, [:plan, :family_lines]),
+    sentence(`{family_lines} lines`, [:family_lines]),
+  ]
+  expect banner([marked, autopay, family], approved) == "※※※0 3 lines"
+}
+
 test "each format has the space that the owner gave it" {
   (format, space) = each((Format.banner, 160), (Format.shelf_card, 480), (Format.listing, 4_000))
   library = samples.library_of([sentence(`{discount}{discount_months}`, [:discount_period])])
@@ -90,7 +111,15 @@ test "each format has the space that the owner gave it" {
 // `kinds` has a bit for each of `topics`. The last of those never applies.
 type TopicBits = Int where 1 <= it <= 15
 type Padding = Int where 1 <= it <= 60
-data Wording { kinds: TopicBits, syllables: Padding, is_for_listing: Bool }
+
+// Each takes two columns.
+table Filler     | text: Str {
+  letters        | "ab"
+  syllable       | "가"
+  reference_mark | "※"
+}
+
+data Wording { kinds: TopicBits, padding: Padding, filler: Filler, is_for_listing: Bool }
 
 // Each kind, with its placeholders and the columns that their values take.
 const topics: List<(Kind, Text, Int)> = [
@@ -106,7 +135,8 @@ test "no choice of sentences is shorter, and a banner is withheld only if none f
   // `choices` has every set of the banner's sentences, as its kinds and its columns.
   var approved = List<Sentence>(), choices: List<(Int, Int)> = [(0, -1)]
   for it in drawn {
-    var text = "가".repeat(it.syllables), covers = List<Kind>(), columns = 2 * it.syllables
+    var text = it.filler.text.repeat(it.padding), columns = 2 * it.padding
+    var covers = List<Kind>()
     for bit, (kind, placeholders, values_columns) in topics {
       if ((it.kinds >> bit) & 1) == 0 { continue }
       text.add(placeholders)
@@ -128,8 +158,7 @@ test "no choice of sentences is shorter, and a banner is withheld only if none f
   conditions = [plan, family, autopay]
   match choices.filter(it => it.0 == 0b111).map(it => it.1).min() {
     none => expect banner(conditions, approved) fails Withheld.no_sentence(_)
-    some(least) if least <= 160 =>
-      expect unicode.display_width(banner(conditions, approved)) == least
+    some(least) if least <= 160 => expect columns_of(banner(conditions, approved)) == least
     some(least) =>
       expect banner(conditions, approved) fails Withheld.too_long(over) and over.columns == least
   }

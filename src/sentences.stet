@@ -5,7 +5,7 @@ import unicode
 import ./headlines { Condition }
 import ./values { is_distinct, is_legible }
 
-// `space` is for the fine print alone, in columns. A Hangul syllable takes two.
+// `space` is for the fine print alone, in columns.
 pub table Format | space: Int {
   banner         | 160
   shelf_card     | 480
@@ -13,6 +13,18 @@ pub table Format | space: Int {
 }
 
 pub Format is Json
+
+// Korean fonts often print ※ and the like as wide as Hangul, so only ASCII counts as one column.
+pub fn columns_of(text: Str) -> Int {
+  claim result >= unicode.display_width(text)
+
+  var columns = unicode.display_width(text)
+  for c in text.chars {
+    if c > '\u{7f}' and unicode.char_width(c) == 1 { columns += 1 }
+  }
+
+  columns
+}
 
 // The fine print comes in this order.
 pub type Kind =
@@ -188,4 +200,4 @@ spec fn filled_in(template: Str, disclosures: [Disclosure]) -> [u8]? {
 }
 
 // The columns that its own words take, without any values.
-pub fn Sentence.words_width(self) -> Int { unicode.display_width(@filled_by(_ => "")) }
+pub fn Sentence.words_width(self) -> Int { columns_of(@filled_by(_ => "")) }

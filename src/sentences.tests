@@ -63,3 +63,15 @@ test "any words and any name are filled in, and read back as nothing else" (
   expect sentence.fill(shown) == expected and sentence.reads_as(expected, shown)
   expect sentence.reads_as(expected + other, shown) == other.is_empty()
 }
+
+test "only ASCII takes one column, and no other character's width is raised" {
+  for code in 0..=0x10_ffff {
+    c = Char.of(u32(code)) else continue
+    usual = unicode.display_width("{c}")
+    expect columns_of("{c}") == if code >= 128 and usual == 1 { 2 } else { usual }
+  }
+}
+
+expect columns_of("※ 5G·é") == 9
+expect columns_of(unicode.nfd("각é")) == 3
+expect columns_of("👍🏽") == 2 and columns_of("🇰🇷") == 4
