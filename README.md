@@ -8,7 +8,7 @@ A marketer drafts an offer from a plan, a device on installments and some discou
     stet build
     ADMIN_NAME=boss ADMIN_PASSWORD='a long password' tmp/main
 
-It listens on `HOST` (127.0.0.1) and `PORT` (8080), and keeps its data in the folder `DATA` (data). Set `HOSTS` to its public names. The first start makes the admin.
+It listens on `HOST` (127.0.0.1) and `PORT` (8080), and keeps its data in the folder `DATA` (data). Set `HOSTS` to its public names. The first start makes the admin. Back up `DATA` before an upgrade, since an earlier version may not open it afterward.
 
 This publishes a banner, with the admin as its reviewer:
 
@@ -60,6 +60,8 @@ A list has `items`, and `next` if there are more, which you pass as `?from=`. It
 **A draft's** `drafted_by` is whoever last changed its terms, and they get 403 `own_draft` if they release it. A save that changes nothing, or only the title, leaves that as it was.
 
 **After a takedown,** every fingerprint that was read before it gets 409 `changed`, so a reviewer has to read the offer again. A release can be repeated while the offer is up. Taking down an offer that has no release changes nothing.
+
+**Released editions** stay up until the offer is released again or taken down. A whole offer whose status is `released` has `outdated`. That's true if the editions that stores get now differ from those that a release would publish now: one is missing, extra or worded differently. `GET /offers` doesn't have it.
 
 **A discount's** `benefit` is `{"won_off_plan": 10000}`, `{"percent_off_plan": 25}` or `{"won_off_device": 300000}`. It `requires` any of `{"family_lines": 3}`, `{"contract_months": 24}`, `{"card": {"name": "신한카드", "monthly_spend": 300000}}`, `"autopay"`, `"number_transfer"` and `"trade_in"`. With `"months": 6`, a plan discount is only on the first six bills. With `"last_day": "2027-03-31"`, a discount closes at the end of that day in Korea.
 
@@ -121,8 +123,9 @@ Fine print is measured in columns, to choose the shortest and to see whether it 
 - That the search finds fine print which passes those checks, is the shortest, and isn't withheld needlessly, and that a banner leaves out the discounts that it doesn't need.
 - The rest of a headline's words, the three spaces, how columns are counted, and which requests are refused as malformed.
 - That the fingerprint changes with the draft, its wording or the count of takedowns, which is what keeps an offer down.
+- Whether a released offer is `outdated`.
 - That the routes which close a discount, withdraw a sentence or take an offer down do so.
 - That the lists and the other routes give away no draft, and that no reply to a store depends on a title.
-- The JSON that's sent, and surviving races, crashes and disk faults.
+- The JSON that's sent, opening an earlier version's data, and surviving races, crashes and disk faults.
 
 Whether a sentence's words really mean what it `covers` is for the reviewer to judge.

@@ -619,14 +619,23 @@ fn with_old_data(scene: fn()) {
   })
 }
 
-test "stores get what an earlier build released, as it was worded" {
+fn expect_highest_payment(id: Str, won: Str) {
+  for format in ["banner", "shelf_card", "listing"] {
+    expect anonymous().get("/published/{format}/{id}").text_at("editions.0.fine_print")
+      == "{terms_5g} {both_periods} 1~3개월차 기준, 그 외 최대 월 {won}원."
+  }
+}
+
+test "what an earlier build released stays up, and is outdated until it's released again" {
   with_old_data(() => {
-    for format in ["banner", "shelf_card", "listing"] {
-      expect anonymous()
-          .get("/published/{format}/{old_understated}")
-          .text_at("editions.0.fine_print")
-        == "{terms_5g} {both_periods} 1~3개월차 기준, 그 외 최대 월 25,000원."
-    }
+    ada = log_in("ada")
+    expect_highest_payment(old_understated, "25,000")
+    seen = ada.get("/offers/{old_understated}")
+    expect seen.json_at("outdated") == "true"
+    expect ada.get("/offers/{old_still_up}").json_at("outdated") == "false"
+
+    expect release(ada, seen).json_at("outdated") == "false"
+    expect_highest_payment(old_understated, "75,000")
   })
 }
 
@@ -644,6 +653,31 @@ test "a release from before an upgrade can be repeated, but doesn't undo a taked
 
     expect ada.delete("/offers/{old_still_up}/release").status() == 204
     expect ada.post("/offers/{old_still_up}/release", up).text_at("error") == "changed"
+  })
+}
+
+test "a released offer is outdated while shorter wording waits, and no other has that field" {
+  with_server(() => {
+    office = open_office(half_year_discount)
+    (mina, ro) = (office.mina, office.ro)
+    drafted = mina.post("/offers", draft_5g([office.discount_id]))
+    id = drafted.text_at("id")
+    released = release(ro, drafted)
+    expect not drafted.contains("outdated") and released.json_at("outdated") == "false"
+    expect released.text_at("fingerprint") == drafted.text_at("fingerprint")
+
+    banner = anonymous().get("/published/banner/{id}")
+    expect approve(ro, `{plan} 월 {plan_fee}원.`, "plan").status() == 201
+    seen = ro.get("/offers/{id}")
+    expect seen.json_at("outdated") == "true"
+    expect anonymous().get("/published/banner/{id}").body == banner.body
+    expect not banner.contains("outdated") and not mina.get("/offers").contains("outdated")
+
+    expect release(ro, seen).json_at("outdated") == "false"
+    expect ro.get("/offers/{id}").text_at("fingerprint") == seen.text_at("fingerprint")
+
+    expect mina.post("/discounts/{office.discount_id}/close", "").status() == 200
+    expect not mina.get("/offers/{id}").contains("outdated")
   })
 }
 

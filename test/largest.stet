@@ -9,6 +9,7 @@ data Created is Json { id: Text }
 data Session is Json { id: Text, token: Text }
 data Drafted is Json { id: Text, fingerprint: Text, editions: List<Candidate> }
 data Candidate { withheld: json.RawJson? = none }
+data Released is Json { outdated: Bool }
 data Listings is Json { items: List<Listing>, next: Text? }
 data Listing { editions: List<Edition> }
 data Edition { schedule: Schedule }
@@ -116,7 +117,9 @@ fn main() {
   for _ in 0..20 {
     offer = add_offer(mina, discounts)
     reviewed = json.object().put("fingerprint", offer.fingerprint).finish()
-    _ = post<Created>(boss, "/offers/{offer.id}/release", reviewed)
+    if post<Released>(boss, "/offers/{offer.id}/release", reviewed).outdated {
+      panic("a new release is outdated")
+    }
   }
 
   _ = exec.stop(server, :kill, 0s)

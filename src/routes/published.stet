@@ -4,8 +4,9 @@ import json { Json }
 import time
 import server/http { Anyone, Request, Response }
 import server/verbs { Verbs }
+import ../editions { Edition }
 import ../headlines { Headline }
-import ../offers { Offer, UnknownDiscount }
+import ../offers { Offer, Preview, UnknownDiscount }
 import ../pricing { Schedule }
 import ../published
 import ../sentences { Format }
@@ -26,6 +27,26 @@ data EditionView {
   price: Int,
   fine_print: Text,
   schedule: Schedule?,
+}
+
+fn edition_view(edition: Edition) -> EditionView {
+  EditionView {
+    headline: edition.headline,
+    text: edition.quote.text,
+    price: edition.quote.price,
+    fine_print: edition.fine_print(),
+    schedule: edition.schedule,
+  }
+}
+
+// Whether releasing the preview would change what stores get. Two editions may be made from other
+// sentences and still read the same, so this compares them as they're sent.
+pub fn is_outdated(state: State, offer: Offer, preview: Preview, now: Moment) -> Bool {
+  fresh = preview.editions_that_fit()
+  Format.all.any(format => {
+    published.editions_of(state, offer, format, now).map(it => edition_view(it))
+      != fresh.filter(it => it.format == format).map(it => edition_view(it))
+  })
 }
 
 fn advertisement(
@@ -57,14 +78,7 @@ fn advertisement(
     }
   }
 
-  editions = published.editions_of(state, offer, format, now).map(it => EditionView {
-    headline: it.headline,
-    text: it.quote.text,
-    price: it.quote.price,
-    fine_print: it.fine_print(),
-    schedule: it.schedule,
-  })
-
+  editions = published.editions_of(state, offer, format, now).map(it => edition_view(it))
   if editions.is_empty() { return none }
   deal = offer.draft.deal(state.discounts) catch UnknownDiscount(_) {
     panic("a discount is never removed")

@@ -8,6 +8,7 @@ import ../offers { Candidate, Draft, Offer, Preview, Status }
 import ../pricing { Schedule }
 import ../sentences { Disclosure, Format, disclosure }
 import ../state { State }
+import ./published { is_outdated }
 
 pub data OfferView {
   id: Text,
@@ -15,6 +16,7 @@ pub data OfferView {
   draft: Draft,
   drafted_by: Text,
   released_by: Text?,
+  outdated: Bool?,  // Only an offer whose status is `released` has this.
   schedule: Schedule,
   editions: List<CandidateView>,
   fingerprint: Text,
@@ -36,12 +38,20 @@ pub data CandidateView {
 CandidateView is Json
 
 pub fn offer_view(state: State, id: Str, offer: Offer, preview: Preview, now: Moment) -> OfferView {
+  claim (result.outdated is not none) == (result.status is :released)
+
+  status = offer.status(state.discounts, now)
   OfferView {
     id,
-    status: offer.status(state.discounts, now),
+    status,
     draft: offer.draft,
     drafted_by: offer.drafted_by,
     released_by: offer.release?.by,
+    outdated: if status is :released {
+      some(is_outdated(state, offer, preview, now))
+    } else {
+      none
+    },
     schedule: preview.schedule,
     editions: preview.editions.map(it => candidate_view(it)),
     fingerprint: fingerprint(id, offer, preview),
