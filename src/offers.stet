@@ -30,6 +30,13 @@ pub Draft is Json
 
 // A draft's terms are all of it but its title.
 pub fn Draft.has_terms_of(self, other: Draft) -> Bool {
+  claim result
+    == (@months == other.months
+      and @plan == other.plan
+      and @device == other.device
+      and @discounts == other.discounts
+      and @headlines == other.headlines)
+
   Draft { ..self, title: other.title } == other
 }
 
