@@ -11,6 +11,8 @@
 8. If I meet an edition's conditions, none of my bills is more than the highest payment that it states, during the offer or after it.
 9. An offer that's taken down stays down until a reviewer reads it again and releases it.
 10. Saving a draft without changing its terms never changes who may release it.
+11. I'm never shown an offer that nobody could get: by the catalog, all of its discounts go together, on that plan and device, for someone of one age.
+12. If an offer makes me pay for an add-on, its fee is counted exactly once in each monthly price and total that it falls in.
 
 ## Other rules
 **Prices**
@@ -18,17 +20,20 @@
 - Plan discounts begin with the first bill, and each percentage is of the full fee. Device discounts come off before interest.
 - A month's interest and a percentage discount are rounded down to a won.
 - Installments are the smallest equal amounts that repay the device. The last takes up the difference, so it may be less.
-- There are six kinds of requirement. A discount that needs something else, such as an age, can't be described, and mustn't be entered without it.
-- The service doesn't know which discounts can be combined, so the reviewer checks that.
+- There are nine kinds of requirement. A discount that needs something else, such as an occupation, can't be described, and mustn't be entered without it.
+- A discount with no `plans`, `min_plan_fee`, `devices` or `groups` goes with anything. That includes all that were entered before the catalog had those, so the reviewer still checks them.
+- Those lists may repeat a name, and a discount that names a group twice doesn't conflict with itself.
+- A discount whose own ages or add-on fees disagree can be entered, and every draft that has it gets 422.
+- An add-on may be free. It's still printed, and its offer's bills still have `add_ons`.
 - A draft gets 422 if its discounts exceed the plan's fee or the device's price, or if its installments or a required contract outlast it, since its total would then leave out payments.
 
 **Fine print**
 - It may take 160 columns on a banner, 480 on a shelf card and 4,000 in a listing. An ASCII character takes one column, and any other that takes room takes two. An accent that's typed apart from its letter takes none, and a flag is two characters.
 - Reviewers approve the sentences. No wording comes built in.
-- A banner or a shelf card has only the conditions of the discounts that lower its headline's price, and its highest payment is for a customer who gets no others. A listing shows every payment, so it has the conditions of them all, and the months of each that ends, whatever its headline is.
+- A banner or a shelf card has only the conditions of the discounts that lower its headline's price, or that add an add-on's fee to a monthly price's or a total's bills. Its highest payment is for a customer who gets no others. A listing shows every payment, so it has the conditions of them all, and the months of each that ends, whatever its headline is.
 - A `price_period` is all the months around the headline's that cost no more. If the edition leaves out a device discount, it starts after the installments, since that discount could make one of the last few dearer.
 - Where discounts ask for different amounts of one thing, such as two family lines and three, only the strictest is printed.
-- Two names are of one card if they differ only in case, in spaces at either end, or in whether their letters are typed whole or in parts. "신한 카드" and "신한카드" are two cards.
+- Two names are of one card, plan, device, group or add-on if they differ only in case, in spaces at either end, or in whether their letters are typed whole or in parts. "신한 카드" and "신한카드" are two cards.
 - A sentence is used only in its `formats`, and only if everything that it covers applies. Of wordings that are equally short, the earlier approval is preferred.
 - A sentence that covers one kind is repeated for each condition of that kind. One that covers several is used only if the edition has exactly one of each.
 - There can be 500 approved sentences, of up to 500 characters.
