@@ -610,10 +610,10 @@ const old_still_up = "066484e2355e68d595937d316639eff2"
 const old_taken_down = "066484e2356a20daa4daab235c94112e"
 
 // A scene can't check a password that was hashed outside it, so this adds an admin, Ada.
-fn with_old_data(scene: fn()) {
+fn with_old_data(files: [(Str, [u8])], scene: fn()) {
   variables = ["DATA=data", "ADMIN_NAME=ada", "ADMIN_PASSWORD=ada password"]
   scenarios.run(main, autostart: false, settings: variables, () => {
-    for (name, bytes) in old_data { write_file("data/{name}", bytes) }
+    for (name, bytes) in files { write_file("data/{name}", bytes) }
     start([])
     scene()
   })
@@ -627,7 +627,7 @@ fn expect_highest_payment(id: Str, won: Str) {
 }
 
 test "what an earlier build released stays up, and is outdated until it's released again" {
-  with_old_data(() => {
+  with_old_data(old_data, () => {
     ada = log_in("ada")
     expect_highest_payment(old_understated, "25,000")
     seen = ada.get("/offers/{old_understated}")
@@ -640,7 +640,7 @@ test "what an earlier build released stays up, and is outdated until it's releas
 }
 
 test "a release from before an upgrade can be repeated, but doesn't undo a takedown" {
-  with_old_data(() => {
+  with_old_data(old_data, () => {
     ada = log_in("ada")
     up = `{"fingerprint":"65e089d70d20cb1d9a2b801c7903d4bdabb8316690c4ea991eb4023abb68b17f"}`
     down = `{"fingerprint":"5c4ef0fef8a18e1d22df126494cbe3e23fc2097664186535b195307983c85d3b"}`
@@ -653,6 +653,32 @@ test "a release from before an upgrade can be repeated, but doesn't undo a taked
 
     expect ada.delete("/offers/{old_still_up}/release").status() == 204
     expect ada.post("/offers/{old_still_up}/release", up).text_at("error") == "changed"
+  })
+}
+
+// The build at commit 70ecd4d wrote this data, before discounts had limits, ages or add-ons. It has
+// a discount of 5,000 won off the plan, and a released offer of a phone with that discount.
+const data_before_limits = embed "../test/data-before-limits/"
+const old_phone_offer = "06648536068d78b5d459687abee41933"
+
+const phone_terms = "5G 월 75,000원. 24개월 할부(연 0%)."
+
+test "an offer from before discounts had limits keeps its replies and its fingerprint" {
+  with_old_data(data_before_limits, () => {
+    parts = `"plan_fee":75000,"discount":5000,"device":50000,"interest":0,"payment":120000`
+    bills = List.filled_by(24, at => "\{\"month\":{at + 1},{parts}}").join(",")
+    schedule = ",\"schedule\":\{\"bills\":[{bills}],\"total\":2880000}"
+    for format in ["banner", "shelf_card", "listing"] {
+      expect anonymous().get("/published/{format}/{old_phone_offer}").body
+        == "\{\"id\":\"{old_phone_offer}\","
+          + `"editions":[{"headline":{"payment_in_month":1},"text":"S27 월 120,000원","price":120000,`
+          + "\"fine_print\":\"{phone_terms}\"{if format == "listing" { schedule } else { "" }}}]}"
+    }
+
+    seen = log_in("ada").get("/offers/{old_phone_offer}")
+    expect seen.json_at("outdated") == "false"
+    expect seen.text_at("fingerprint")
+      == "e95c1c6aaf9b9821476bd672cc1536c515ea134251c71d49a5be3f9f15c6e429"
   })
 }
 

@@ -1,0 +1,2 @@
+
+1187796254 9030 17 2 4660
