@@ -171,6 +171,14 @@ test "a draft is priced, and gets fine print for each format" {
   })
 }
 
+// Expects a 422 whose message is a sentence, and names just these discounts.
+fn expect_refused(reply: Reply, code: Str, names: [Str] = []) {
+  expect reply.status() == 422 and reply.text_at("error") == code
+  message = reply.text_at("message")
+  expect message.words().count() > 5 and message.ends_with(".") and not message.contains(code)
+  expect names.all(name => message.contains("“{name}”")) and message.count("“") == names.size
+}
+
 test "a draft that can't be priced honestly isn't saved" {
   with_server(() => {
     office = open_office()
@@ -180,8 +188,7 @@ test "a draft that can't be priced honestly isn't saved" {
       (`"installments":24`, `"installments":36`, "installments_outlast_offer"),
       (`"payment_in_month":1`, `"payment_in_month":25`, "month_is_after_offer"),
     ] {
-      refused = office.mina.post("/offers", office.draft().replace(from, to))
-      expect refused.status() == 422 and refused.text_at("error") == code
+      expect_refused(office.mina.post("/offers", office.draft().replace(from, to)), code)
     }
 
     twice =
@@ -482,6 +489,20 @@ fn draft_5g(
 ) -> Text {
   `{"title":"봄","plan":{"name":"5G","monthly_fee":75000},`
     + "\"months\":{months},\"discounts\":{json.encode(discount_ids)},\"headlines\":[{headline}]}"
+}
+
+test "a draft that lacks a device, or the months for a contract, is told so" {
+  with_server(() => {
+    office = open_office(`{"name":"a","benefit":{"won_off_device":1},"requires":[]}`)
+    contract = office.add_discount(half_year_discount.replace("[]", `[{"contract_months":7}]`))
+    for (draft, code) in [
+      (draft_5g([office.discount_id]), "discounts_exceed_device_price"),
+      (draft_5g([], headline: `"device_price"`), "offer_has_no_device"),
+      (draft_5g([contract]), "contract_outlasts_offer"),
+    ] {
+      expect_refused(office.mina.post("/offers", draft), code)
+    }
+  })
 }
 
 test "a highest payment counts the bills after the offer's months" {

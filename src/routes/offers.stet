@@ -11,6 +11,7 @@ import ../pricing { Unpriceable }
 import ../state { State, database }
 import ./blanks { refuse_blanks }
 import ./paging { Page, Wanted }
+import ./refusals
 import ./views { OfferView, offer_view }
 
 pub fn add_routes(edit router: http.Router<Text>) {
@@ -142,9 +143,9 @@ fn take_down(edit state: State, id: Str) {
 fn preview_of(state: State, draft: Draft) -> Preview {
   draft.preview(state.discounts, state.sentences.all().to_list()) catch e {
     match e {
-      UnknownDiscount(_) => fail error.new(422, code: "unknown_discount")
-      Unpriceable(why) => fail error.new(422, code: "{why}")
-      BadHeadline(why) => fail error.new(422, code: "{why}")
+      UnknownDiscount(_) => fail refusals.unknown_discount()
+      Unpriceable(why) => fail refusals.unpriceable(why)
+      BadHeadline(why) => fail refusals.bad_headline(why)
     }
   }
 }
