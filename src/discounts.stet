@@ -9,6 +9,8 @@ pub type Percent = Int where 1 <= it <= 100
 pub type Benefit = won_off_plan(Won) | percent_off_plan(Percent) | won_off_device(Won)
 
 pub type Requirements = List<Requirement> where it.size <= 10
+pub type Names = List<Name> where 1 <= it.size <= 50, "must list 1 to 50 names"
+pub type Groups = List<Name> where 1 <= it.size <= 10, "must list 1 to 10 names"
 
 pub data Discount {
   name: Name,
@@ -16,6 +18,10 @@ pub data Discount {
   requires: Requirements,       // This has no default, so that it can't be left out by accident.
   months: Months? = none,       // It's on this many of the first bills, or else on all of them.
   last_day: time.Date? = none,  // The last day in Korea on which a customer can sign up for it.
+  plans: Names? = none,
+  min_plan_fee: Won? = none,  // This is the plan's own fee, before discounts.
+  devices: Names? = none,
+  groups: Groups? = none,  // Two discounts that share a group can't be in one offer.
 } where benefit is not :won_off_device(_) or months is none, "a device discount has no months"
 
 pub Discount is Json

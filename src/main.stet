@@ -14,6 +14,7 @@ import ./routes/accounts
 import ./routes/discounts
 import ./routes/offers
 import ./routes/published
+import ./routes/refusals
 import ./routes/sentences
 import ./state { database }
 
@@ -46,7 +47,7 @@ fn main() {
         port,
         http_config,
         sign_in,
-        http.coded_errors,
+        refusals.error_response,
         add_routes,
         store: database.upkeep(),
       )

@@ -728,6 +728,125 @@ test "a released offer is outdated while shorter wording waits, and no other has
   })
 }
 
+// An office with short sentences, for offers of a phone.
+fn open_phone_office(discount: Str) -> Office {
+  (mina, ro) = (hire("mina", "marketer"), hire("ro", "reviewer"))
+  for (kind, text) in [
+    ("plan", `{plan} 월 {plan_fee}원.`),
+    ("installments", `{installments}개월 할부(연 {annual_percent}%).`),
+    ("discount_period", `{discount} {discount_months}개월간.`),
+    ("price_period", `{first_month}~{last_month}개월차 기준, 최대 월 {highest_payment}원.`),
+  ] {
+    expect approve(ro, text, kind).status() == 201
+  }
+
+  Office { discount_id: mina.post("/discounts", discount).text_at("id"), mina, ro }
+}
+
+// Without its discounts, each of its 24 months costs 125,000 won.
+fn draft_s27(discount_ids: List<Text>, headline: Str = `{"payment_in_month":1}`) -> Text {
+  draft_5g(discount_ids, 24, headline).replace(
+    `"months"`,
+    `"device":{"name":"S27","price":1200000,"installments":24,"annual_percent":0},"months"`,
+  )
+}
+
+fn Office.offer_s27(self, ids: List<Text>, headline: Str = `{"payment_in_month":1}`) -> Reply {
+  @mina.post("/offers", draft_s27(ids, headline))
+}
+
+const subsidy =
+  `{"name":"공시","benefit":{"won_off_device":480000},"requires":[],"groups":["약정"]}`
+
+const rate_cut =
+  `{"name":"선약","benefit":{"percent_off_plan":25},"requires":[],"groups":["요금","약정 "]}`
+
+const premium: Text = `{"name":"프리미엄","benefit":{"won_off_plan":10000},"requires":[],`
+  + `"plans":["5g","5G 플러스"],"min_plan_fee":75000,"devices":["S27"]}`
+
+test "two discounts that share a group can't be in one offer" {
+  with_server(() => {
+    office = open_phone_office(subsidy)
+    (first, second) = (office.discount_id, office.add_discount(rate_cut))
+    drafted = office.offer_s27([first])
+    path = "/offers/{drafted.text_at("id")}"
+    for refused in [
+      office.offer_s27([first, second]),
+      office.ro.put(path, draft_s27([first, second])),
+      office.offer_s27([first, second], `"device_price"`),
+    ] {
+      expect_refused(refused, "discounts_conflict", ["공시", "선약"])
+    }
+
+    expect office.mina.get(path).body == drafted.body
+    expect office.mina.get("/offers").int_at("items.size") == 1
+    office.expect_published(drafted, "S27 월 105,000원", phone_terms)
+    office.expect_published(office.offer_s27([second]), "S27 월 106,250원", phone_terms)
+  })
+}
+
+test "a discount goes only with its plans and devices, which stores never see" {
+  with_server(() => {
+    office = open_phone_office(premium)
+    expect office.mina.get("/discounts").json_at("items.0.discount") == premium
+
+    ids: List<Text> = [office.discount_id, office.add_discount(rate_cut)]
+    office.expect_published(office.offer_s27(ids), "S27 월 96,250원", phone_terms)
+    listings = anonymous().get("/published/listing")
+    expect not ["플러스", "min_plan_fee", "devices", "약정"].any(it => listings.contains(it))
+
+    for (draft, code) in [
+      (draft_s27(ids).replace(":75000", ":74999"), "plan_not_eligible"),
+      (draft_s27(ids).replace("5G", "LTE"), "plan_not_eligible"),
+      (draft_s27(ids).replace("S27", "S27+"), "device_not_eligible"),
+      (draft_5g(ids, 24), "device_not_eligible"),
+    ] {
+      expect_refused(office.mina.post("/offers", draft), code, ["프리미엄"])
+    }
+  })
+}
+
+test "a discount's plans, devices and groups are limited in number, and have to be visible" {
+  with_server(() => {
+    boss = log_in("boss")
+    for (field, most) in [("plans", 50), ("devices", 50), ("groups", 10)] {
+      for (count, name, status) in [
+        (most, "a".repeat(60), 201),
+        (most + 1, "a", 400),
+        (0, "a", 400),
+        (1, "a".repeat(61), 400),
+        (1, " ", 400),
+        (1, "a\u{200b}", 400),
+        (1, "\u{2800}", 400),
+      ] {
+        names = json.encode(List.filled(count, name))
+        body = subsidy.replace(`"groups":["약정"]`, "\"{field}\":{names}")
+        expect boss.post("/discounts", body).status() == status
+      }
+    }
+
+    expect boss.post("/discounts", premium.replace("75000", "-1")).status() == 400
+  })
+}
+
+test "a refusal gives long and odd names just as they were written" {
+  with_server(() => {
+    (long, odd) = ("😀".repeat(60), `{message} "a" \ <b>`)
+    office = open_phone_office(subsidy.replace("공시", long))
+    other = office.add_discount(rate_cut.replace(`"선약"`, json.quote(odd)))
+    expect_refused(office.offer_s27([office.discount_id, other]), "discounts_conflict", [long, odd])
+  })
+}
+
+test "a discount from before there were limits goes with one that has them" {
+  with_old_data(data_before_limits, () => {
+    ada = log_in("ada")
+    lasting = ada.get("/discounts").text_at("items.0.id")
+    draft = draft_s27([lasting, ada.post("/discounts", subsidy).text_at("id")])
+    expect ada.post("/offers", draft).text_at("editions.0.text") == "S27 월 100,000원"
+  })
+}
+
 // There are two offers. The first has a discount with no last day, and the second also has one that
 // closes tonight, which its banner's price doesn't need.
 type Which = Int where 0 <= it <= 1

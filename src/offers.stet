@@ -3,6 +3,7 @@ import json { Json }
 import server/store
 import ./discounts { CatalogEntry }
 import ./editions { Edition }
+import ./eligibility
 import ./fine_print { Library, Withheld }
 import ./headlines { Headline, Quote }
 import ./pricing { Deal, Device, Plan, Schedule }
@@ -139,6 +140,10 @@ pub fn Draft.preview(self, catalog: Catalog, library: Library) -> Preview {
       }
   }
 
+  claim if succeeds {
+    @deal(catalog) returns deal and eligibility.is_obtainable(deal)
+  }
+
   // No edition is left out without the reviewer's seeing why.
   claim if succeeds {
     every headline in @headlines {
@@ -149,6 +154,7 @@ pub fn Draft.preview(self, catalog: Catalog, library: Library) -> Preview {
   }
 
   deal = @deal(catalog)
+  eligibility.check_terms(deal)
   var candidates = List<Candidate>()
   for headline in @headlines {
     for format in Format.all {

@@ -11,8 +11,10 @@ import ./paging { Page, Wanted }
 
 pub fn add_routes(edit router: http.Router<Text>) {
   router.read("GET /discounts", list)
-  router.write("POST /discounts", add)
   router.write("POST /discounts/:id/close", close)
+
+  // The longest lists of names take about 90 KB if a client escapes every character.
+  router.with(http.Options { max_body: 131_072 }, group => group.write("POST /discounts", add))
 }
 
 data DiscountView is Json { id: Text, discount: Discount, is_open: Bool }

@@ -5,6 +5,7 @@ import server/http { Created, Reply, Request, Response }
 import server/saved_state { Tx }
 import server/verbs { Verbs }
 import ../access { Marketer, Reviewer }
+import ../eligibility { Ineligible }
 import ../headlines { BadHeadline }
 import ../offers { Draft, Offer, Preview, Release, Status, UnknownDiscount }
 import ../pricing { Unpriceable }
@@ -139,11 +140,12 @@ fn take_down(edit state: State, id: Str) {
   state.offers.put(id, Offer { ..offer, release: none, takedowns: offer.takedowns + 1 })
 }
 
-// A draft that can't be priced gets 422, so it's never saved.
+// A draft that can't be priced, or that nobody could get, gets 422, so it's never saved.
 fn preview_of(state: State, draft: Draft) -> Preview {
   draft.preview(state.discounts, state.sentences.all().to_list()) catch e {
     match e {
       UnknownDiscount(_) => fail refusals.unknown_discount()
+      Ineligible(why) => fail refusals.ineligible(why)
       Unpriceable(why) => fail refusals.unpriceable(why)
       BadHeadline(why) => fail refusals.bad_headline(why)
     }

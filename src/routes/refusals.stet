@@ -1,5 +1,8 @@
 // Why a draft gets 422, in words that tell a marketer what to change.
 import error
+import json
+import server/http { Request, Response }
+import ../eligibility { Ineligible }
 import ../headlines { BadHeadline }
 import ../pricing { Unpriceable }
 
@@ -32,4 +35,37 @@ pub fn bad_headline(why: BadHeadline) -> error.Error {
   }
 
   error.new(422, message, code: "{why}")
+}
+
+pub fn ineligible(why: Ineligible) -> error.Error {
+  match why {
+    :plan_not_listed(name) => with_names(
+      "plan_not_eligible",
+      "“{name}” doesn't go with this plan. Choose one of its plans, or remove it.",
+    )
+    :plan_too_cheap(name, least) => with_names(
+      "plan_not_eligible",
+      "“{name}” needs a plan of at least {least.with_commas()} won. Choose one, or remove it.",
+    )
+    :device_not_listed(name) => with_names(
+      "device_not_eligible",
+      "“{name}” only goes with certain devices. Choose one of its devices, or remove it.",
+    )
+    :group_shared(one, other, group) => with_names(
+      "discounts_conflict",
+      "“{one}” and “{other}” are both in the group {group}, so they can't be combined. Remove one.",
+    )
+  }
+}
+
+// An error's own message is logged, so it can't have the names that a marketer wrote.
+fn with_names(code: error.Sentence, message: Text) -> error.Error {
+  error.with_sentence(error.new(422, code: code), `{message}`, [("message", message)])
+}
+
+// The reply to any error. Those from `with_names` get their message here.
+pub fn error_response(request: Request, failure: error.Error) -> Response {
+  (`{message}`, [(_, message)]) = failure.sentence() else return http.coded_errors(request, failure)
+  body = json.object().put("error", failure.client_code()).put("message", message).finish()
+  http.json(failure.status, body)
 }

@@ -1,0 +1,88 @@
+// Whether anyone could get all of a deal's discounts at once.
+import unicode { name_key }
+import ./discounts { Discount }
+import ./pricing { Deal }
+import ./values { Name, Won }
+
+// Each case begins with the discount, or the pair, that's at fault.
+pub type Ineligible =
+  | plan_not_listed(Name)
+  | plan_too_cheap(Name, min_plan_fee: Won)
+  | device_not_listed(Name)
+  | group_shared(Name, Name, group: Name)
+
+// Fails with Ineligible if nobody could.
+pub fn check_terms(deal: Deal) {
+  claim succeeds == is_obtainable(deal)
+
+  for discount in deal.discounts { check_plan_and_device(discount, deal) }
+  check_groups(deal.discounts)
+}
+
+fn check_plan_and_device(discount: Discount, deal: Deal) {
+  claim succeeds == goes_with(discount, deal)
+
+  if discount.plans is some(plans) and not has_name(plans, deal.plan.name) {
+    fail Ineligible.plan_not_listed(discount.name)
+  }
+
+  if discount.min_plan_fee is some(least) and deal.plan.monthly_fee < least {
+    fail Ineligible.plan_too_cheap(discount.name, least)
+  }
+
+  devices = discount.devices else return
+  if not (deal.device is some(device) and has_name(devices, device.name)) {
+    fail Ineligible.device_not_listed(discount.name)
+  }
+}
+
+fn has_name(names: [Name], name: Name) -> Bool {
+  key = name_key(name)
+  names.any(it => name_key(it) == key)
+}
+
+fn check_groups(discounts: [Discount]) {
+  claim succeeds == share_no_group(discounts)
+
+  // A name's key is too slow to work out for every pair of groups.
+  keys = discounts.map(it => groups_of(it).map(group => name_key(group)))
+  for later, discount in discounts {
+    for earlier in 0..later {
+      at = keys[later].find_where(key => keys[earlier].has(key)) else continue
+      fail Ineligible.group_shared(discounts[earlier].name, discount.name, groups_of(discount)[at])
+    }
+  }
+}
+
+fn groups_of(discount: Discount) -> [Name] {
+  if discount.groups is some(groups) { groups } else { [] }
+}
+
+pub spec fn is_obtainable(deal: Deal) -> Bool {
+  (every discount in deal.discounts { goes_with(discount, deal) })
+    and share_no_group(deal.discounts)
+}
+
+spec fn goes_with(discount: Discount, deal: Deal) -> Bool {
+  (if discount.plans is some(plans) {
+    any it in plans { name_key(it) == name_key(deal.plan.name) }
+  })
+    and (if discount.min_plan_fee is some(least) { deal.plan.monthly_fee >= least })
+    and if discount.devices is some(devices) {
+      deal.device is some(device) and any it in devices { name_key(it) == name_key(device.name) }
+    }
+}
+
+spec fn share_no_group(discounts: [Discount]) -> Bool {
+  every i, one in discounts {
+    every j, other in discounts { i == j or are_compatible(one, other) }
+  }
+}
+
+spec fn are_compatible(one: Discount, other: Discount) -> Bool {
+  if one.groups is some(these) and other.groups is some(those) {
+    every a in these {
+      every b in those { name_key(a) != name_key(b) }
+    }
+  }
+}
