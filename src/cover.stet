@@ -5,25 +5,11 @@ pub data Option { covers: u16, cost: Int }
 // Returns the positions of the options that cover `wanted` at the least cost, in the order of the
 // lowest bit that each one adds. An earlier option wins a tie. It's none if they can't cover it.
 pub fn cheapest(wanted: u16, options: [Option]) -> List<Int>? {
-  // For each subset, the least cost of covering it, and the option to begin with.
   var best: List<Step?> = List.filled(Int(wanted) + 1, none)
-  for subset in 1..=wanted {
-    if (subset & ~wanted) != 0 { continue }
-
-    // Some option has to cover the lowest bit, so only those need trying.
-    lowest = subset & ~(subset - 1)
-    for at, option in options {
-      if (option.covers & lowest) == 0 { continue }
-      rest = subset & ~option.covers
-      cost = option.cost + if rest == 0 { 0 } else { best[rest]?.cost else continue }
-      if best[subset] is some(known) and known.cost <= cost { continue }
-      best[subset] = Step { at, cost }
-    }
-  }
+  _ = try least_cost(wanted, options, edit best)
 
   var chosen = List<Int>(), left = wanted
-  while left != 0 {
-    step = try best[left]
+  while best[left] is some(step) {
     chosen.push(step.at)
     left &= ~options[step.at].covers
   }
@@ -31,4 +17,26 @@ pub fn cheapest(wanted: u16, options: [Option]) -> List<Int>? {
   chosen
 }
 
+// The least cost of covering a subset, and the option to begin with.
 data Step { at: Int, cost: Int }
+
+// There are too many subsets to try them all, so this visits only those that some options leave.
+// It's none if a bit has no option, and then no set with that bit can be covered.
+fn least_cost(subset: u16, options: [Option], edit best: [Step?]) -> Int? {
+  if subset == 0 { return 0 }
+  if best[subset] is some(known) { return known.cost }
+
+  // Some option has to cover the lowest bit, so only those need trying.
+  lowest = subset & ~(subset - 1)
+  var found: Step? = none
+  for at, option in options {
+    if (option.covers & lowest) == 0 { continue }
+    cost = option.cost + try least_cost(subset & ~option.covers, options, edit best)
+    if found is some(known) and known.cost <= cost { continue }
+    found = Step { at, cost }
+  }
+
+  step = try found
+  best[subset] = step
+  step.cost
+}

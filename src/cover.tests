@@ -6,6 +6,11 @@ expect cheapest(0b1, [option(0b1, 3), option(0b1, 3)]) == [0]
 expect cheapest(0b11, [option(0b1, 3)]) is none
 expect cheapest(0, []) == []
 
+test "every bit can be wanted, and have hundreds of options" {
+  pairs = List.filled_by(15_000, at => option(u16(0b11 << (at % 15)), 1))
+  expect cheapest(0xffff, pairs) == [0, 2, 4, 6, 8, 10, 12, 14]
+}
+
 type Small = u16 where it < 32
 
 test "no choice of options is cheaper" (wanted: Small, drawn: List<(Small, u8)>) {
