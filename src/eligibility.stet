@@ -2,6 +2,7 @@
 import unicode { name_key }
 import ./discounts { Discount }
 import ./pricing { Deal }
+import ./requirements { Age }
 import ./values { Name, Won }
 
 // Each case begins with the discount, or the pair, that's at fault.
@@ -10,6 +11,7 @@ pub type Ineligible =
   | plan_too_cheap(Name, min_plan_fee: Won)
   | device_not_listed(Name)
   | group_shared(Name, Name, group: Name)
+  | ages_disjoint(Name, Name, min_age: Age, max_age: Age)
 
 // Fails with Ineligible if nobody could.
 pub fn check_terms(deal: Deal) {
@@ -17,6 +19,7 @@ pub fn check_terms(deal: Deal) {
 
   for discount in deal.discounts { check_plan_and_device(discount, deal) }
   check_groups(deal.discounts)
+  check_ages(deal.discounts)
 }
 
 fn check_plan_and_device(discount: Discount, deal: Deal) {
@@ -58,9 +61,30 @@ fn groups_of(discount: Discount) -> [Name] {
   if discount.groups is some(groups) { groups } else { [] }
 }
 
+fn check_ages(discounts: [Discount]) {
+  claim succeeds == any age in 0..=120 { all_admit(discounts, age) }
+
+  // If any age qualifies, the highest minimum does.
+  var youngest: Age = 0, set_by = discounts.first()?.name else return
+  for discount in discounts {
+    for need in discount.requires {
+      if need is :min_age(age) and age > youngest { (youngest, set_by) = (age, discount.name) }
+    }
+  }
+
+  for discount in discounts {
+    for need in discount.requires {
+      if need is :max_age(age) and age < youngest {
+        fail Ineligible.ages_disjoint(set_by, discount.name, youngest, age)
+      }
+    }
+  }
+}
+
 pub spec fn is_obtainable(deal: Deal) -> Bool {
   (every discount in deal.discounts { goes_with(discount, deal) })
     and share_no_group(deal.discounts)
+    and any age in 0..=120 { all_admit(deal.discounts, age) }
 }
 
 spec fn goes_with(discount: Discount, deal: Deal) -> Bool {
@@ -83,6 +107,14 @@ spec fn are_compatible(one: Discount, other: Discount) -> Bool {
   if one.groups is some(these) and other.groups is some(those) {
     every a in these {
       every b in those { name_key(a) != name_key(b) }
+    }
+  }
+}
+
+spec fn all_admit(discounts: [Discount], age: Int) -> Bool {
+  every discount in discounts {
+    every need in discount.requires {
+      (if need is :min_age(least) { age >= least }) and (if need is :max_age(most) { age <= most })
     }
   }
 }

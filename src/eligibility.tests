@@ -1,3 +1,4 @@
+import ./requirements { Requirement }
 import ./samples { discount, family_deal }
 
 fn check_with(discounts: List<Discount>) { check_terms(Deal { ..family_deal(), discounts }) }
@@ -20,4 +21,37 @@ test "a discount conflicts with its twin, wherever that is, and never with itsel
   twice = in_groups("a", ["g", "G"])
   expect check_with([twice]) succeeds
   expect check_with([twice, in_groups("b", ["h"]), twice]) fails :group_shared("a", "a", "g")
+}
+
+// These are few, so that limits often meet or just miss each other.
+type Young = Int where 0 <= it <= 3
+type Limits = List<(Bool, Young)> where it.size <= 2
+
+test "discounts are refused just if no age meets all of their limits" (drawn: [Limits; 3]) {
+  discounts = List.filled_by(3, at => {
+    needs = drawn[at].map(((is_min, age)) => if is_min {
+      Requirement.min_age(age)
+    } else {
+      :max_age(age)
+    })
+
+    discount("{at}", :won_off_plan(0), needs)
+  })
+
+  fits = [0, 1, 2, 3].any(age => {
+    drawn.all(limits => limits.all(((is_min, limit)) => if is_min {
+      age >= limit
+    } else {
+      age <= limit
+    }))
+  })
+
+  if fits {
+    expect check_with(discounts) succeeds
+  } else {
+    expect check_with(discounts) fails :ages_disjoint(older, younger, least, most)
+      and least > most
+      and discounts.any(it => it.name == older and it.requires.has(:min_age(least)))
+      and discounts.any(it => it.name == younger and it.requires.has(:max_age(most)))
+  }
 }

@@ -66,6 +66,8 @@ test "a discount that makes no sense is refused" {
       `{"name":"a","benefit":{"percent_off_plan":101},"requires":[]}`,
       `{"name":"a","benefit":{"won_off_device":1000},"requires":[],"months":6}`,
       `{"name":"a","benefit":{"won_off_plan":1000},"requires":["student"]}`,
+      `{"name":"a","benefit":{"won_off_plan":1000},"requires":[{"min_age":121}]}`,
+      `{"name":"a","benefit":{"won_off_plan":1000},"requires":[{"max_age":-1}]}`,
       `{"name":"a\u202e","benefit":{"won_off_plan":1000},"requires":[]}`,
     ] {
       expect boss.post("/discounts", body).status() == 400
@@ -734,6 +736,8 @@ fn open_phone_office(discount: Str) -> Office {
   for (kind, text) in [
     ("plan", `{plan} 월 {plan_fee}원.`),
     ("installments", `{installments}개월 할부(연 {annual_percent}%).`),
+    ("min_age", `만 {min_age}세 이상.`),
+    ("max_age", `만 {max_age}세 이하.`),
     ("discount_period", `{discount} {discount_months}개월간.`),
     ("price_period", `{first_month}~{last_month}개월차 기준, 최대 월 {highest_payment}원.`),
   ] {
@@ -844,6 +848,40 @@ test "a discount from before there were limits goes with one that has them" {
     lasting = ada.get("/discounts").text_at("items.0.id")
     draft = draft_s27([lasting, ada.post("/discounts", subsidy).text_at("id")])
     expect ada.post("/offers", draft).text_at("editions.0.text") == "S27 월 100,000원"
+  })
+}
+
+const youth =
+  `{"name":"청년","benefit":{"won_off_plan":5000},"requires":[{"min_age":19},{"max_age":34}]}`
+
+const student = `{"name":"학생","benefit":{"won_off_device":120000},"requires":[{"max_age":24}]}`
+
+fn fine_prints(drafted: Reply) -> List<Text> {
+  List.filled_by(3, at => drafted.text_at("editions.{at}.fine_print"))
+}
+
+test "an edition has the narrowest ages of the discounts that it relies on" {
+  with_server(() => {
+    office = open_phone_office(youth)
+    ids: List<Text> = [office.add_discount(student), office.discount_id]
+    both = "{phone_terms} 만 19세 이상. 만 24세 이하."
+    office.expect_published(office.offer_s27(ids), "S27 월 115,000원", both)
+
+    (device, upper) = (office.offer_s27(ids, `"device_price"`), "{phone_terms} 만 24세 이하.")
+    expect device.text_at("editions.0.text") == "S27 기기값 1,080,000원"
+    expect fine_prints(device) == [upper, upper, both]
+  })
+}
+
+test "a draft is saved only if some age qualifies for all of its discounts" {
+  with_server(() => {
+    office = open_phone_office(youth)
+    senior = `{"name":"장년","benefit":{"won_off_plan":1},"requires":[{"min_age":34}]}`
+    expect office.offer_s27([office.discount_id, office.add_discount(senior)]).status() == 201
+
+    refused =
+      office.offer_s27([office.discount_id, office.add_discount(senior.replace("34", "35"))])
+    expect_refused(refused, "no_age_qualifies", ["청년", "장년"])
   })
 }
 

@@ -4,9 +4,12 @@ import ./values { Months, Name, Won }
 
 pub type FamilyLines = Int where 2 <= it <= 99
 
+// A customer's age at sign-up.
+pub type Age = Int where 0 <= it <= 120
+
 pub data Card { name: Name, monthly_spend: Won }
 
-// Each number is a minimum.
+// Each number but `max_age` is a minimum.
 pub type Requirement =
   | family_lines(FamilyLines)
   | contract_months(Months)
@@ -14,6 +17,8 @@ pub type Requirement =
   | autopay
   | number_transfer
   | trade_in
+  | min_age(Age)
+  | max_age(Age)
 
 // Whether everyone who meets this requirement meets the other too.
 pub fn Requirement.includes(self, other: Requirement) -> Bool {
@@ -34,6 +39,8 @@ type Subject =
   | autopay
   | number_transfer
   | trade_in
+  | min_age
+  | max_age
 
 fn Requirement.demand(self) -> Demand {
   match self {
@@ -46,6 +53,8 @@ fn Requirement.demand(self) -> Demand {
     :autopay => Demand { subject: :autopay }
     :number_transfer => Demand { subject: :number_transfer }
     :trade_in => Demand { subject: :trade_in }
+    :min_age(age) => Demand { subject: :min_age, minimum: age }
+    :max_age(age) => Demand { subject: :max_age, minimum: -age }  // A lower limit asks for more.
   }
 }
 
@@ -103,6 +112,7 @@ pub spec data Customer {
   has_autopay: Bool,
   transfers_number: Bool,
   trades_in: Bool,
+  age: Int,
 }
 
 pub spec fn meets(customer: Customer, need: Requirement) -> Bool {
@@ -114,11 +124,16 @@ pub spec fn meets(customer: Customer, need: Requirement) -> Bool {
     :autopay => customer.has_autopay
     :number_transfer => customer.transfers_number
     :trade_in => customer.trades_in
+    :min_age(age) => customer.age >= age
+    :max_age(age) => customer.age <= age
   }
 }
 
 expect strictest([:family_lines(2), :autopay, :family_lines(3), :autopay])
   == [:autopay, :family_lines(3)]
+
+expect strictest([:max_age(34), :min_age(19), :max_age(24), :min_age(0), :max_age(120)])
+  == [:min_age(19), :max_age(24)]
 
 test "each card keeps its own highest spend" {
   small = Requirement.card(Card { name: "a", monthly_spend: 1 })

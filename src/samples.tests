@@ -56,5 +56,7 @@ pub fn wording() -> List<Sentence> {
       :price_period,
     ]),
     sentence(`{last_day}까지 가입 시.`, [:deadline]),
+    sentence(`만 {min_age}세 이상.`, [:min_age]),
+    sentence(`만 {max_age}세 이하.`, [:max_age]),
   ]
 }

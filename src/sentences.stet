@@ -36,6 +36,8 @@ pub type Kind =
   | autopay
   | number_transfer
   | trade_in
+  | min_age
+  | max_age
   | discount_period
   | price_period
   | deadline
@@ -48,6 +50,8 @@ fn Kind.placeholders(self) -> List<Text> {
     :family_lines => ["family_lines"]
     :card => ["card", "card_spend"]
     :autopay | :number_transfer | :trade_in => []
+    :min_age => ["min_age"]
+    :max_age => ["max_age"]
     :discount_period => ["discount", "discount_months"]
     :price_period => ["first_month", "last_month", "highest_payment"]
     :deadline => ["last_day"]
@@ -73,6 +77,8 @@ pub fn disclosure(condition: Condition) -> Disclosure {
     :requirement(:autopay) => with_values(:autopay, [])
     :requirement(:number_transfer) => with_values(:number_transfer, [])
     :requirement(:trade_in) => with_values(:trade_in, [])
+    :requirement(:min_age(age)) => with_values(:min_age, ["{age}"])
+    :requirement(:max_age(age)) => with_values(:max_age, ["{age}"])
     :discount_period(name, months) => with_values(:discount_period, [name, "{months}"])
     :price_period(first, last, highest) =>
       with_values(:price_period, ["{first}", "{last}", highest.with_commas()])
@@ -100,6 +106,8 @@ spec fn gives_figures(shown: Disclosure, condition: Condition) -> Bool {
     :requirement(:autopay) => kind is :autopay
     :requirement(:number_transfer) => kind is :number_transfer
     :requirement(:trade_in) => kind is :trade_in
+    :requirement(:min_age(age)) => kind is :min_age and values.get("min_age") == "{age}"
+    :requirement(:max_age(age)) => kind is :max_age and values.get("max_age") == "{age}"
     :discount_period(name, months) => kind is :discount_period
       and values.get("discount") == name
       and values.get("discount_months") == "{months}"

@@ -55,6 +55,10 @@ pub fn ineligible(why: Ineligible) -> error.Error {
       "discounts_conflict",
       "“{one}” and “{other}” are both in the group {group}, so they can't be combined. Remove one.",
     )
+    :ages_disjoint(older, younger, least, most) => with_names(
+      "no_age_qualifies",
+      "Nobody is both {least} or over for “{older}” and {most} or under for “{younger}”. Remove one.",
+    )
   }
 }
 
