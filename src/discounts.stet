@@ -26,6 +26,8 @@ pub data Discount {
 
 pub Discount is Json
 
+pub fn Discount.requires_add_on(self) -> Bool { @requires.any(need => need is :add_on(_)) }
+
 // A discount's terms never change, so the fine print that was written from them stays true. To
 // change them, close it and add another.
 pub data CatalogEntry { discount: Discount, is_closed_early: Bool = false }

@@ -1,7 +1,7 @@
 import unicode
 import ./fine_print { Withheld }
 import ./pricing { Device, Plan }
-import ./requirements { Card }
+import ./requirements { Card, Requirement }
 import ./samples { discount, family_deal }
 
 fn edition(headline: Headline, format: Format) -> Edition {
@@ -21,6 +21,21 @@ test "a price with many conditions fits a shelf card, and is withheld from a ban
 test "a price with few conditions fits a banner" {
   expect edition(:device_price, :banner).fine_print()
     == "5G 스탠다드 요금제(월 75,000원) 기준. 24개월 할부(연 0%). 기존 기기 반납 시."
+}
+
+test "ages and add-ons are printed after a trade-in, and each add-on has its own line" {
+  needs: List<Requirement> = [
+    samples.add_on("케어", 6_000, 3),
+    :max_age(34),
+    samples.add_on("뮤직", 0, 1),
+    :min_age(19),
+    :trade_in,
+  ]
+  deal = Deal { ..family_deal(), discounts: [discount("청년", :won_off_plan(0), needs, months: 2)] }
+  expect assemble(deal, :total, :shelf_card, samples.library_of(samples.wording())).fine_print()
+    == "5G 스탠다드 요금제(월 75,000원) 기준. 24개월 할부(연 0%). 기존 기기 반납 시. "
+      + "만 19세 이상. 만 34세 이하. 케어(월 6,000원) 3개월 유지. 뮤직(월 0원) 1개월 유지. "
+      + "청년 할인은 2개월간."
 }
 
 test "a listing shows the payments, so it discloses their conditions too" {

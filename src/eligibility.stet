@@ -12,6 +12,7 @@ pub type Ineligible =
   | device_not_listed(Name)
   | group_shared(Name, Name, group: Name)
   | ages_disjoint(Name, Name, min_age: Age, max_age: Age)
+  | add_on_fees_differ(Name, Name, add_on: Name)
 
 // Fails with Ineligible if nobody could.
 pub fn check_terms(deal: Deal) {
@@ -20,6 +21,7 @@ pub fn check_terms(deal: Deal) {
   for discount in deal.discounts { check_plan_and_device(discount, deal) }
   check_groups(deal.discounts)
   check_ages(deal.discounts)
+  check_add_on_fees(deal.discounts)
 }
 
 fn check_plan_and_device(discount: Discount, deal: Deal) {
@@ -81,9 +83,26 @@ fn check_ages(discounts: [Discount]) {
   }
 }
 
+fn check_add_on_fees(discounts: [Discount]) {
+  claim succeeds == agree_on_fees(discounts)
+
+  // By the key of each add-on's name, the first discount to require it and the fee that it gives.
+  var seen = Map<Text, (Name, Won)>()
+  for discount in discounts {
+    for need in discount.requires {
+      :add_on(add_on) = need else continue
+      (first, fee) = seen.get_or_insert(name_key(add_on.name), (discount.name, add_on.monthly_fee))
+      if fee != add_on.monthly_fee {
+        fail Ineligible.add_on_fees_differ(first, discount.name, add_on.name)
+      }
+    }
+  }
+}
+
 pub spec fn is_obtainable(deal: Deal) -> Bool {
   (every discount in deal.discounts { goes_with(discount, deal) })
     and share_no_group(deal.discounts)
+    and agree_on_fees(deal.discounts)
     and any age in 0..=120 { all_admit(deal.discounts, age) }
 }
 
@@ -115,6 +134,22 @@ spec fn all_admit(discounts: [Discount], age: Int) -> Bool {
   every discount in discounts {
     every need in discount.requires {
       (if need is :min_age(least) { age >= least }) and (if need is :max_age(most) { age <= most })
+    }
+  }
+}
+
+spec fn agree_on_fees(discounts: [Discount]) -> Bool {
+  every discount in discounts {
+    every need in discount.requires {
+      if need is :add_on(it) { all_charge(discounts, name_key(it.name), it.monthly_fee) }
+    }
+  }
+}
+
+spec fn all_charge(discounts: [Discount], key: Str, fee: Int) -> Bool {
+  every discount in discounts {
+    every need in discount.requires {
+      if need is :add_on(it) and name_key(it.name) == key { it.monthly_fee == fee }
     }
   }
 }

@@ -55,3 +55,19 @@ test "discounts are refused just if no age meets all of their limits" (drawn: [L
       and discounts.any(it => it.name == younger and it.requires.has(:max_age(most)))
   }
 }
+
+test "an add-on has one fee, however it's spelled, and even within one discount" {
+  (care, dearer) = (samples.add_on("Care", 1, 3), samples.add_on("care ", 2, 1))
+  first = discount("a", :won_off_plan(0), [care, samples.add_on("Ca re", 2, 3)])
+  expect check_with([first, first]) succeeds
+  expect check_with([first, discount("b", :won_off_plan(0), [dearer])]) fails :add_on_fees_differ(
+    "a",
+    "b",
+    _,
+  )
+  expect check_with([discount("a", :won_off_plan(0), [care, dearer])]) fails :add_on_fees_differ(
+    "a",
+    "a",
+    _,
+  )
+}

@@ -38,7 +38,12 @@ pub fn relied_on(deal: Deal, headline: Headline) -> Deal {
     }
   }
 
-  Deal { ..deal, discounts: deal.discounts.filter(it => lowers_price(it, deal, headline)) }
+  Deal { ..deal, discounts: deal.discounts.filter(it => is_relied_on(it, deal, headline)) }
+}
+
+fn is_relied_on(discount: Discount, deal: Deal, headline: Headline) -> Bool {
+  lowers_price(discount, deal, headline)
+    or (headline is not :device_price and discount.requires_add_on())
 }
 
 fn lowers_price(discount: Discount, deal: Deal, headline: Headline) -> Bool {

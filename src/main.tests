@@ -68,6 +68,7 @@ test "a discount that makes no sense is refused" {
       `{"name":"a","benefit":{"won_off_plan":1000},"requires":["student"]}`,
       `{"name":"a","benefit":{"won_off_plan":1000},"requires":[{"min_age":121}]}`,
       `{"name":"a","benefit":{"won_off_plan":1000},"requires":[{"max_age":-1}]}`,
+      `{"name":"a","benefit":{"won_off_plan":1},"requires":[{"add_on":{"name":"a","months":1}}]}`,
       `{"name":"a\u202e","benefit":{"won_off_plan":1000},"requires":[]}`,
     ] {
       expect boss.post("/discounts", body).status() == 400
@@ -738,6 +739,7 @@ fn open_phone_office(discount: Str) -> Office {
     ("installments", `{installments}개월 할부(연 {annual_percent}%).`),
     ("min_age", `만 {min_age}세 이상.`),
     ("max_age", `만 {max_age}세 이하.`),
+    ("add_on", `{add_on}(월 {add_on_fee}원) {add_on_months}개월 유지.`),
     ("discount_period", `{discount} {discount_months}개월간.`),
     ("price_period", `{first_month}~{last_month}개월차 기준, 최대 월 {highest_payment}원.`),
   ] {
@@ -882,6 +884,87 @@ test "a draft is saved only if some age qualifies for all of its discounts" {
     refused =
       office.offer_s27([office.discount_id, office.add_discount(senior.replace("34", "35"))])
     expect_refused(refused, "no_age_qualifies", ["청년", "장년"])
+  })
+}
+
+const needs_care = `"requires":[{"add_on":{"name":"폰케어","monthly_fee":6000,"months":3}}]}`
+const care: Text = `{"name":"케어","benefit":{"won_off_device":240000},` + needs_care
+
+// One figure from each of an offer's 24 bills.
+fn billed(reply: Reply, field: Str, schedule: Str = "schedule") -> List<Int> {
+  List.filled_by(24, at => reply.int_at("{schedule}.bills.{at}.{field}"))
+}
+
+test "an add-on's fee is in the first payments and the total, and not in the device's price" {
+  with_server(() => {
+    office = open_phone_office(care)
+    terms = "{phone_terms} 폰케어(월 6,000원) 3개월 유지."
+    var offer_ids = List<Text>()
+    for (headline, text, period) in [
+      (`{"payment_in_month":1}`, "S27 월 121,000원", ""),
+      (`"total"`, "S27 24개월 총 2,778,000원", ""),
+      (`"device_price"`, "S27 기기값 960,000원", ""),
+      (`{"payment_in_month":4}`, "S27 월 115,000원", " 4~24개월차 기준, 최대 월 121,000원."),
+    ] {
+      drafted = office.offer_s27([office.discount_id], headline)
+      office.expect_published(drafted, text, terms + period)
+      offer_ids.push(drafted.text_at("id"))
+    }
+
+    (listing, schedule) = (anonymous().get("/published/listing"), "items.0.editions.0.schedule")
+    expect billed(listing, "add_ons", schedule) == List.filled(3, 6_000) + List.filled(21, 0)
+    expect billed(listing, "payment", schedule)
+      == List.filled(3, 121_000) + List.filled(21, 115_000)
+
+    sentence_id = office.ro.get("/sentences").text_at("items.4.id")
+    expect office.ro.delete("/sentences/{sentence_id}").status() == 204
+    for id in offer_ids {
+      expect formats_of(id) == []
+      for at in 0..3 {
+        expect office.ro.get("/offers/{id}").json_at("editions.{at}.withheld")
+          == `{"reason":"no_sentence","kinds":["add_on"]}`
+      }
+    }
+  })
+}
+
+test "an add-on that two discounts require is billed and printed once, for the most months" {
+  with_server(() => {
+    office = open_phone_office(care)
+    welcome =
+      `{"name":"웰컴","benefit":{"won_off_plan":2000},"months":2,` + needs_care.replace("3", "6")
+    ids: List<Text> = [office.discount_id, office.add_discount(welcome)]
+    drafted = office.offer_s27(ids, `{"payment_in_month":7}`)
+    expect drafted.int_at("schedule.total") == 2_792_000
+    expect billed(drafted, "payment")
+      == List.filled(2, 119_000) + List.filled(4, 121_000) + List.filled(18, 115_000)
+
+    office.expect_published(
+      drafted,
+      "S27 월 115,000원",
+      "{phone_terms} 폰케어(월 6,000원) 6개월 유지. 웰컴 2개월간. 7~24개월차 기준, 최대 월 121,000원.",
+    )
+    expect office.offer_s27(ids, `"device_price"`).text_at("editions.0.fine_print")
+      == "{phone_terms} 폰케어(월 6,000원) 3개월 유지."
+  })
+}
+
+test "an add-on has a visible name and one fee, ends within the offer, and isn't discounted" {
+  with_server(() => {
+    office = open_phone_office(care)
+    expect office.mina.post("/discounts", care.replace("폰케어", "\u{2800}")).status() == 400
+
+    dearer = office.add_discount(care.replace(`"케어"`, `"안심"`).replace("6000", "7000"))
+    expect_refused(office.offer_s27([office.discount_id, dearer]), "add_on_fees_differ", [
+      "케어", "안심",
+    ])
+
+    expect office.offer_s27([office.add_discount(care.replace("3", "24"))]).status() == 201
+    longer = office.add_discount(care.replace("3", "25"))
+    expect_refused(office.offer_s27([longer]), "add_on_outlasts_offer", ["케어"])
+
+    large = `{"name":"a","benefit":{"won_off_plan":76000},` + needs_care.replace("3", "24")
+    expect_refused(office.offer_s27([office.add_discount(large)]), "discounts_exceed_plan_fee")
   })
 }
 

@@ -2,6 +2,7 @@
 import json { Json }
 import time
 import server/store
+import ./add_ons
 import ./discounts { Discount }
 import ./installments { AnnualPercent }
 import ./values { Months, Name, Won }
@@ -19,6 +20,7 @@ pub data Bill {
   discount: Won,
   device: Won,
   interest: Won,
+  add_ons: Int? = none,  // Every bill of a deal with add-ons has this, and no other does.
   payment: Int,
 }
 
@@ -34,6 +36,7 @@ pub type Unpriceable =
   | discounts_exceed_device_price
   | installments_outlast_offer
   | contract_outlasts_offer
+  | add_on_outlasts_offer(discount: Name, months: Months)
 
 pub fn schedule(deal: Deal) -> Schedule {
   claim if succeeds { result.bills.size == deal.months }
@@ -42,7 +45,18 @@ pub fn schedule(deal: Deal) -> Schedule {
       bill.month == at + 1
         and bill.plan_fee == deal.plan.monthly_fee
         and bill.discount == off_bill(deal, at + 1)
-        and bill.payment == bill.plan_fee - bill.discount + bill.device + bill.interest
+        and bill.payment
+          == bill.plan_fee - bill.discount + bill.device + bill.interest + add_on_fees(deal, at + 1)
+    }
+  }
+
+  claim if succeeds {
+    every at, bill in result.bills {
+      if deal.discounts.any(it => it.requires_add_on()) {
+        bill.add_ons is some(fees) and fees == add_on_fees(deal, at + 1)
+      } else {
+        bill.add_ons is none
+      }
     }
   }
 
@@ -79,6 +93,14 @@ pub fn schedule(deal: Deal) -> Schedule {
     fail Unpriceable.contract_outlasts_offer
   }
 
+  for discount in deal.discounts {
+    for need in discount.requires {
+      if need is :add_on(add_on) and add_on.months > deal.months {
+        fail Unpriceable.add_on_outlasts_offer(discount.name, add_on.months)
+      }
+    }
+  }
+
   debt = Won.of(deal.device_price()) else fail Unpriceable.discounts_exceed_device_price
   var due = List<installments.Installment>()
   if deal.device is some(device) {
@@ -87,11 +109,13 @@ pub fn schedule(deal: Deal) -> Schedule {
 
   due.grow_to(deal.months, installments.Installment { principal: 0, interest: 0 })
 
+  has_add_ons = deal.discounts.any(it => it.requires_add_on())
+  fees = add_ons.fees_by_month(deal.discounts, deal.months)
   var bills = List<Bill>()
   for at, installment in due {
     invariant bills.sum(bill => bill.device) == due[..at].sum(it => it.principal)
 
-    bills.push(bill_for(deal, at + 1, installment))
+    bills.push(bill_for(deal, at + 1, installment, if has_add_ons { some(fees[at]) } else { none }))
   }
 
   Schedule { total: bills.sum(bill => bill.payment), bills }
@@ -102,7 +126,8 @@ pub spec fn can_be_priced(deal: Deal) -> Bool {
   (if deal.device is some(device) { device.installments <= deal.months })
     and (every discount in deal.discounts {
       every need in discount.requires {
-        if need is :contract_months(n) { n <= deal.months }
+        (if need is :contract_months(n) { n <= deal.months })
+          and (if need is :add_on(add_on) { add_on.months <= deal.months })
       }
     })
     and owed(deal) >= 0
@@ -122,7 +147,11 @@ pub spec fn off_bill(deal: Deal, month: Int) -> Int {
   })
 }
 
-// The payment in a month after the deal's own, by when the installments are over.
+pub spec fn add_on_fees(deal: Deal, month: Int) -> Int {
+  add_ons.fees_in(add_ons.required_by(deal.discounts), month)
+}
+
+// The payment in a month after the deal's own, by when the installments and add-ons are over.
 pub spec fn later_payment(deal: Deal, month: Int) -> Int {
   deal.plan.monthly_fee - off_bill(deal, month)
 }
@@ -133,7 +162,7 @@ pub spec fn owed(deal: Deal) -> Int {
     - deal.discounts.sum(it => if it.benefit is :won_off_device(won) { won } else { 0 })
 }
 
-fn bill_for(deal: Deal, month: Months, installment: installments.Installment) -> Bill {
+fn bill_for(deal: Deal, month: Months, installment: installments.Installment, fees: Int?) -> Bill {
   claim succeeds == (off_bill(deal, month) <= deal.plan.monthly_fee)
   claim if succeeds { result.discount == off_bill(deal, month) }
 
@@ -147,7 +176,8 @@ fn bill_for(deal: Deal, month: Months, installment: installments.Installment) ->
     discount,
     device: installment.principal,
     interest: installment.interest,
-    payment: plan_fee - discount + installment.amount(),
+    add_ons: fees,
+    payment: plan_fee - discount + installment.amount() + (fees else 0),
   }
 }
 
@@ -158,7 +188,7 @@ pub fn Deal.device_price(self) -> Int {
   (@device?.price else 0) - @discounts.sum(it => off_device(it))
 }
 
-// What each month costs once the device is paid off, and every discount that ends has ended.
+// What each month costs once the device is paid off, and all else that ends has ended.
 pub fn Deal.lasting_payment(self) -> Int {
   claim every month: Int { later_payment(self, month) <= result }
   claim result == later_payment(self, 121)  // No deal or discount has that many months.

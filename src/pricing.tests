@@ -45,3 +45,10 @@ test "a deal can't end before the customer's commitments do" {
   deal.device = Device { name: "a", price: 240_000, installments: 12, annual_percent: 0 }
   expect schedule(deal) fails :contract_outlasts_offer
 }
+
+test "every bill has a figure for add-ons if a discount requires one, even one that's free" {
+  var deal = family_deal()
+  expect schedule(deal).bills.all(bill => bill.add_ons is none)
+  deal.discounts.push(discount("a", :won_off_plan(0), [samples.add_on("a", 0, 1)]))
+  expect schedule(deal).bills.all(bill => bill.add_ons == 0)
+}

@@ -9,7 +9,10 @@ pub type Age = Int where 0 <= it <= 120
 
 pub data Card { name: Name, monthly_spend: Won }
 
-// Each number but `max_age` is a minimum.
+// A paid service, which is on the first `months` bills.
+pub data AddOn { name: Name, monthly_fee: Won, months: Months }
+
+// Each number but `max_age` and an add-on's fee is a minimum.
 pub type Requirement =
   | family_lines(FamilyLines)
   | contract_months(Months)
@@ -19,6 +22,11 @@ pub type Requirement =
   | trade_in
   | min_age(Age)
   | max_age(Age)
+  | add_on(AddOn)
+
+pub fn Requirement.as_add_on(self) -> AddOn? {
+  if self is :add_on(add_on) { add_on } else { none }
+}
 
 // Whether everyone who meets this requirement meets the other too.
 pub fn Requirement.includes(self, other: Requirement) -> Bool {
@@ -41,6 +49,7 @@ type Subject =
   | trade_in
   | min_age
   | max_age
+  | add_on(key: Text, monthly_fee: Won)
 
 fn Requirement.demand(self) -> Demand {
   match self {
@@ -55,6 +64,10 @@ fn Requirement.demand(self) -> Demand {
     :trade_in => Demand { subject: :trade_in }
     :min_age(age) => Demand { subject: :min_age, minimum: age }
     :max_age(age) => Demand { subject: :max_age, minimum: -age }  // A lower limit asks for more.
+    :add_on(add_on) => Demand {
+      subject: :add_on(unicode.name_key(add_on.name), add_on.monthly_fee),
+      minimum: add_on.months,
+    }
   }
 }
 
@@ -113,6 +126,7 @@ pub spec data Customer {
   transfers_number: Bool,
   trades_in: Bool,
   age: Int,
+  add_on_months: Map<(Text, Won), Int>,  // by the key of the add-on's name, and its fee
 }
 
 pub spec fn meets(customer: Customer, need: Requirement) -> Bool {
@@ -126,6 +140,9 @@ pub spec fn meets(customer: Customer, need: Requirement) -> Bool {
     :trade_in => customer.trades_in
     :min_age(age) => customer.age >= age
     :max_age(age) => customer.age <= age
+    :add_on(it) => customer.add_on_months.get((unicode.name_key(it.name), it.monthly_fee))
+        is some(months)
+      and months >= it.months
   }
 }
 
@@ -140,4 +157,10 @@ test "each card keeps its own highest spend" {
   large = Requirement.card(Card { name: "a", monthly_spend: 2 })
   other = Requirement.card(Card { name: "b", monthly_spend: 1 })
   expect strictest([large, small, other]) == [large, other]
+}
+
+test "an add-on keeps its most months, spelled as by the first to ask for those" {
+  asked: List<(Name, Months)> = [("care", 3), ("Care", 6), ("CARE ", 6), ("care", 5)]
+  needs = asked.map(((name, months)) => Requirement.add_on(AddOn { name, monthly_fee: 1, months }))
+  expect strictest(needs) == [needs[1]]
 }

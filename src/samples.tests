@@ -1,10 +1,10 @@
 // Samples that the tests of several modules share.
 import time
 import ./discounts { Benefit, Discount }
-import ./requirements { Requirement }
+import ./requirements { AddOn, Requirement }
 import ./pricing { Deal, Device, Plan }
 import ./sentences { Format, Kind, Sentence, Template }
-import ./values { Months, Name }
+import ./values { Months, Name, Won }
 
 pub fn discount(
   name: Name,
@@ -14,6 +14,10 @@ pub fn discount(
   last_day: time.Date? = none,
 ) -> Discount {
   Discount { name, benefit, requires: copy requires, months, last_day }
+}
+
+pub fn add_on(name: Name, monthly_fee: Won, months: Months) -> Requirement {
+  :add_on(AddOn { name, monthly_fee, months })
 }
 
 // Months 1 to 6 cost 81,250 won, and months 7 to 24 cost 86,250.
@@ -58,5 +62,6 @@ pub fn wording() -> List<Sentence> {
     sentence(`{last_day}까지 가입 시.`, [:deadline]),
     sentence(`만 {min_age}세 이상.`, [:min_age]),
     sentence(`만 {max_age}세 이하.`, [:max_age]),
+    sentence(`{add_on}(월 {add_on_fee}원) {add_on_months}개월 유지.`, [:add_on]),
   ]
 }

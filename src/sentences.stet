@@ -38,6 +38,7 @@ pub type Kind =
   | trade_in
   | min_age
   | max_age
+  | add_on
   | discount_period
   | price_period
   | deadline
@@ -52,6 +53,7 @@ fn Kind.placeholders(self) -> List<Text> {
     :autopay | :number_transfer | :trade_in => []
     :min_age => ["min_age"]
     :max_age => ["max_age"]
+    :add_on => ["add_on", "add_on_fee", "add_on_months"]
     :discount_period => ["discount", "discount_months"]
     :price_period => ["first_month", "last_month", "highest_payment"]
     :deadline => ["last_day"]
@@ -79,6 +81,8 @@ pub fn disclosure(condition: Condition) -> Disclosure {
     :requirement(:trade_in) => with_values(:trade_in, [])
     :requirement(:min_age(age)) => with_values(:min_age, ["{age}"])
     :requirement(:max_age(age)) => with_values(:max_age, ["{age}"])
+    :requirement(:add_on(it)) =>
+      with_values(:add_on, [it.name, it.monthly_fee.with_commas(), "{it.months}"])
     :discount_period(name, months) => with_values(:discount_period, [name, "{months}"])
     :price_period(first, last, highest) =>
       with_values(:price_period, ["{first}", "{last}", highest.with_commas()])
@@ -108,6 +112,10 @@ spec fn gives_figures(shown: Disclosure, condition: Condition) -> Bool {
     :requirement(:trade_in) => kind is :trade_in
     :requirement(:min_age(age)) => kind is :min_age and values.get("min_age") == "{age}"
     :requirement(:max_age(age)) => kind is :max_age and values.get("max_age") == "{age}"
+    :requirement(:add_on(add_on)) => kind is :add_on
+      and values.get("add_on") == add_on.name
+      and values.get("add_on_fee") == add_on.monthly_fee.with_commas()
+      and values.get("add_on_months") == "{add_on.months}"
     :discount_period(name, months) => kind is :discount_period
       and values.get("discount") == name
       and values.get("discount_months") == "{months}"

@@ -101,13 +101,13 @@ pub proof fn earns_enough(deal: Deal, headline: Headline, customer: Customer) {
   earned = earned_by(customer, deal)
   filter_same(
     earned.discounts,
-    it => lowers_price(it, earned, headline),
-    it => lowers_price(it, deal, headline),
+    it => is_relied_on(it, earned, headline),
+    it => is_relied_on(it, deal, headline),
   )
   filter_twice(
     deal.discounts,
     it => it.requires.all(need => meets(customer, need)),
-    it => lowers_price(it, deal, headline),
+    it => is_relied_on(it, deal, headline),
   )
 }
 

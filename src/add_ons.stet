@@ -1,0 +1,39 @@
+// What a customer pays for the add-ons that a deal's discounts require.
+import unicode { name_key }
+import ./discounts { Discount }
+import ./requirements { AddOn }
+import ./values { Months }
+
+// The sum of the fees on each of the first bills.
+pub fn fees_by_month(discounts: [Discount], months: Months) -> List<Int> {
+  claim result.size == months
+  claim every at, fees in result { fees == fees_in(required_by(discounts), at + 1) }
+
+  var fees = List.filled(months, 0), months_billed = Map<Text, Size>()
+  required = discounts.flat_map(it => it.requires.filter_map(need => need.as_add_on()))
+  for add_on in required {
+    edit billed = months_billed.get_or_insert(name_key(add_on.name), 0)
+    for at in billed..add_on.months { fees[at] += add_on.monthly_fee }
+    billed = max(billed, add_on.months)
+  }
+
+  fees
+}
+
+pub spec fn required_by(discounts: [Discount]) -> [AddOn] {
+  discounts.flat_map(it => it.requires.filter_map(need => need.as_add_on()))
+}
+
+// One fee for each name among the add-ons that have to be kept in this month.
+pub spec fn fees_in(required: [AddOn], month: Int) -> Int {
+  claim result >= 0
+
+  last = required.last() else return 0
+  others = required[..required.size - 1]
+  is_counted = any it in others {
+    name_key(it.name) == name_key(last.name) and month <= it.months
+  }
+
+  fees_in(others, month)
+    + if month <= last.months and not is_counted { last.monthly_fee } else { 0 }
+}
