@@ -26,7 +26,7 @@ pub fn quote_for(deal: Deal, headline: Headline, format: Format) -> Quote {
     result == headlines.quote(
       basis(deal, headline, format),
       headline,
-      earliest_month(basis(deal, headline, format), deal),
+      caps_for(deal, headline, format),
       format is :listing,
     )
   }
@@ -54,12 +54,12 @@ pub fn quote_for(deal: Deal, headline: Headline, format: Format) -> Quote {
   }
 
   quoted = basis(deal, headline, format)
-  earliest = earliest_month(quoted, deal)
-  quote = headlines.quote(quoted, headline, earliest, format is :listing)
+  caps = caps_for(deal, headline, format)
+  quote = headlines.quote(quoted, headline, caps, format is :listing)
 
   // What's true with the quoted discounts is true with all of them.
   proof headlines.same_price(quoted, deal, headline, quote.price)
-  proof headlines.same_warning(quoted, deal, headline, earliest, format is :listing)
+  proof headlines.same_warning(quoted, deal, headline, caps, format is :listing)
   quote
 }
 
@@ -99,8 +99,14 @@ pub proof fn no_bill_is_higher(deal: Deal, headline: Headline, format: Format, c
       and headlines.follows(customer, quote.conditions) {
     quoted = basis(deal, headline, format)
     earned = headlines.earned_by(customer, deal)
-    if format is not :listing { headlines.earns_enough(deal, headline, customer) }
-    headlines.same_cap(quoted, earned, headline, quote.conditions)
+    if format is not :listing {
+      headlines.earns_enough(deal, headline, customer)
+      headlines.caps_hold_for(deal, headline, customer)
+    }
+
+    if caps_for(deal, headline, format) returns caps {
+      headlines.same_warning(quoted, earned, headline, caps, format is :listing)
+    }
   }
 }
 
@@ -108,12 +114,8 @@ fn basis(deal: Deal, headline: Headline, format: Format) -> Deal {
   if format is :listing { deal } else { headlines.relied_on(deal, headline) }
 }
 
-// The first month whose bill can't be raised by the discounts that `quoted` leaves out. A device
-// discount makes the installments smaller, so it may leave something to pay in the last few, where
-// the full price's rounded ones leave nothing.
-fn earliest_month(quoted: Deal, deal: Deal) -> Int {
-  device = deal.device else return 1
-  if quoted.device_price() == deal.device_price() { 1 } else { device.installments + 1 }
+fn caps_for(deal: Deal, headline: Headline, format: Format) -> List<Int> {
+  if format is :listing { [] } else { headlines.installment_caps(deal, headline) }
 }
 
 // Fails with Withheld if the approved sentences can't disclose every condition in the space.

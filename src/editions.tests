@@ -177,3 +177,65 @@ test "a listing isn't for a deal that has the same total, but other payments" {
   expect listing.quote == quote_for(other, :total, :listing)
   expect listing.is_for(deal) and not listing.is_for(other)
 }
+
+// The dearest month is the 24th, which has the add-on, no plan discount and the last installment.
+// That's 41,660 won at the device's full price, and 41,666 with 17 won off.
+test "a highest payment allows for a last installment that a device discount makes dearer" {
+  (left_out, highest): (List<u16>, Int) = each(
+    ([], 122_660),
+    ([17], 122_666),
+    ([17, 60_000], 122_666),
+    ([1], 122_660),
+    ([50_000, 60_000], 122_660),
+  )
+  var deal = Deal {
+    months: 36,
+    plan: Plan { name: "5G", monthly_fee: 75_000 },
+    device: Device { name: "S27", price: 1_000_001, installments: 24, annual_percent: 0 },
+    discounts: left_out.map(won => discount("a", :won_off_device(won))),
+  }
+
+  deal.discounts.push(discount("b", :won_off_plan(2_000), [samples.add_on("c", 6_000, 24)], 23))
+  expect quote_for(deal, :payment_in_month(25), :banner).conditions.last()
+    == :price_period(25, 36, highest)
+}
+
+// These amounts are tiny, so that the rounding of installments often decides which bill is highest.
+data Perk { won_off: Few, months: Few?, add_on_months: Few? }
+type DevicePrice = Int where 8 <= it <= 24
+
+test "a monthly price holds, and warns of each rise, whichever other discounts a customer gets" (
+  perks: [Perk; 2],
+  device_cuts: [Few; 2],
+  price: DevicePrice,
+) {
+  var discounts = device_cuts.map(won => discount("a", :won_off_device(won)))
+  for it in perks {
+    var needs = List<Requirement>()
+    if it.add_on_months is some(months) { needs.push(samples.add_on("c", 1, months)) }
+    discounts.push(discount("b", :won_off_plan(it.won_off), needs, it.months))
+  }
+
+  device = Device { name: "S27", price, installments: 4, annual_percent: 0 }
+  deal = Deal { months: 5, plan: Plan { name: "5G", monthly_fee: 100 }, device, discounts }
+  for month in 1..=5 {
+    quote = quote_for(deal, :payment_in_month(month), :banner)
+    period = quote.conditions.last()
+    needed = basis(deal, :payment_in_month(month), :banner).discounts
+    others = discounts.filter(it => not needed.has(it))
+    for choice in 0..(1 << others.size) {
+      var theirs = Deal { ..deal, discounts: needed }
+      for at, it in others {
+        if ((choice >> at) & 1) == 1 { theirs.discounts.push(it) }
+      }
+
+      bills = pricing.schedule(theirs).bills
+      expect bills[month - 1].payment == quote.price
+      for bill in bills.filter(it => it.payment > quote.price) {
+        expect period is some(:price_period(first, last, highest))
+          and not (first <= bill.month <= last)
+          and bill.payment <= highest
+      }
+    }
+  }
+}

@@ -3,11 +3,12 @@ part proofs/headlines
 
 import json { Json }
 import time
+import ./add_ons
 import ./discounts { Discount }
 import ./installments
 import ./pricing { Deal, Device, Plan, Schedule, off_bill, owed }
 import ./requirements { Customer, Requirement, meets }
-import ./values { Months, Name }
+import ./values { Months, Name, Won }
 
 pub type Headline = payment_in_month(Months) | total | device_price
 pub Headline is Json
@@ -56,10 +57,31 @@ fn lowers_price(discount: Discount, deal: Deal, headline: Headline) -> Bool {
   }
 }
 
+// The most that each installment can be, for a customer who also gets some of the device discounts
+// that the headline doesn't rely on. It's empty if there are none. Such a discount never raises the
+// first installment, but the last ones take up the rounding, so it may raise those.
+pub fn installment_caps(deal: Deal, headline: Headline) -> List<Int> {
+  claim if succeeds { is_within_caps(relied_on(deal, headline), deal, result) }
+
+  device = deal.device else return []
+  smallest = deal.discounts
+      .filter(it => pricing.off_device(it) > 0 and not is_relied_on(it, deal, headline))
+      .map(it => pricing.off_device(it))
+      .min()
+    else return []
+  most_owed = Won.of(relied_on(deal, headline).device_price() - smallest)
+    else fail pricing.Unpriceable.discounts_exceed_device_price
+  due = installments.split(most_owed, device.installments, device.annual_percent)
+
+  // Several discounts have too many combinations to try, so the first installment stands for all.
+  is_only_one = most_owed == deal.device_price()
+  due.map(it => if is_only_one { it.amount() } else { due[0].amount() })
+}
+
 // The price and the conditions come from the same discounts, so none can lower the price unsaid.
-// A monthly price's period doesn't reach back past the month `earliest`.
-pub fn quote(deal: Deal, headline: Headline, earliest: Int = 1, is_listing: Bool = false) -> Quote {
-  require earliest >= 1
+// A monthly price's highest payment allows for installments as high as `caps`, and its period
+// doesn't reach back into their months.
+pub fn quote(deal: Deal, headline: Headline, caps: [Int] = [], is_listing: Bool = false) -> Quote {
   claim if succeeds { states_terms(result.conditions, deal, headline, is_listing) }
 
   // **The advertised price is what's billed.**
@@ -73,13 +95,18 @@ pub fn quote(deal: Deal, headline: Headline, earliest: Int = 1, is_listing: Bool
   // during the deal or after it.
   claim if succeeds and headline is :payment_in_month(_) {
     warns_of_rises(result.conditions, result.price, pricing.schedule(deal))
+      and every bill in pricing.schedule(deal).bills {
+        if at_most(bill, caps) > result.price {
+          any it in result.conditions { it is :price_period(_, _, _) }
+        }
+      }
   }
 
   claim if succeeds {
     every it in result.conditions {
       if it is :price_period(first, last, highest) {
         headline is :payment_in_month(month)
-          and is_true_period(first, last, highest, month, earliest, deal, pricing.schedule(deal))
+          and is_true_period(first, last, highest, month, caps, deal, pricing.schedule(deal))
       }
     }
   }
@@ -97,7 +124,7 @@ pub fn quote(deal: Deal, headline: Headline, earliest: Int = 1, is_listing: Bool
   match headline {
     :payment_in_month(month) => {
       bill = schedule.bills.get(month - 1) else fail BadHeadline.month_is_after_offer
-      if price_period(deal, schedule, month, earliest) is some(period) { conditions.push(period) }
+      if price_period(deal, schedule, month, caps) is some(period) { conditions.push(period) }
       Quote { text: "{subject} 월 {bill.payment.with_commas()}원", price: bill.payment, conditions }
     }
     :total => {
@@ -151,20 +178,27 @@ fn period_terms(deal: Deal, headline: Headline, is_listing: Bool) -> List<Condit
 
 // If some month costs more than the advertised one, returns the months around it that don't. A
 // customer goes on paying after the deal's months, so the highest payment counts those bills too.
-fn price_period(deal: Deal, schedule: Schedule, month: Months, earliest: Int) -> Condition? {
-  require month <= schedule.bills.size, earliest >= 1
+fn price_period(deal: Deal, schedule: Schedule, month: Months, caps: [Int]) -> Condition? {
+  require month <= schedule.bills.size
   claim match result {
-    none => every bill in schedule.bills { bill.payment <= schedule.bills[month - 1].payment }
+    none => every bill in schedule.bills {
+      at_most(bill, caps) <= schedule.bills[month - 1].payment
+    }
     some(period) => period is :price_period(first, last, highest)
-      and is_true_period(first, last, highest, month, earliest, deal, schedule)
+      and is_true_period(first, last, highest, month, caps, deal, schedule)
   }
 
   payments = schedule.bills.map(bill => bill.payment)
-  (price, highest) = (payments[month - 1], try payments.max())
+  ceilings = schedule.bills.map(bill => {
+    cap = caps.get(bill.month - 1) else return bill.payment
+    bill.payment + max(cap - bill.device - bill.interest, 0)
+  })
+
+  (price, highest) = (payments[month - 1], try ceilings.max())
   if highest == price { return none }
 
   var first = month, last = month
-  while first > earliest and payments[first - 2] <= price { first -= 1 }
+  while first > caps.size + 1 and payments[first - 2] <= price { first -= 1 }
   while last < payments.size and payments[last] <= price { last += 1 }
   :price_period(first, last, max(highest, deal.lasting_payment()))
 }
@@ -216,44 +250,52 @@ spec fn is_never_exceeded(highest: Int, deal: Deal, schedule: Schedule) -> Bool 
   }
 }
 
-// The period is every month around `month` that costs no more, back to `earliest` at most, and
-// `highest` is the highest bill, during the deal or after it.
+// A bill's payment, or what it would be with its installment's cap if that's more.
+spec fn at_most(bill: pricing.Bill, caps: [Int]) -> Int {
+  cap = caps.get(bill.month - 1) else return bill.payment
+  max(bill.payment, bill.payment - bill.device - bill.interest + cap)
+}
+
+// The period is every month around `month` that costs no more, back to the last cap at most, and
+// `highest` is the most that a bill can be, during the deal or after it.
 spec fn is_true_period(
   first: Int,
   last: Int,
   highest: Int,
   month: Int,
-  earliest: Int,
+  caps: [Int],
   deal: Deal,
   schedule: Schedule,
 ) -> Bool {
   bills = schedule.bills
   if not (1 <= first <= month <= last <= bills.size) { return false }
 
-  price = bills[month - 1].payment
+  (price, earliest) = (bills[month - 1].payment, caps.size + 1)
   (every at in first - 1..last { bills[at].payment <= price })
     and (first >= earliest or first == month)
     and (first <= earliest or bills[first - 2].payment > price)
     and (last == bills.size or bills[last].payment > price)
-    and (any bill in bills { bill.payment > price })
+    and (any bill in bills { at_most(bill, caps) > price })
+    and (every bill in bills { at_most(bill, caps) <= highest })
     and is_never_exceeded(highest, deal, schedule)
-    and ((any bill in bills { bill.payment == highest }) or any later: Int {
+    and ((any bill in bills { at_most(bill, caps) == highest }) or any later: Int {
       later > deal.months and pricing.later_payment(deal, later) == highest
     })
 }
 
 // Whether `basis` is the deal with only some of its discounts, which take off as much as all of
-// them do wherever the headline looks, and no more anywhere else.
+// them do wherever the headline looks, and no more anywhere else. A payment or a total also needs
+// the same add-ons.
 pub spec fn is_enough(basis: Deal, deal: Deal, headline: Headline) -> Bool {
   basis.months == deal.months
     and basis.plan == deal.plan
     and basis.device == deal.device
     and (every month: Int { off_bill(basis, month) <= off_bill(deal, month) })
     and owed(basis) >= owed(deal)
+    and (headline is :device_price
+      or add_ons.required_by(basis.discounts) == add_ons.required_by(deal.discounts))
     and match headline {
       :payment_in_month(month) => off_bill(basis, month) == off_bill(deal, month)
-        and (owed(basis) == owed(deal)
-          or every at in 0..month { off_bill(basis, at + 1) == off_bill(basis, 1) })
         and (if deal.device is some(device) and month <= device.installments {
           owed(basis) == owed(deal)
         })

@@ -11,81 +11,69 @@ pub proof fn same_price(basis: Deal, deal: Deal, headline: Headline, price: Int)
   }
 }
 
-// The discounts that are left out make no month dearer, unless they change its installment.
-proof fn no_month_is_dearer(basis: Deal, deal: Deal, month: Months, at: Int) {
-  require is_enough(basis, deal, :payment_in_month(month)), 0 <= at < deal.months
-  claim if pricing.schedule(deal) returns whole and pricing.schedule(basis) returns narrow {
-    if deal.device is some(device) and at < device.installments and owed(basis) != owed(deal) {
-      whole.bills[at].payment <= narrow.bills[0].payment
-    } else {
-      whole.bills[at].payment <= narrow.bills[at].payment
-    }
-  }
-
-  if pricing.schedule(deal) returns _
-      and pricing.schedule(basis) returns _
-      and deal.device is some(device) {
-    installments.less_costs_no_more(
-      owed(deal),
-      owed(basis),
-      device.installments,
-      device.annual_percent,
-    )
+// The deal has the same installments as `basis`, or else none of them is over its cap.
+pub spec fn is_within_caps(basis: Deal, deal: Deal, caps: [Int]) -> Bool {
+  if deal.device is some(device)
+      and owed(deal) != owed(basis)
+      and Won.of(owed(deal)) is some(debt) {
+    caps.size == device.installments
+      and if installments.split(debt, device.installments, device.annual_percent) returns due {
+        every at, it in due { it.principal + it.interest <= caps[at] }
+      }
   }
 }
 
-// So a period that keeps clear of such installments is as true with all of the discounts.
+// The discounts that are left out make no month dearer than the caps allow for.
+proof fn no_month_is_dearer(basis: Deal, deal: Deal, month: Months, caps: [Int], at: Int) {
+  require is_enough(basis, deal, :payment_in_month(month)), is_within_caps(basis, deal, caps)
+  require 0 <= at < deal.months
+  claim if pricing.schedule(deal) returns whole and pricing.schedule(basis) returns narrow {
+    whole.bills[at].payment <= at_most(narrow.bills[at], caps)
+      and if at >= caps.size or owed(basis) == owed(deal) {
+        whole.bills[at].payment <= narrow.bills[at].payment
+      }
+  }
+}
+
+// So a period and its highest payment are as true with all of the discounts.
 pub proof fn same_warning(
   basis: Deal,
   deal: Deal,
   headline: Headline,
-  earliest: Int,
+  caps: [Int],
   is_listing: Bool,
 ) {
-  require is_enough(basis, deal, headline)
-  require earliest
-    == if deal.device is some(device) and owed(basis) != owed(deal) {
-      device.installments + 1
-    } else {
-      1
-    }
-
+  require is_enough(basis, deal, headline), is_within_caps(basis, deal, caps)
   claim if headline is :payment_in_month(_)
-      and quote(basis, headline, earliest, is_listing) returns quoted
+      and quote(basis, headline, caps, is_listing) returns quoted
       and pricing.schedule(deal) returns whole {
     warns_of_rises(quoted.conditions, quoted.price, whole)
       and keeps_to_periods(quoted.conditions, quoted.price, whole)
+      and caps_every_bill(quoted.conditions, deal, whole)
   }
 
   if headline is :payment_in_month(month)
       and pricing.schedule(basis) returns narrow
       and pricing.schedule(deal) returns whole {
     prove every at in 0..deal.months {
-      whole.bills[at].payment <= narrow.bills[if at + 1 < earliest { 0 } else { at }].payment
+      whole.bills[at].payment <= at_most(narrow.bills[at], caps)
+        and if at >= caps.size or owed(basis) == owed(deal) {
+          whole.bills[at].payment <= narrow.bills[at].payment
+        }
     } by {
-      no_month_is_dearer(basis, deal, month, at)
+      no_month_is_dearer(basis, deal, month, caps, at)
     }
   }
 }
 
-// A highest payment holds with all of the discounts too, wherever its period is.
-pub proof fn same_cap(basis: Deal, deal: Deal, headline: Headline, conditions: [Condition]) {
-  require is_enough(basis, deal, headline)
-  claim if headline is :payment_in_month(_)
-      and pricing.schedule(basis) returns narrow
-      and pricing.schedule(deal) returns whole
-      and caps_every_bill(conditions, basis, narrow) {
-    caps_every_bill(conditions, deal, whole)
+// A customer who gets any device discount that's left out gets at least the smallest one off.
+pub proof fn caps_hold_for(deal: Deal, headline: Headline, customer: Customer) {
+  require every it in relied_on(deal, headline).discounts {
+    it.requires.all(need => meets(customer, need))
   }
 
-  if headline is :payment_in_month(month)
-      and pricing.schedule(basis) returns narrow
-      and pricing.schedule(deal) returns whole {
-    prove every at in 0..deal.months {
-      whole.bills[at].payment <= max(narrow.bills[0].payment, narrow.bills[at].payment)
-    } by {
-      no_month_is_dearer(basis, deal, month, at)
-    }
+  claim if installment_caps(deal, headline) returns caps {
+    is_within_caps(relied_on(deal, headline), earned_by(customer, deal), caps)
   }
 }
 
