@@ -31,6 +31,8 @@ fn least_cost(subset: u16, options: [Option], edit best: [Step?]) -> Int? {
   var found: Step? = none
   for at, option in options {
     if (option.covers & lowest) == 0 { continue }
+
+    // allow(may-not-terminate): each call clears at least one of the 16 bits.
     cost = option.cost + try least_cost(subset & ~option.covers, options, edit best)
     if found is some(known) and known.cost <= cost { continue }
     found = Step { at, cost }
