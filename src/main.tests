@@ -835,6 +835,14 @@ test "a discount's plans, devices and groups are limited in number, and have to 
   })
 }
 
+test "the longest lists of names are accepted, even if every character is escaped" {
+  with_server(() => {
+    names = json.encode(List.filled(50, "😀".repeat(60))).replace("😀", `\ud83d\ude00`)
+    body = subsidy.replace(`"groups"`, "\"plans\":{names},\"devices\":{names},\"groups\"")
+    expect body.size > 65_536 and log_in("boss").post("/discounts", body).status() == 201
+  })
+}
+
 test "a refusal gives long and odd names just as they were written" {
   with_server(() => {
     (long, odd) = ("😀".repeat(60), `{message} "a" \ <b>`)

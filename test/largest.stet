@@ -7,14 +7,14 @@ import web
 
 data Created is Json { id: Text }
 data Session is Json { id: Text, token: Text }
-data Drafted is Json { id: Text, fingerprint: Text, editions: List<Candidate> }
+data Drafted is Json { id: Text, fingerprint: Text, schedule: Schedule, editions: List<Candidate> }
 data Candidate { withheld: json.RawJson? = none }
 data Released is Json { outdated: Bool }
 data Listings is Json { items: List<Listing>, next: Text? }
 data Listing { editions: List<Edition> }
 data Edition { schedule: Schedule }
 data Schedule { bills: List<Bill>, total: Int }
-data Bill { payment: Int }
+data Bill { add_ons: Int?, payment: Int }
 
 const kinds: List<(Text, Text)> = [
   ("plan", `{plan}{plan_fee}`),
@@ -25,6 +25,9 @@ const kinds: List<(Text, Text)> = [
   ("autopay", ""),
   ("number_transfer", ""),
   ("trade_in", ""),
+  ("min_age", `{min_age}`),
+  ("max_age", `{max_age}`),
+  ("add_on", `{add_on}{add_on_fee}{add_on_months}`),
   ("discount_period", `{discount}{discount_months}`),
   ("price_period", `{first_month}{last_month}{highest_payment}`),
   ("deadline", `{last_day}`),
@@ -72,8 +75,20 @@ fn card(number: Int) -> Text {
   `{"card":{"name":"NAME","monthly_spend":100000000}}`.replace("NAME", long_name(number))
 }
 
-fn add_discount(api: web.Client, name: Str, requires: [Text]) -> Text {
-  body = `{"name":"NAME","benefit":{"percent_off_plan":5},"months":60,"last_day":"9999-12-31","requires":[ALL]}`
+fn add_on(number: Int) -> Text {
+  `{"add_on":{"name":"NAME","monthly_fee":100000000,"months":120}}`.replace(
+    "NAME",
+    long_name(number),
+  )
+}
+
+// It has ten groups of its own, and the offer's plan and device are the last of its 50.
+fn add_discount(api: web.Client, number: Int, name: Str, requires: [Text]) -> Text {
+  names = json.encode(List.filled_by(50, at => long_name(49 - at)))
+  groups = json.encode(List.filled_by(10, at => long_name(number * 10 + at)))
+  limits = "\"plans\":{names},\"devices\":{names},\"groups\":{groups},\"min_plan_fee\":100000000}"
+  body = `{"name":"NAME","benefit":{"percent_off_plan":5},"months":60,"last_day":"9999-12-31","requires":[ALL],`
+    + limits
   post<Created>(api, "/discounts", body.replace("NAME", name).replace("ALL", requires.join(","))).id
 }
 
@@ -99,10 +114,16 @@ fn main() {
 
   // This has the most conditions, which no format has room for.
   crowded = add_offer(mina, List.filled_by(20, at => {
-    add_discount(mina, long_name(at), List.filled_by(10, n => card(at * 10 + n)))
+    add_discount(mina, at, long_name(at), List.filled_by(10, n => card(at * 10 + n)))
   }))
 
   if crowded.editions.any(it => it.withheld is none) { panic("200 cards can't have fit") }
+
+  costly = add_offer(mina, List.filled_by(20, at => {
+    add_discount(mina, at, long_name(at), List.filled_by(10, n => add_on(at * 10 + n)))
+  }))
+
+  if costly.schedule.bills.any(it => it.add_ons != 200 * 100_000_000) { panic("a fee is wrong") }
 
   // This has one condition of each kind, so that every sentence has to be weighed.
   one_of_each: List<Text> = [
@@ -112,8 +133,11 @@ fn main() {
     `"autopay"`,
     `"number_transfer"`,
     `"trade_in"`,
+    `{"min_age":120}`,
+    `{"max_age":120}`,
+    add_on(0),
   ]
-  discounts = List.filled_by(20, _ => add_discount(mina, long_name(0), one_of_each))
+  discounts = List.filled_by(20, at => add_discount(mina, at, long_name(0), one_of_each))
   for _ in 0..20 {
     offer = add_offer(mina, discounts)
     reviewed = json.object().put("fingerprint", offer.fingerprint).finish()
