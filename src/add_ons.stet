@@ -11,10 +11,26 @@ pub fn fees_by_month(discounts: [Discount], months: Months) -> List<Int> {
 
   var fees = List.filled(months, 0), months_billed = Map<Text, Size>()
   required = discounts.flat_map(it => it.requires.filter_map(need => need.as_add_on()))
-  for add_on in required {
-    edit billed = months_billed.get_or_insert(name_key(add_on.name), 0)
-    for at in billed..add_on.months { fees[at] += add_on.monthly_fee }
-    billed = max(billed, add_on.months)
+  for done, add_on in required {
+    invariant every at, sum in fees { sum == fees_in(required[..done], at + 1) }
+    invariant every other: Text {
+      every at in 0..months {
+        (at < (months_billed.get(other) else 0)) == is_kept(required[..done], other, at + 1)
+      }
+    }
+
+    key = name_key(add_on.name)
+    billed = months_billed.get(key) else 0
+    spec before = fees
+    for at in billed..add_on.months {
+      invariant every i, sum in fees {
+        sum == before[i] + if billed <= i < at { add_on.monthly_fee } else { 0 }
+      }
+
+      fees[at] += add_on.monthly_fee
+    }
+
+    months_billed[key] = max(billed, add_on.months)
   }
 
   fees
@@ -30,10 +46,12 @@ pub spec fn fees_in(required: [AddOn], month: Int) -> Int {
 
   last = required.last() else return 0
   others = required[..required.size - 1]
-  is_counted = any it in others {
-    name_key(it.name) == name_key(last.name) and month <= it.months
-  }
+  is_counted = is_kept(others, name_key(last.name), month)
 
   fees_in(others, month)
     + if month <= last.months and not is_counted { last.monthly_fee } else { 0 }
+}
+
+spec fn is_kept(required: [AddOn], key: Str, month: Int) -> Bool {
+  any it in required { name_key(it.name) == key and month <= it.months }
 }

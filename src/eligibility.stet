@@ -2,7 +2,7 @@
 import unicode { name_key }
 import ./discounts { Discount }
 import ./pricing { Deal }
-import ./requirements { Age }
+import ./requirements { Age, Requirement }
 import ./values { Name, Won }
 
 // Each case begins with the discount, or the pair, that's at fault.
@@ -52,7 +52,11 @@ fn check_groups(discounts: [Discount]) {
   // A name's key is too slow to work out for every pair of groups.
   keys = discounts.map(it => groups_of(it).map(group => name_key(group)))
   for later, discount in discounts {
+    invariant share_no_group(discounts[..later])
+
     for earlier in 0..later {
+      invariant every it in discounts[..earlier] { are_compatible(it, discount) }
+
       at = keys[later].find_where(key => keys[earlier].has(key)) else continue
       fail Ineligible.group_shared(discounts[earlier].name, discount.name, groups_of(discount)[at])
     }
@@ -68,8 +72,15 @@ fn check_ages(discounts: [Discount]) {
 
   // If any age qualifies, the highest minimum does.
   var youngest: Age = 0, set_by = discounts.first()?.name else return
-  for discount in discounts {
-    for need in discount.requires {
+  for at, discount in discounts {
+    invariant youngest == 0 or any it in discounts { it.requires.has(:min_age(youngest)) }
+    invariant every it in discounts[..at] { is_old_enough(it.requires, youngest) }
+
+    spec before = youngest
+    for done, need in discount.requires {
+      invariant youngest == before or discount.requires.has(:min_age(youngest))
+      invariant youngest >= before and is_old_enough(discount.requires[..done], youngest)
+
       if need is :min_age(age) and age > youngest { (youngest, set_by) = (age, discount.name) }
     }
   }
@@ -81,6 +92,8 @@ fn check_ages(discounts: [Discount]) {
       }
     }
   }
+
+  prove all_admit(discounts, youngest)
 }
 
 fn check_add_on_fees(discounts: [Discount]) {
@@ -88,8 +101,14 @@ fn check_add_on_fees(discounts: [Discount]) {
 
   // By the key of each add-on's name, the first discount to require it and the fee that it gives.
   var seen = Map<Text, (Name, Won)>()
-  for discount in discounts {
-    for need in discount.requires {
+  for at, discount in discounts {
+    invariant every it in discounts[..at] { has_fees(seen, it.requires) }
+    invariant is_from(seen, discounts)
+
+    for done, need in discount.requires {
+      invariant every it in discounts[..at] { has_fees(seen, it.requires) }
+      invariant is_from(seen, discounts) and has_fees(seen, discount.requires[..done])
+
       :add_on(add_on) = need else continue
       (first, fee) = seen.get_or_insert(name_key(add_on.name), (discount.name, add_on.monthly_fee))
       if fee != add_on.monthly_fee {
@@ -150,6 +169,30 @@ spec fn all_charge(discounts: [Discount], key: Str, fee: Int) -> Bool {
   every discount in discounts {
     every need in discount.requires {
       if need is :add_on(it) and name_key(it.name) == key { it.monthly_fee == fee }
+    }
+  }
+}
+
+spec fn is_old_enough(needs: [Requirement], age: Int) -> Bool {
+  every need in needs {
+    if need is :min_age(least) { age >= least }
+  }
+}
+
+spec fn has_fees(seen: Map<Text, (Name, Won)>, needs: [Requirement]) -> Bool {
+  every need in needs {
+    if need is :add_on(it) {
+      seen.get(name_key(it.name)) is some((_, fee)) and fee == it.monthly_fee
+    }
+  }
+}
+
+spec fn is_from(seen: Map<Text, (Name, Won)>, discounts: [Discount]) -> Bool {
+  every key, found in seen {
+    any discount in discounts {
+      any need in discount.requires {
+        need is :add_on(it) and name_key(it.name) == key and it.monthly_fee == found.1
+      }
     }
   }
 }

@@ -39,6 +39,7 @@ pub fn relied_on(deal: Deal, headline: Headline) -> Deal {
     }
   }
 
+  proof keeps_add_ons(deal, headline)
   Deal { ..deal, discounts: deal.discounts.filter(it => is_relied_on(it, deal, headline)) }
 }
 
@@ -64,18 +65,32 @@ pub fn installment_caps(deal: Deal, headline: Headline) -> List<Int> {
   claim if succeeds { is_within_caps(relied_on(deal, headline), deal, result) }
 
   device = deal.device else return []
-  smallest = deal.discounts
-      .filter(it => pricing.off_device(it) > 0 and not is_relied_on(it, deal, headline))
-      .map(it => pricing.off_device(it))
-      .min()
-    else return []
+  smallest = smallest_left_out(deal, headline) else return []
   most_owed = Won.of(relied_on(deal, headline).device_price() - smallest)
     else fail pricing.Unpriceable.discounts_exceed_device_price
-  due = installments.split(most_owed, device.installments, device.annual_percent)
 
-  // Several discounts have too many combinations to try, so the first installment stands for all.
-  is_only_one = most_owed == deal.device_price()
-  due.map(it => if is_only_one { it.amount() } else { due[0].amount() })
+  proof sum_gains_least(
+    deal.discounts,
+    _ => true,
+    it => is_relied_on(it, deal, headline),
+    it => if it.benefit is :won_off_device(won) { won } else { 0 },
+    smallest,
+  )
+  prove owed(deal) <= most_owed
+  installments.caps(deal.device_price(), most_owed, device.installments, device.annual_percent)
+}
+
+fn smallest_left_out(deal: Deal, headline: Headline) -> Int? {
+  claim every it in deal.discounts {
+    if pricing.off_device(it) > 0 and not is_relied_on(it, deal, headline) {
+      result is some(won) and won <= pricing.off_device(it)
+    }
+  }
+
+  deal.discounts
+    .filter(it => pricing.off_device(it) > 0 and not is_relied_on(it, deal, headline))
+    .map(it => Int(pricing.off_device(it)))
+    .min()
 }
 
 // The price and the conditions come from the same discounts, so none can lower the price unsaid.

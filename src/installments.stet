@@ -36,6 +36,22 @@ pub fn split(debt: Won, months: Months, rate: AnnualPercent) -> List<Installment
   repay(debt, months, rate, low)
 }
 
+// For each month, an amount that no installment exceeds, of any debt from `least` to `most`. If
+// those differ, it's the largest debt's first installment, since there are too many debts to try.
+pub fn caps(least: Int, most: Won, months: Months, rate: AnnualPercent) -> List<Int> {
+  claim result.size == months
+  claim every debt: Won {
+    if least <= debt <= most and split(debt, months, rate) returns due {
+      every at, it in due { it.principal + it.interest <= result[at] }
+    }
+  } by {
+    if debt <= most { less_costs_no_more(debt, most, months, rate) }
+  }
+
+  largest = split(most, months, rate)
+  largest.map(it => if least == most { it.amount() } else { largest[0].amount() })
+}
+
 // Pays `amount` each month, and whatever is left in the last.
 fn repay(debt: Won, months: Months, rate: AnnualPercent, amount: Int) -> List<Installment> {
   require amount >= monthly_interest(debt, rate)

@@ -75,6 +75,29 @@ pub proof fn caps_hold_for(deal: Deal, headline: Headline, customer: Customer) {
   claim if installment_caps(deal, headline) returns caps {
     is_within_caps(relied_on(deal, headline), earned_by(customer, deal), caps)
   }
+
+  sum_gains_least(
+    deal.discounts,
+    it => it.requires.all(need => meets(customer, need)),
+    it => is_relied_on(it, deal, headline),
+    it => if it.benefit is :won_off_device(won) { won } else { 0 },
+    smallest_left_out(deal, headline),
+  )
+}
+
+// The discounts that a payment or a total leaves out have no add-ons.
+proof fn keeps_add_ons(deal: Deal, headline: Headline) {
+  claim headline is :device_price
+    or add_ons.required_by(deal.discounts.filter(it => is_relied_on(it, deal, headline)))
+      == add_ons.required_by(deal.discounts)
+
+  if headline is not :device_price {
+    filter_flat_map(
+      deal.discounts,
+      it => is_relied_on(it, deal, headline),
+      it => it.requires.filter_map(need => need.as_add_on()),
+    )
+  }
 }
 
 // For a customer who has earned the discounts that a headline relies on, it relies on the same
@@ -102,4 +125,30 @@ pub proof fn earns_enough(deal: Deal, headline: Headline, customer: Customer) {
 proof fn filter_twice<T: Exact>(items: [T], wide: fn(T) -> Bool, narrow: fn(T) -> Bool) {
   require every it in items { wide(it) or not narrow(it) }
   claim identical(items.filter(wide).filter(narrow), items.filter(narrow))
+}
+
+// A wider filter adds nothing to a sum, or else at least the least that the narrow one leaves out.
+proof fn sum_gains_least<T: Exact>(
+  items: [T],
+  wide: fn(T) -> Bool,
+  narrow: fn(T) -> Bool,
+  amount: fn(T) -> Int,
+  least: Int?,
+) {
+  require every it in items {
+    amount(it) >= 0
+      and if narrow(it) {
+        wide(it)
+      } else {
+        amount(it) == 0 or (least is some(n) and amount(it) >= n)
+      }
+  }
+
+  claim items.filter(wide).sum(amount) <= items.sum(amount)
+  claim items.filter(wide).sum(amount) == items.filter(narrow).sum(amount)
+    or (least is some(n) and items.filter(wide).sum(amount) >= items.filter(narrow).sum(amount) + n)
+
+  if items.size > 0 {
+    sum_gains_least(items[..items.size - 1], wide, narrow, amount, least)
+  }
 }
