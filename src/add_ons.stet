@@ -37,6 +37,10 @@ pub fn fees_by_month(discounts: [Discount], months: Months) -> List<Int> {
 }
 
 pub spec fn required_by(discounts: [Discount]) -> [AddOn] {
+  claim every it: AddOn {
+    result.has(it) == any discount in discounts { discount.requires.has(:add_on(it)) }
+  }
+
   discounts.flat_map(it => it.requires.filter_map(need => need.as_add_on()))
 }
 
@@ -54,4 +58,14 @@ pub spec fn fees_in(required: [AddOn], month: Int) -> Int {
 
 spec fn is_kept(required: [AddOn], key: Str, month: Int) -> Bool {
   any it in required { name_key(it.name) == key and month <= it.months }
+}
+
+// **Counted exactly once.** In a month when an add-on has to be kept, the fees are just its fee
+// more than if nothing required it, however many discounts do. In any other month it adds nothing.
+pub proof fn counts_once(required: [AddOn], key: Str, fee: Int, month: Int) {
+  require every it in required { name_key(it.name) != key or it.monthly_fee == fee }
+  claim fees_in(required, month) - fees_in(required.filter(it => name_key(it.name) != key), month)
+    == if required.any(it => name_key(it.name) == key and month <= it.months) { fee } else { 0 }
+
+  if required.size > 0 { counts_once(required[..required.size - 1], key, fee, month) }
 }

@@ -64,6 +64,22 @@ fn lowers_price(discount: Discount, deal: Deal, headline: Headline) -> Bool {
 pub fn installment_caps(deal: Deal, headline: Headline) -> List<Int> {
   claim if succeeds { is_within_caps(relied_on(deal, headline), deal, result) }
 
+  // There are none unless a device discount is left out, and none is over the first installment.
+  claim if succeeds and not result.is_empty() {
+    deal.device is some(device)
+      and result.size == device.installments
+      and (any it in deal.discounts {
+        pricing.off_device(it) > 0 and not is_relied_on(it, deal, headline)
+      })
+  }
+
+  claim if succeeds
+      and deal.device is some(device)
+      and Won.of(owed(relied_on(deal, headline))) is some(debt)
+      and installments.split(debt, device.installments, device.annual_percent) returns due {
+    every cap in result { cap <= due[0].principal + due[0].interest }
+  }
+
   device = deal.device else return []
   smallest = smallest_left_out(deal, headline) else return []
   most_owed = Won.of(relied_on(deal, headline).device_price() - smallest)
@@ -81,6 +97,12 @@ pub fn installment_caps(deal: Deal, headline: Headline) -> List<Int> {
 }
 
 fn smallest_left_out(deal: Deal, headline: Headline) -> Int? {
+  claim if result is some(won) {
+    won > 0 and any it in deal.discounts {
+      pricing.off_device(it) == won and not is_relied_on(it, deal, headline)
+    }
+  }
+
   claim every it in deal.discounts {
     if pricing.off_device(it) > 0 and not is_relied_on(it, deal, headline) {
       result is some(won) and won <= pricing.off_device(it)

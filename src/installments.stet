@@ -48,6 +48,14 @@ pub fn caps(least: Int, most: Won, months: Months, rate: AnnualPercent) -> List<
     if debt <= most { less_costs_no_more(debt, most, months, rate) }
   }
 
+  claim every debt: Won {
+    if most <= debt and split(debt, months, rate) returns due {
+      every cap in result { cap <= due[0].principal + due[0].interest }
+    }
+  } by {
+    if most <= debt { less_costs_no_more(most, debt, months, rate) }
+  }
+
   largest = split(most, months, rate)
   largest.map(it => if least == most { it.amount() } else { largest[0].amount() })
 }

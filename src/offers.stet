@@ -104,6 +104,14 @@ pub fn Draft.is_open(self, catalog: Catalog, now: Moment) -> Bool {
   @discounts.all(id => catalog.get(id) is some(entry) and entry.is_open(now))
 }
 
+// Whether anyone could get all of its discounts at once, on its plan and device.
+pub fn Draft.is_obtainable(self, catalog: Catalog) -> Bool {
+  claim result == (@deal(catalog) returns deal and eligibility.is_obtainable(deal))
+
+  eligibility.check_terms(@deal(catalog)) catch _ { return false }
+  true
+}
+
 pub data UnknownDiscount {}
 
 pub fn Draft.deal(self, catalog: Catalog) -> Deal {

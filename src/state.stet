@@ -79,6 +79,14 @@ pub State is saved_state.Stored {
       tx.keeps_rule("a release has its draft's editions, in approved words", true_to_draft)
     proved require kept_true_to_draft
 
+    obtainable = offers.all_changes(before.offers, (_, was, now) => {
+      offer = now else return true
+      (offer.release is none and was?.draft == offer.draft) or offer.draft.is_obtainable(discounts)
+    })
+
+    kept_obtainable = tx.keeps_rule("someone could get each offer", obtainable)
+    proved require kept_obtainable
+
     counted = offers.all_changes(before.offers, (_, was, now) => match (was, now) {
       (none, _) => true
       (some(_), none) => false

@@ -71,14 +71,21 @@ fn offer(title: Str, drafted_by: Str) -> Offer {
   }
 }
 
+fn with_discount() -> State {
+  var state = State {}
+  state.discounts.put("d", entry(1))
+  state
+}
+
 test "only a marketer changes offers" {
-  expect broken_rule(State {}, "bo", 1, state => state.offers.put("o", offer("a", "bo"))) is none
-  expect broken_rule(State {}, "bo", 0, state => state.offers.put("o", offer("a", "bo")))
+  before = with_discount()
+  expect broken_rule(before, "bo", 1, state => state.offers.put("o", offer("a", "bo"))) is none
+  expect broken_rule(before, "bo", 0, state => state.offers.put("o", offer("a", "bo")))
     == "only a marketer changes offers"
 }
 
 test "a draft names whoever last changed its terms" {
-  var before = State {}
+  var before = with_discount()
   before.offers.put("o", offer("a", "mina"))
   first = offer("a", "mina").draft
   device = Device { name: "a", price: 1, installments: 1, annual_percent: 0 }
@@ -120,7 +127,7 @@ test "only a reviewer releases an offer, and only someone else's draft as it was
 }
 
 test "an offer keeps count of its takedowns" {
-  var before = State {}
+  var before = with_discount()
   down = Offer { ..offer("a", "mina"), takedowns: 1 }
   before.offers.put("down", down)
   before.offers.put("up", Offer { ..down, release: Release { by: "ro", editions: [] } })
@@ -130,6 +137,18 @@ test "an offer keeps count of its takedowns" {
   takedowns = each(0..4)
   expect broken_rule(before, "mina", 1, state => state.offers.put(id, Offer { ..down, takedowns }))
     == if takedowns == right { none } else { some(rule) }
+}
+
+test "someone could get each offer" {
+  var before = State {}
+  discount = Discount { ..entry(1).discount, plans: ["another"] }
+  before.discounts.put("d", CatalogEntry { discount })
+  before.offers.put("o", offer("a", "mina"))
+  released = Offer { ..offer("a", "mina"), release: Release { by: "ro", editions: [] } }
+  rule = "someone could get each offer"
+
+  expect broken_rule(before, "ro", 2, state => state.offers.put("new", offer("a", "ro"))) == rule
+  expect broken_rule(before, "ro", 2, state => state.offers.put("o", released)) == rule
 }
 
 const editions_rule = "a release has its draft's editions, in approved words"

@@ -66,6 +66,37 @@ pub proof fn same_warning(
   }
 }
 
+// Without add-ons the caps change nothing. Some bill really is more than the price, and the highest
+// payment is one that the customer gets.
+pub proof fn is_exact_without_add_ons(deal: Deal, month: Months) {
+  require every it in deal.discounts { not it.requires_add_on() }
+
+  spec basis = relied_on(deal, :payment_in_month(month))
+  claim if installment_caps(deal, :payment_in_month(month)) returns caps
+      and quote(basis, :payment_in_month(month), caps) returns quoted
+      and pricing.schedule(basis) returns narrow {
+    every it in quoted.conditions {
+      if it is :price_period(_, _, highest) {
+        (any bill in narrow.bills { bill.payment > quoted.price })
+          and ((any bill in narrow.bills { bill.payment == highest }) or any later: Int {
+            later > deal.months and pricing.later_payment(basis, later) == highest
+          })
+      }
+    }
+  }
+
+  if installment_caps(deal, :payment_in_month(month)) returns caps
+      and pricing.schedule(basis) returns narrow {
+    prove add_ons.required_by(basis.discounts).size == 0
+    prove every at in 0..month { off_bill(basis, at + 1) == off_bill(basis, 1) }
+    prove caps.size < month
+    prove every cap in caps { cap <= narrow.bills[0].device + narrow.bills[0].interest }
+    prove every bill in narrow.bills {
+      at_most(bill, caps) <= max(bill.payment, narrow.bills[0].payment)
+    }
+  }
+}
+
 // A customer who gets any device discount that's left out gets at least the smallest one off.
 pub proof fn caps_hold_for(deal: Deal, headline: Headline, customer: Customer) {
   require every it in relied_on(deal, headline).discounts {

@@ -101,6 +101,10 @@ fn save_release(edit state: State, tx: Tx, id: Str, fingerprint: Str) -> OfferVi
     fails
   }
 
+  claim if succeeds {
+    state.offers.row(id) is some(saved) and saved.draft.is_obtainable(state.discounts)
+  }
+
   var offer = error.found(state.offers.get(id))
   if offer.drafted_by == tx.user_id {
     fail error.forbidden("Another reviewer has to release your draft.", code: "own_draft")
