@@ -32,7 +32,7 @@
 - Reviewers approve the sentences. No wording comes built in.
 - A banner or a shelf card has only the conditions of the discounts that lower its headline's price, or that add an add-on's fee to a monthly price's or a total's bills. Its highest payment is for a customer who gets no others. A listing shows every payment, so it has the conditions of them all, and the months of each that ends, whatever its headline is.
 - A `price_period` is all the months around the headline's that cost no more. If the edition leaves out a device discount, it starts after the installments, since that discount could make one of the last few dearer.
-- With an add-on, one of those last few can be the dearest month. For rule 8, the highest payment then allows for the device discounts that are left out: for one, by its own installments, and for several, by the first installment with the smallest. This only matters if one is tiny, under about 600 won for 24 installments.
+- With an add-on, one of those last few can be the dearest month. For rule 8, the highest payment then allows for the device discounts that are left out: for one, by its own installments, and for several, by the first installment with the smallest. This only matters if one is tiny, under about 600 won for 24 installments at a usual rate.
 - Where discounts ask for different amounts of one thing, such as two family lines and three, only the strictest is printed.
 - Two names are of one card, plan, device, group or add-on if they differ only in case, in spaces at either end, or in whether their letters are typed whole or in parts. "신한 카드" and "신한카드" are two cards.
 - A sentence is used only in its `formats`, and only if everything that it covers applies. Of wordings that are equally short, the earlier approval is preferred.

@@ -63,7 +63,22 @@ A list has `items`, and `next` if there are more, which you pass as `?from=`. It
 
 **Released editions** stay up until the offer is released again or taken down. A whole offer whose status is `released` has `outdated`. That's true if the editions that stores get now differ from those that a release would publish now: one is missing, extra or worded differently. `GET /offers` doesn't have it.
 
-**A discount's** `benefit` is `{"won_off_plan": 10000}`, `{"percent_off_plan": 25}` or `{"won_off_device": 300000}`. It `requires` any of `{"family_lines": 3}`, `{"contract_months": 24}`, `{"card": {"name": "신한카드", "monthly_spend": 300000}}`, `"autopay"`, `"number_transfer"` and `"trade_in"`. With `"months": 6`, a plan discount is only on the first six bills. With `"last_day": "2027-03-31"`, a discount closes at the end of that day in Korea.
+**A discount's** `benefit` is `{"won_off_plan": 10000}`, `{"percent_off_plan": 25}` or `{"won_off_device": 300000}`. It `requires` any of `{"family_lines": 3}`, `{"contract_months": 24}`, `{"card": {"name": "신한카드", "monthly_spend": 300000}}`, `"autopay"`, `"number_transfer"`, `"trade_in"`, `{"min_age": 19}`, `{"max_age": 34}` and `{"add_on": {"name": "폰케어", "monthly_fee": 6000, "months": 3}}`. With `"months": 6`, a plan discount is only on the first six bills. With `"last_day": "2027-03-31"`, a discount closes at the end of that day in Korea.
+
+**An age** is the customer's at sign-up, from 0 to 120, and the limit itself qualifies. An edition prints only the highest `min_age` and the lowest `max_age` of the discounts that it relies on.
+
+**An add-on** is on the first `months` bills, and is then taken to be canceled. Every bill of an offer with add-ons has `add_ons`, the sum of that month's fees. They count in the payments and the total, but not in the device's price, and no discount comes off them. One that's required several times is billed once, for the most months. An edition prints it once, with the most months of the discounts that it relies on, spelled as in the first that asks for those. A `payment_in_month` or `total` edition relies on every discount that requires an add-on, even one that doesn't lower its price.
+
+**What a discount goes with** can be limited by `plans` and `devices` (1 to 50 names each), `min_plan_fee` (won, before discounts) and `groups` (1 to 10 names). These add no fine print, and stores never see them. A draft that breaks its discounts' terms gets 422 and isn't saved. The `message` names the discount or the pair at fault, and says what to change.
+
+| `error` | When |
+|-|-|
+| `plan_not_eligible` | The plan isn't one of `plans`, or its fee is under `min_plan_fee` |
+| `device_not_eligible` | The offer has no device that's one of `devices` |
+| `discounts_conflict` | Two discounts share a group |
+| `no_age_qualifies` | A `min_age` is above a `max_age` |
+| `add_on_fees_differ` | One add-on has two fees |
+| `add_on_outlasts_offer` | An add-on has more months than the offer |
 
 **A headline** is `{"payment_in_month": 1}`, `"total"` or `"device_price"`. The service writes its words and its price.
 
@@ -77,6 +92,9 @@ A list has `items`, and `next` if there are more, which you pass as `?from=`. It
 | `family_lines` | `{family_lines}` | The same |
 | `card` | `{card}` `{card_spend}` | The same |
 | `autopay`, `number_transfer`, `trade_in` | | The same |
+| `min_age` | `{min_age}` | The same |
+| `max_age` | `{max_age}` | The same |
+| `add_on` | `{add_on}` `{add_on_fee}` `{add_on_months}` | The same |
 | `discount_period` | `{discount}` `{discount_months}` | Such a discount has `months`. On the banner or shelf card of a `total` or a `device_price`, only if they're fewer than the offer's |
 | `price_period` | `{first_month}` `{last_month}` `{highest_payment}` | Some month of the offer costs more than the headline's month |
 | `deadline` | `{last_day}` | Such a discount has a last day |
@@ -91,9 +109,10 @@ Fine print is measured in columns, to choose the shortest and to see whether it 
 **Proved,** for every input:
 
 *Prices*
-- An offer's total is the sum of its monthly payments. Each payment is whole won, and never negative. It's the plan's fee, less that month's discounts, plus that month's installment.
+- An offer's total is the sum of its monthly payments. Each payment is whole won, and never negative. It's the plan's fee, less that month's discounts, plus that month's installment and add-ons.
+- An add-on's fee is in a month's payment exactly once if any discount requires it for that month, and otherwise isn't in it.
 - The device's price after discounts is repaid exactly, in the smallest equal installments that repay it, with interest on what's still owed.
-- An offer has no price just when its discounts exceed the plan's fee or the device's price, or its installments or a contract outlast it.
+- An offer has no price just when its discounts exceed the plan's fee or the device's price, or its installments, a contract or an add-on outlast it.
 - In every format, a headline's price is what the whole offer's bills come to, which are the bills that its listing shows. The headline's words end with that price.
 
 *Conditions*
@@ -101,11 +120,12 @@ Fine print is measured in columns, to choose the shortest and to see whether it 
 - A headline's conditions name the plan and the installments. Of the discounts that went into its price, they give a deadline that's no later than any last day, and the end of each that runs out before the offer does. If an edition shows the payments, its conditions cover every discount in the offer.
 - If a `payment_in_month` headline's price needs a discount that ends, each of its editions has that discount's name and months among its conditions, however few months the offer has. Every listing has them for every discount that ends, whatever its headline is.
 - If any month of the offer costs more than a monthly price, each edition has a `price_period`. No month in that period costs more than the price, and the period is as long as NOTES.md allows.
-- A customer who does what an edition's conditions ask gets no bill for more than a highest payment that it states, during the offer or after it. That payment is exactly the highest bill with the discounts that the edition relies on.
+- A customer who does what an edition's conditions ask gets no bill for more than a highest payment that it states, during the offer or after it. In an offer with no add-ons, that payment is exactly the highest bill with the discounts that the edition relies on. With add-ons it may be more, but no more than that bill would be if every installment were as large as the first. The closer figure in NOTES.md is only tested.
 - Of the spends that a headline's discounts ask on one card, just the highest is picked.
 - Each placeholder stands for its own name or figure.
 
 *Releases*
+- No route adds, changes or releases a draft unless, by the catalog, each discount goes with its plan and device, no two share a group, each add-on has one fee, and some age from 0 to 120 qualifies for them all. The check for that refuses no other draft.
 - A draft's preview has every headline in every format, as an edition or as withheld.
 - No route saves a release unless each edition has one of the draft's headlines, the draft's price, conditions and payments, and sentences that are approved at that moment.
 - No route changes a discount's terms, or undoes closing it. None saves a release that's by the draft's `drafted_by`, or changes a draft and leaves it released.
@@ -121,7 +141,8 @@ Fine print is measured in columns, to choose the shortest and to see whether it 
 
 **Only tested:**
 - That the search finds fine print which passes those checks, is the shortest, and isn't withheld needlessly, and that a banner leaves out the discounts that it doesn't need.
-- The rest of a headline's words, the three spaces, how columns are counted, and which requests are refused as malformed.
+- The rest of a headline's words, the three spaces, how columns are counted, which requests are refused as malformed, and a 422's code and message.
+- Which spelling of an add-on is printed, and the order of the fine print.
 - That the fingerprint changes with the draft, its wording or the count of takedowns, which is what keeps an offer down.
 - Whether a released offer is `outdated`.
 - That the routes which close a discount, withdraw a sentence or take an offer down do so.
