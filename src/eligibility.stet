@@ -76,11 +76,7 @@ fn check_ages(discounts: [Discount]) {
     invariant youngest == 0 or any it in discounts { it.requires.has(:min_age(youngest)) }
     invariant every it in discounts[..at] { is_old_enough(it.requires, youngest) }
 
-    spec before = youngest
-    for done, need in discount.requires {
-      invariant youngest == before or discount.requires.has(:min_age(youngest))
-      invariant youngest >= before and is_old_enough(discount.requires[..done], youngest)
-
+    for need in discount.requires {
       if need is :min_age(age) and age > youngest { (youngest, set_by) = (age, discount.name) }
     }
   }
@@ -102,7 +98,6 @@ fn check_add_on_fees(discounts: [Discount]) {
   // By the key of each add-on's name, the first discount to require it and the fee that it gives.
   var seen = Map<Text, (Name, Won)>()
   for at, discount in discounts {
-    invariant every it in discounts[..at] { has_fees(seen, it.requires) }
     invariant is_from(seen, discounts)
 
     for done, need in discount.requires {

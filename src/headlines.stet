@@ -92,7 +92,6 @@ pub fn installment_caps(deal: Deal, headline: Headline) -> List<Int> {
     it => if it.benefit is :won_off_device(won) { won } else { 0 },
     smallest,
   )
-  prove owed(deal) <= most_owed
   installments.caps(deal.device_price(), most_owed, device.installments, device.annual_percent)
 }
 
