@@ -67,7 +67,7 @@ pub fn ineligible(why: Ineligible) -> error.Error {
     )
     :group_shared(one, other, group) => refusal(
       "discounts_conflict",
-      "“{one}” and “{other}” share the group {group}, so they can't be combined. Remove one.",
+      "“{one}” and “{other}” share the group {group.trim()}, so keep just one of them.",
     )
     :ages_disjoint(older, younger, least, most) => refusal(
       "no_age_qualifies",
@@ -75,7 +75,7 @@ pub fn ineligible(why: Ineligible) -> error.Error {
     )
     :add_on_fees_differ(one, other, add_on) => refusal(
       "add_on_fees_differ",
-      "“{one}” and “{other}” give different fees for {add_on}. Remove the one that's wrong.",
+      "“{one}” and “{other}” give different fees for {add_on.trim()}. Remove the one that's wrong.",
     )
   }
 }
