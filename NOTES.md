@@ -1,5 +1,8 @@
 # Notes
 
+## Open question
+**Should a released edition stay up when its deadline is brought forward?** A released offer is to follow a discount's new last day, without being reworded. But its edition would then give a date that's too late, or no date, which breaks rule 1. So for now stores don't get that edition until a reviewer releases the offer again.
+
 ## Rules that must always hold
 1. Every condition that I have to meet to get the headline price is in the edition that I'm reading. If one can't be, the edition is withheld.
 2. My monthly payments add up to the advertised total, in whole won.
@@ -13,6 +16,8 @@
 10. Saving a draft without changing its terms never changes who may release it.
 11. I'm never shown an offer that nobody could get: by the catalog, all of its discounts go together, on that plan and device, for someone of one age.
 12. If an offer makes me pay for an add-on, its fee is counted exactly once in each monthly price and total that it falls in.
+13. Moving a discount's last day changes no price, and none of its other terms.
+14. Moving a day never reopens a discount that has closed.
 
 ## Other rules
 **Prices**
@@ -51,8 +56,9 @@
 - Stores don't sign in. A released edition is an advertisement, so anyone may fetch it.
 - Withdrawing a sentence takes down just the editions that use it.
 - When any of an offer's discounts closes, all of its editions come down, even those whose headline didn't need that discount.
-- A discount can't be edited, and closing it by hand is final.
-- A last day is compared with the server's clock at each fetch, and passing it isn't saved. So if the clock is set back over midnight, the offer is up again.
+- Only a discount's last day can be edited, and closing it by hand is final.
+- Stores don't get a released edition while a discount that it relies on has a last day before its printed deadline, or has one and it prints none. The offer stays `released`, and its other editions stay up. This isn't a takedown, so the edition is back if the day is moved to its printed deadline or later.
+- A last day is compared with the server's clock at each fetch, and passing it isn't saved. So if the clock is set back over midnight, the offer is up again, and the day can be moved.
 
 **Roles**
 - An admin's role can't be lowered, even by another admin.
