@@ -174,6 +174,18 @@ pub fn assemble(deal: Deal, headline: Headline, format: Format, library: Library
 
 pub fn Edition.fine_print(self) -> Text { fine_print.text_of(@lines) }
 
+// Whether a customer who signs up by its deadline, if it has one, is in time for each discount that
+// it relies on. That stops being true if a last day is brought forward after it's made.
+pub fn Edition.has_safe_deadline(self, deal: Deal) -> Bool {
+  claim result == states_deadline(self, deal)
+
+  deal.discounts.all(discount => {
+    last_day = discount.last_day else return true
+    is_relied_on = @format is :listing or headlines.is_relied_on(discount, deal, @headline)
+    not is_relied_on or @quote.conditions.any(it => it is :deadline(stated) and stated <= last_day)
+  })
+}
+
 // Whether it has this deal's price, conditions and payments.
 pub fn Edition.is_for(self, deal: Deal) -> Bool {
   claim result == belongs_to(self, deal)
@@ -194,6 +206,15 @@ pub spec fn belongs_to(edition: Edition, deal: Deal) -> Bool {
     } else {
       edition.schedule is none
     }
+}
+
+// It has a deadline that's no later than the last day of any discount that it's quoted from.
+pub spec fn states_deadline(edition: Edition, deal: Deal) -> Bool {
+  every discount in basis(deal, edition.headline, edition.format).discounts {
+    if discount.last_day is some(day) {
+      any it in edition.quote.conditions { it is :deadline(stated) and stated <= day }
+    }
+  }
 }
 
 pub spec fn has_approved_words(edition: Edition, library: Library) -> Bool {

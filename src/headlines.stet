@@ -43,7 +43,7 @@ pub fn relied_on(deal: Deal, headline: Headline) -> Deal {
   Deal { ..deal, discounts: deal.discounts.filter(it => is_relied_on(it, deal, headline)) }
 }
 
-fn is_relied_on(discount: Discount, deal: Deal, headline: Headline) -> Bool {
+pub fn is_relied_on(discount: Discount, deal: Deal, headline: Headline) -> Bool {
   lowers_price(discount, deal, headline)
     or (headline is not :device_price and discount.requires_add_on())
 }

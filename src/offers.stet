@@ -101,7 +101,7 @@ pub fn Offer.status(self, catalog: Catalog, now: Moment) -> Status {
 
 // Whether a customer can still sign up for all of its discounts.
 pub fn Draft.is_open(self, catalog: Catalog, now: Moment) -> Bool {
-  @discounts.all(id => catalog.get(id) is some(entry) and entry.is_open(now))
+  @discounts.all(id => catalog.read(id, entry => entry.is_open(now)) == true)
 }
 
 // Whether anyone could get all of its discounts at once, on its plan and device.

@@ -2,7 +2,7 @@
 // discount closes, with no job that could run late.
 import ./discounts { has_closed }
 import ./editions { Edition }
-import ./offers { Offer }
+import ./offers { Offer, UnknownDiscount }
 import ./sentences { Format }
 import ./state { State }
 
@@ -10,25 +10,37 @@ pub fn editions_of(state: State, offer: Offer, format: Format, now: Moment) -> L
   // **No stale offers.** Nothing is shown once any of the offer's discounts has closed.
   claim if not result.is_empty() { has_every_discount(state, offer, now) }
 
-  // Only what was released is shown, and only while all of its sentences are approved.
+  // Only what was released is shown, and only while all of its sentences are approved and its
+  // deadline isn't too late.
   claim every edition in result {
     offer.release is some(release)
       and release.editions.has(edition)
       and edition.format == format
       and is_still_approved(state, edition)
+      and is_in_time(state, offer, edition)
   }
 
   // Nothing is taken down for any other reason.
   claim if offer.release is some(release) and has_every_discount(state, offer, now) {
     every edition in release.editions {
-      if edition.format == format and is_still_approved(state, edition) { result.has(edition) }
+      if edition.format == format
+          and is_still_approved(state, edition)
+          and is_in_time(state, offer, edition) {
+        result.has(edition)
+      }
     }
   }
 
   release = offer.release else return []
   if not offer.draft.is_open(state.discounts, now) { return [] }
+  deal = offer.draft.deal(state.discounts) catch UnknownDiscount(_) {
+    panic("a discount is never removed")
+  }
+
   release.editions.filter(edition => {
-    edition.format == format and edition.lines.all(line => state.sentences.has(line.sentence_id))
+    edition.format == format
+      and edition.lines.all(line => state.sentences.has(line.sentence_id))
+      and edition.has_safe_deadline(deal)
   })
 }
 
@@ -40,4 +52,8 @@ spec fn has_every_discount(state: State, offer: Offer, now: Moment) -> Bool {
 
 spec fn is_still_approved(state: State, edition: Edition) -> Bool {
   every line in edition.lines { state.sentences.row(line.sentence_id) is not none }
+}
+
+spec fn is_in_time(state: State, offer: Offer, edition: Edition) -> Bool {
+  offer.draft.deal(state.discounts) returns deal and editions.states_deadline(edition, deal)
 }
