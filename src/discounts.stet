@@ -28,8 +28,12 @@ pub Discount is Json
 
 pub fn Discount.requires_add_on(self) -> Bool { @requires.any(need => need is :add_on(_)) }
 
-// A discount's terms never change, so the fine print that was written from them stays true. To
-// change them, close it and add another.
+pub fn Discount.is_same_but_for_last_day(self, other: Discount) -> Bool {
+  Discount { ..self, last_day: other.last_day } == other
+}
+
+// Only a discount's last day can change, so the rest of the fine print that was written from it
+// stays true. To change its other terms, close it and add another.
 pub data CatalogEntry { discount: Discount, is_closed_early: Bool = false }
 
 // Whether a customer can still sign up for it.
@@ -39,6 +43,15 @@ pub fn CatalogEntry.is_open(self, now: Moment) -> Bool {
   if @is_closed_early { return false }
   last_day = @discount.last_day else return true
   now < last_day.start_of_day() + 24h - korea_offset
+}
+
+pub type Unmovable = discount_closed | day_has_passed
+
+pub fn CatalogEntry.with_last_day(self, day: time.Date, now: Moment) -> CatalogEntry {
+  if not @is_open(now) { fail Unmovable.discount_closed }
+  moved = CatalogEntry { ..self, discount: Discount { ..@discount, last_day: day } }
+  if not moved.is_open(now) { fail Unmovable.day_has_passed }
+  moved
 }
 
 // Korea has no daylight saving time.

@@ -2,6 +2,7 @@
 // Korea on 2027-03-01.
 import json
 import tasks
+import time
 import server/access_test { Customer }
 import server/request_search
 import server/scenarios {
@@ -976,6 +977,87 @@ test "an add-on has a visible name and one fee, ends within the offer, and isn't
   })
 }
 
+const spring =
+  `{"name":"봄","benefit":{"won_off_plan":10000},"requires":[],"last_day":"2099-03-31"}`
+
+// An office with just the sentences for a plan and a deadline.
+fn open_dated_office(discount: Str = spring) -> Office {
+  (mina, ro) = (hire("mina", "marketer"), hire("ro", "reviewer"))
+  expect approve(ro, `{plan} 월 {plan_fee}원.`, "plan").status() == 201
+  expect approve(ro, `{last_day}까지 가입 시.`, "deadline").status() == 201
+  Office { discount_id: mina.post("/discounts", discount).text_at("id"), mina, ro }
+}
+
+fn move_day(by: TestClient, discount_id: Str, day: Str) -> Reply {
+  by.put("/discounts/{discount_id}/last_day", json.object().put("last_day", day).finish())
+}
+
+fn Office.move_day(self, day: Str) -> Reply { move_day(@mina, @discount_id, day) }
+
+// Sets the clock to a time in Korea.
+fn set_clock(to: Str) {
+  moment = time.parse("{to}+09:00") else panic("that's a time")
+  move_clock(moment - Clock.now())
+}
+
+test "a discount's last day is moved, and stays moved after a power failure" {
+  with_server(() => {
+    office = open_dated_office()
+    moved = office.move_day("2099-04-30")
+    expect moved.status() == 200 and moved.text_at("id") == office.discount_id
+    expect moved.json_at("discount") == spring.replace("03-31", "04-30")
+    expect moved.json_at("is_open") == "true"
+    expect office.mina.get("/discounts").json_at("items") == "[{moved.body}]"
+
+    power_loss()
+    start([])
+    expect office.mina.get("/discounts").json_at("items") == "[{moved.body}]"
+    again = office.move_day("2099-04-30")
+    expect again.status() == 200 and again.body == moved.body
+  })
+}
+
+test "a last day can be today in Korea but no earlier, and a closed discount's can't be moved" {
+  with_server(() => {
+    set_clock("2099-03-10T00:30:00")
+    office = open_dated_office()
+    for day in ["2099-03-09", "0001-01-01"] {
+      expect_refused(office.move_day(day), "day_has_passed")
+    }
+
+    expect office.mina.get("/discounts").json_at("items.0.discount") == spring
+    for day in ["9999-12-31", "2099-03-10"] {
+      expect office.move_day(day).json_at("is_open") == "true"
+    }
+
+    closed = office.mina.post("/discounts/{office.discount_id}/close", "")
+    refused = office.move_day("2099-04-30")
+    expect refused.status() == 409 and refused.text_at("error") == "discount_closed"
+    expect office.mina.get("/discounts").json_at("items.0") == closed.body
+  })
+}
+
+test "a move that's malformed, of no discount or by an outsider changes nothing" {
+  with_server(() => {
+    office = open_dated_office()
+    (id, before) = (office.discount_id, office.mina.get("/discounts"))
+    for body in [
+      `{}`,
+      `{"last_day":null}`,
+      `{"last_day":"2099-02-30"}`,
+      `{"last_day":"2099-04-30","name":"가을"}`,
+    ] {
+      expect office.mina.put("/discounts/{id}/last_day", body).status() == 400
+    }
+
+    unknown = move_day(office.mina, "unknown", "2099-04-30")
+    expect unknown.status() == 404 and unknown.text_at("error") == "not_found"
+    expect move_day(anonymous(), id, "2099-04-30").status() == 401
+    expect move_day(as_user("out").with_login(join("out")), id, "2099-04-30").status() == 403
+    expect office.mina.get("/discounts").body == before.body
+  })
+}
+
 // There are two offers. The first has a discount with no last day, and the second also has one that
 // closes tonight, which its banner's price doesn't need.
 type Which = Int where 0 <= it <= 1
@@ -1207,6 +1289,7 @@ fn set_up_team(name: Str) -> Customer {
     .replace(discount_id, "{discount_id}\",\"{second_id}")
     .replace(`"headlines":[`, `"headlines":["total",`)
   expect mina.put("/offers/{mina.post("/offers", draft).text_at("id")}", draft).status() == 200
+  expect office.move_day("2099-04-30").status() == 200
   _ = office.publish()
 
   outsider = as_user("{name}-out").with_login(join("{name}-out"))

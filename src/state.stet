@@ -24,15 +24,24 @@ pub State is saved_state.Stored {
     by_marketer = discounts.all_changes(before.discounts, (_, _, _) => tx.role >= access.marketer)
     tx.guard_rule("only a marketer changes discounts", by_marketer)
 
-    only_closes = discounts.all_changes(before.discounts, (_, was, now) => match (was, now) {
+    same_terms = discounts.all_changes(before.discounts, (_, was, now) => match (was, now) {
       (none, _) => true
       (some(_), none) => false
-      (some(a), some(b)) =>
-        a.discount == b.discount and (b.is_closed_early or not a.is_closed_early)
+      (some(a), some(b)) => a.discount.is_same_but_for_last_day(b.discount)
+        and (a.discount.last_day is none or b.discount.last_day is not none)
     })
 
-    kept_only_closes = tx.keeps_rule("a discount only changes by closing", only_closes)
-    proved require kept_only_closes
+    kept_same_terms = tx.keeps_rule("a discount only closes, or gets a new last day", same_terms)
+    proved require kept_same_terms
+
+    stays_closed = discounts.all_changes(before.discounts, (_, was, now) => match (was, now) {
+      (some(a), some(b)) if not a.is_open(tx.now) =>
+        a.discount == b.discount and (b.is_closed_early or not a.is_closed_early)
+      _ => true
+    })
+
+    kept_stays_closed = tx.keeps_rule("a discount that has closed stays closed", stays_closed)
+    proved require kept_stays_closed
 
     by_reviewer = sentences.all_changes(before.sentences, (_, was, now) => {
       tx.role >= access.reviewer and (was is none or now is none)

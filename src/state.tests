@@ -1,5 +1,6 @@
 // These tests break each rule in `State.rules` on purpose. The routes never do, so nothing else
 // would notice if a rule were weakened or removed.
+import time
 import ./discounts { CatalogEntry, Discount }
 import ./editions { Edition }
 import ./offers { Draft, Release }
@@ -26,17 +27,42 @@ test "only a marketer changes discounts" {
     == "only a marketer changes discounts"
 }
 
+const terms_rule = "a discount only closes, or gets a new last day"
+const closed_rule = "a discount that has closed stays closed"
+
 test "a discount can be closed, but not changed, removed or opened again" {
   var before = State {}
   before.discounts.put("open", entry(1))
   before.discounts.put("closed", entry(1, is_closed_early: true))
-  rule = "a discount only changes by closing"
 
   expect broken_rule(before, "mina", 1, state => state.discounts.put("open", entry(1, true)))
     is none
-  expect broken_rule(before, "mina", 1, state => state.discounts.put("open", entry(2))) == rule
-  expect broken_rule(before, "mina", 1, state => state.discounts.remove("open")) == rule
-  expect broken_rule(before, "mina", 1, state => state.discounts.put("closed", entry(1))) == rule
+  expect broken_rule(before, "mina", 1, state => state.discounts.put("open", entry(2)))
+    == terms_rule
+  expect broken_rule(before, "mina", 1, state => state.discounts.remove("open")) == terms_rule
+  expect broken_rule(before, "mina", 1, state => state.discounts.put("closed", entry(1)))
+    == closed_rule
+}
+
+// These tests make their changes at the start of 1970.
+fn ending_in(year: Int, take it: CatalogEntry = entry(1)) -> CatalogEntry {
+  CatalogEntry { ..it, discount: Discount { ..it.discount, last_day: time.Date.of(year, 12, 31) } }
+}
+
+test "a last day moves only while its discount is open, and with no other term" {
+  (was, now, rule): (CatalogEntry, CatalogEntry, Text?) = each(
+    (entry(1), ending_in(1971), none),
+    (ending_in(1971), ending_in(1970), none),
+    (ending_in(1971), ending_in(1972), none),
+    (ending_in(1969), ending_in(1969, entry(1, true)), none),
+    (ending_in(1971), entry(1), terms_rule),
+    (ending_in(1971), ending_in(1972, entry(2)), terms_rule),
+    (ending_in(1969), ending_in(1971), closed_rule),
+    (ending_in(1971, entry(1, true)), ending_in(1972, entry(1, true)), closed_rule),
+  )
+  var before = State {}
+  before.discounts.put("d", was)
+  expect broken_rule(before, "mina", 1, state => state.discounts.put("d", now)) == rule
 }
 
 fn sentence(text: Template) -> Sentence {

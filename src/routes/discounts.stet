@@ -1,10 +1,11 @@
 // The catalog of discounts, which offers share.
 import error
 import json { Json }
+import time
 import server/http { Created, Reply, Request, Response }
 import server/verbs { Verbs }
 import ../access { Marketer }
-import ../discounts { CatalogEntry, Discount }
+import ../discounts { CatalogEntry, Discount, Unmovable }
 import ../state { database }
 import ./blanks { refuse_blanks }
 import ./paging { Page, Wanted }
@@ -12,6 +13,7 @@ import ./paging { Page, Wanted }
 pub fn add_routes(edit router: http.Router<Text>) {
   router.read("GET /discounts", list)
   router.write("POST /discounts/:id/close", close)
+  router.write("PUT /discounts/:id/last_day", move_last_day)
 
   // The longest lists of names take about 90 KB if a client escapes every character.
   router.with(http.Options { max_body: 131_072 }, group => group.write("POST /discounts", add))
@@ -48,4 +50,24 @@ fn close(by: Marketer, request: Request, id: Str) -> Response {
     state.discounts.put(id, closed)
     http.json_of(200, view(id, closed, tx.now))
   })
+}
+
+data Move is Json { last_day: time.Date }
+
+fn move_last_day(by: Marketer, request: Request, id: Str, move: Move) -> Response {
+  database.write(request, by.caller, (state, tx) => {
+    entry = error.found(state.discounts.get(id))
+    moved = entry.with_last_day(move.last_day, tx.now) catch Unmovable(why) { fail refusal(why) }
+    state.discounts.put(id, moved)
+    http.json_of(200, view(id, moved, tx.now))
+  })
+}
+
+fn refusal(why: Unmovable) -> error.Error {
+  match why {
+    :discount_closed =>
+      error.conflict("This discount has closed, so enter it again.", code: "discount_closed")
+    :day_has_passed =>
+      error.new(422, "That day has passed in Korea. Choose today or later.", code: "day_has_passed")
+  }
 }
