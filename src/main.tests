@@ -1058,6 +1058,152 @@ test "a move that's malformed, of no discount or by an outsider changes nothing"
   })
 }
 
+const lasting_discount = `{"name":"상시","benefit":{"won_off_plan":5000},"requires":[]}`
+const plan_terms: Text = "5G 월 75,000원."
+
+fn terms_until(day: Str) -> Text { "{plan_terms} {day}까지 가입 시." }
+
+fn Office.offer_5g(self) -> Reply { @mina.post("/offers", draft_5g([@discount_id], 24)) }
+
+fn Office.reread(self, seen: Reply) -> Reply { @ro.get("/offers/{seen.text_at("id")}") }
+
+// What stores get for the offer, in each format.
+fn advertisements(seen: Reply) -> List<Reply> {
+  ["banner", "shelf_card", "listing"].map(
+    format => anonymous().get("/published/{format}/{seen.text_at("id")}")
+  )
+}
+
+fn has_last_day(seen: Reply, day: Str) -> Bool {
+  advertisements(seen).all(it => it.text_at("last_day") == day)
+}
+
+test "a draft prints the new day at once, and stays its author's" {
+  with_server(() => {
+    office = open_dated_office()
+    first = office.reread(office.offer_5g())
+    expect first.text_at("editions.0.text") == "5G 월 65,000원"
+    expect fine_prints(first) == List.filled(3, terms_until("2099-03-31"))
+
+    expect move_day(office.ro, office.discount_id, "2099-03-15").status() == 200
+    office.expect_stale(first)
+    second = office.reread(first)
+    expect ["drafted_by", "schedule"].all(it => second.json_at(it) == first.json_at(it))
+    office.expect_published(second, "5G 월 65,000원", terms_until("2099-03-15"))
+    expect has_last_day(second, "2099-03-15")
+  })
+}
+
+test "a discount that had no last day can be given one" {
+  with_server(() => {
+    office = open_dated_office(lasting_discount)
+    drafted = office.offer_5g()
+    expect drafted.text_at("editions.0.text") == "5G 월 70,000원"
+    expect fine_prints(drafted) == List.filled(3, plan_terms)
+
+    expect office.move_day("2099-06-30").status() == 200
+    office.expect_published(office.reread(drafted), "5G 월 70,000원", terms_until("2099-06-30"))
+  })
+}
+
+test "a released offer keeps its wording when its day is made later, and is outdated" {
+  with_server(() => {
+    office = open_dated_office()
+    released = release(office.ro, office.offer_5g())
+    before = advertisements(released)
+    expect office.move_day("2099-04-30").status() == 200
+    for at, it in advertisements(released) {
+      expect it.json_at("editions") == before[at].json_at("editions")
+      expect it.text_at("last_day") == "2099-04-30"
+    }
+
+    seen = office.reread(released)
+    expect seen.text_at("status") == "released" and seen.json_at("outdated") == "true"
+    office.expect_published(seen, "5G 월 65,000원", terms_until("2099-04-30"))
+    expect office.reread(released).json_at("outdated") == "false"
+  })
+}
+
+test "an offer comes down at the end of the new day, and another move doesn't bring it back" {
+  with_server(() => {
+    office = open_dated_office()
+    id = release(office.ro, office.offer_5g()).text_at("id")
+    expect office.move_day("2099-04-30").status() == 200
+
+    set_clock("2099-04-30T23:59:59")
+    expect formats_of(id).size == 3
+    move_clock(1s)
+    expect anonymous().get("/published/banner/{id}").status() == 404
+
+    refused = move_day(log_in("mina"), office.discount_id, "2099-05-31")
+    expect refused.status() == 409 and refused.text_at("error") == "discount_closed"
+    expect formats_of(id) == []
+  })
+}
+
+test "only the earliest of an offer's last days makes a difference to it" {
+  with_server(() => {
+    office = open_dated_office()
+    summer = office.add_discount(
+      `{"name":"여름","benefit":{"won_off_plan":5000},"requires":[],"last_day":"2099-08-31"}`
+    )
+    drafted = office.mina.post("/offers", draft_5g([office.discount_id, summer], 24))
+    office.expect_published(drafted, "5G 월 60,000원", terms_until("2099-03-31"))
+    before = advertisements(drafted).map(it => it.body)
+
+    expect move_day(office.mina, summer, "2099-09-30").status() == 200
+    expect advertisements(drafted).map(it => it.body) == before
+    seen = office.reread(drafted)
+    expect seen.text_at("fingerprint") == drafted.text_at("fingerprint")
+    expect seen.json_at("outdated") == "false"
+
+    expect office.move_day("2099-12-31").status() == 200
+    expect has_last_day(drafted, "2099-09-30")
+  })
+}
+
+test "an edition that misses an earlier deadline is down until it's released again" {
+  discount: Text = each(spring, lasting_discount.replace("5000", "10000"))
+  with_server(() => {
+    office = open_dated_office(discount)
+    released = release(office.ro, office.offer_5g())
+    expect office.move_day("2099-03-30").status() == 200
+    expect formats_of(released.text_at("id")) == []
+
+    seen = office.reread(released)
+    expect seen.text_at("status") == "released" and seen.json_at("outdated") == "true"
+    office.expect_stale(released)
+    office.expect_published(seen, "5G 월 65,000원", terms_until("2099-03-30"))
+  })
+}
+
+test "an earlier day takes down only the editions that rely on it, until it's moved back" {
+  with_server(() => {
+    office = open_office(spring)
+    released = release(office.ro, office.offer_s27([office.discount_id], `"device_price"`))
+    (id, before) = (released.text_at("id"), advertisements(released).map(it => it.body))
+    expect office.move_day("2099-03-15").status() == 200
+    expect formats_of(id) == ["banner", "shelf_card"]
+    expect anonymous().get("/published/banner/{id}").text_at("last_day") == "2099-03-15"
+
+    expect office.move_day("2099-03-31").status() == 200
+    expect advertisements(released).map(it => it.body) == before
+  })
+}
+
+test "a discount that an earlier build saved can be given a last day" {
+  with_old_data(data_before_limits, () => {
+    (ada, path) = (log_in("ada"), "/offers/{old_phone_offer}")
+    (id, before) = (ada.get("/discounts").text_at("items.0.id"), ada.get(path))
+    expect move_day(ada, id, "2099-06-30").text_at("discount.last_day") == "2099-06-30"
+    expect formats_of(old_phone_offer) == []
+
+    expect approve(ada, `{last_day}까지 가입 시.`, "deadline").status() == 201
+    expect release(ada, ada.get(path)).json_at("schedule") == before.json_at("schedule")
+    expect has_last_day(before, "2099-06-30")
+  })
+}
+
 // There are two offers. The first has a discount with no last day, and the second also has one that
 // closes tonight, which its banner's price doesn't need.
 type Which = Int where 0 <= it <= 1
