@@ -1208,11 +1208,15 @@ test "a discount that an earlier build saved can be given a last day" {
 // closes tonight, which its banner's price doesn't need.
 type Which = Int where 0 <= it <= 1
 
+// The model's days are in March 2027, and having no last day is like having the 31st.
+type Day = Int where 1 <= it <= 3
+
 type Action =
   | change_fee(Which)
   | release(Which)
   | withdraw(Which)
   | close_discount(Which)
+  | move_day(Which, Day)
   | replace_sentence
   | withdraw_sentence
   | pass_midnight
@@ -1221,7 +1225,7 @@ type Action =
 type Actions = List<Action> where it.size <= 8
 
 data ModelOffer { id: Text, draft: Text, fee: Int = 75_000, release: ModelRelease? = none }
-data ModelRelease { fee: Int, sentence_id: Text }
+data ModelRelease { fee: Int, sentence_id: Text, last_days: [Int; 2] }
 
 // `sentence_id` is the one sentence for the plan, which every edition needs.
 data Model {
@@ -1229,6 +1233,8 @@ data Model {
   offers: List<ModelOffer>,
   discount_ids: [Text; 2],
   is_closed: [Bool; 2] = [false, false],
+  last_days: [Int; 2] = [31, 1],
+  hour: Int = 18,  // in Korea, since the month began
   sentence_id: Text?,
 }
 
@@ -1247,6 +1253,8 @@ fn Model.new() -> Model {
 
 fn Model.is_open(self, which: Which) -> Bool { not @is_closed[..which + 1].has(true) }
 
+fn Model.today(self) -> Int { 1 + @hour / 24 }
+
 // Takes the action on the server and in the model, and compares their answers.
 fn Model.apply(edit self, action: Action) {
   (mina, ro) = (@office.mina, @office.ro)
@@ -1263,7 +1271,11 @@ fn Model.apply(edit self, action: Action) {
         expect reply.text_at("error") == "discount_closed"
       } else if @sentence_id is some(sentence_id) {
         expect reply.status() == 200
-        @offers[which].release = ModelRelease { fee: @offers[which].fee, sentence_id }
+        @offers[which].release = ModelRelease {
+          fee: @offers[which].fee,
+          sentence_id,
+          last_days: @last_days,
+        }
       } else {
         expect reply.text_at("error") == "nothing_fits"
       }
@@ -1276,6 +1288,12 @@ fn Model.apply(edit self, action: Action) {
       expect mina.post("/discounts/{@discount_ids[which]}/close", "").status() == 200
       @is_closed[which] = true
     }
+    :move_day(which, day) => {
+      reply = move_day(mina, @discount_ids[which], "2027-03-0{day}")
+      expect reply.status()
+        == if @is_closed[which] { 409 } else if day < @today() { 422 } else { 200 }
+      if reply.status() == 200 { @last_days[which] = day }
+    }
     :replace_sentence => {
       @apply(:withdraw_sentence)
       @sentence_id = ro.post("/sentences", json.encode(samples.wording()[0])).text_at("id")
@@ -1285,7 +1303,10 @@ fn Model.apply(edit self, action: Action) {
     }
     :pass_midnight => {
       move_clock(6h)
-      @is_closed[1] = true
+      @hour += 6
+      for which in 0..2 {
+        if @last_days[which] < @today() { @is_closed[which] = true }
+      }
     }
     :lose_power => {
       power_loss()
@@ -1296,12 +1317,24 @@ fn Model.apply(edit self, action: Action) {
   @expect_stores_agree()
 }
 
+fn earliest(days: [Int]) -> Int { days.min() else panic("an offer has a discount") }
+
 fn Model.expect_stores_agree(self) {
   for which, offer in @offers {
     if offer.release is some(it) and @is_open(which) and it.sentence_id == @sentence_id {
-      expect formats_of(offer.id).size == 3
-      expect anonymous().get("/published/banner/{offer.id}").int_at("editions.0.price")
-        == it.fee - 10_000 + 44_276
+      // Each of these editions relies on so many of the discounts.
+      var in_time = List<Text>()
+      for (format, count) in [("banner", 1), ("shelf_card", 1), ("listing", which + 1)] {
+        if earliest(it.last_days[..count]) <= earliest(@last_days[..count]) { in_time.push(format) }
+      }
+
+      expect formats_of(offer.id) == in_time
+      for format in in_time {
+        fetched = anonymous().get("/published/{format}/{offer.id}")
+        expect fetched.int_at("editions.0.price") == it.fee - 10_000 + 44_276
+        day = earliest(@last_days[..which + 1])
+        if day < 31 { expect fetched.text_at("last_day") == "2027-03-0{day}" }
+      }
     } else {
       expect formats_of(offer.id) == []
     }
@@ -1387,6 +1420,38 @@ test "whatever fails, an offer stays down once its discount's closing is acknowl
     // A marketer who got no answer tries again.
     if closed.end is not :status(200) { expect office.mina.post(close, "").status() == 200 }
     expect formats_of(live) == [] and formats_of(racing.text_at("id")) == []
+  })
+}
+
+test "a release that races an earlier day never publishes the old deadline" {
+  with_server(() => {
+    office = open_dated_office()
+    drafted = office.offer_5g()
+    (released, moved) = simulate(
+      only: [],
+      () => tasks.all(() => release(office.ro, drafted), () => office.move_day("2099-03-15")),
+    )
+
+    expect released.status() == 200 or released.text_at("error") == "changed"
+    expect moved.status() == 200 and formats_of(drafted.text_at("id")) == []
+  })
+}
+
+test "whatever fails, a move that races a closing doesn't reopen the discount" {
+  with_server(() => {
+    office = open_dated_office()
+    id = release(office.ro, office.offer_5g()).text_at("id")
+    close = "/discounts/{office.discount_id}/close"
+    (closed, moved) = simulate(
+      () => tasks.all(() => office.mina.post(close, ""), () => office.move_day("2099-04-30"))
+    )
+
+    if closed.end is not :status(200) { expect office.mina.post(close, "").status() == 200 }
+    catalog = office.mina.get("/discounts")
+    expect catalog.json_at("items.0.is_open") == "false" and formats_of(id) == []
+    if moved.end is :status(200) {
+      expect catalog.text_at("items.0.discount.last_day") == "2099-04-30"
+    }
   })
 }
 

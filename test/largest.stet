@@ -100,6 +100,11 @@ fn add_offer(api: web.Client, discounts: List<Text>) -> Drafted {
   post<Drafted>(api, "/offers", body.replace("NAME", long_name(0)))
 }
 
+fn move_last_day(api: web.Client, id: Str, day: Str) {
+  body = json.object().put("last_day", day).finish()
+  _ = api.request("/discounts/{id}/last_day", web.Request { method: "PUT", body: :json(body) })
+}
+
 fn main() {
   url = settings.url("URL") else panic("URL isn't set")
   guest = web.Client { site: web.site(url) }
@@ -146,6 +151,12 @@ fn main() {
     }
   }
 
+  move_last_day(mina, discounts[19], "9999-12-30")
+  if not guest.get_json<Listings>("/published/listing?limit=200").items.is_empty() {
+    panic("a listing's deadline is too late")
+  }
+
+  move_last_day(mina, discounts[19], "9999-12-31")
   _ = exec.stop(server, :kill, 0s)
   server = start()
   var cursor: Text? = "", editions = List<Edition>()
