@@ -29,6 +29,16 @@ pub Discount is Json
 pub fn Discount.requires_add_on(self) -> Bool { @requires.any(need => need is :add_on(_)) }
 
 pub fn Discount.is_same_but_for_last_day(self, other: Discount) -> Bool {
+  claim result
+    == (@name == other.name
+      and @benefit == other.benefit
+      and @requires == other.requires
+      and @months == other.months
+      and @plans == other.plans
+      and @min_plan_fee == other.min_plan_fee
+      and @devices == other.devices
+      and @groups == other.groups)
+
   Discount { ..self, last_day: other.last_day } == other
 }
 
@@ -48,6 +58,14 @@ pub fn CatalogEntry.is_open(self, now: Moment) -> Bool {
 pub type Unmovable = discount_closed | day_has_passed
 
 pub fn CatalogEntry.with_last_day(self, day: time.Date, now: Moment) -> CatalogEntry {
+  // It's refused just if the discount has closed, or the day has ended in Korea.
+  claim succeeds == (not has_closed(self, now) and now - day.start_of_day() < 15h)
+  claim if succeeds {
+    result.discount.last_day == day
+      and @discount.is_same_but_for_last_day(result.discount)
+      and not has_closed(result, now)
+  }
+
   if not @is_open(now) { fail Unmovable.discount_closed }
   moved = CatalogEntry { ..self, discount: Discount { ..@discount, last_day: day } }
   if not moved.is_open(now) { fail Unmovable.day_has_passed }

@@ -110,6 +110,19 @@ pub proof fn no_bill_is_higher(deal: Deal, headline: Headline, format: Format, c
   }
 }
 
+// **Last days change no headline's price,** in any format.
+pub proof fn same_prices(deal: Deal, moved: Deal, headline: Headline, format: Format) {
+  require pricing.differs_only_in_last_days(deal, moved)
+  claim if quote_for(deal, headline, format) returns before
+      and quote_for(moved, headline, format) returns after
+      and pricing.schedule(deal) returns _
+      and pricing.schedule(moved) returns _ {
+    before.price == after.price
+  }
+
+  pricing.same_bills(deal, moved)
+}
+
 fn basis(deal: Deal, headline: Headline, format: Format) -> Deal {
   if format is :listing { deal } else { headlines.relied_on(deal, headline) }
 }

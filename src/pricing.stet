@@ -214,3 +214,31 @@ pub fn off_plan(discount: Discount, plan: Plan, month: Int) -> Won {
 pub fn off_device(discount: Discount) -> Won {
   if discount.benefit is :won_off_device(won) { won } else { 0 }
 }
+
+pub spec fn differs_only_in_last_days(deal: Deal, moved: Deal) -> Bool {
+  moved.months == deal.months
+    and moved.plan == deal.plan
+    and moved.device == deal.device
+    and moved.discounts.size == deal.discounts.size
+    and every at, it in deal.discounts { it.is_same_but_for_last_day(moved.discounts[at]) }
+}
+
+// **Last days change no bill,** or whether a deal has a price.
+pub proof fn same_bills(deal: Deal, moved: Deal) {
+  require differs_only_in_last_days(deal, moved)
+  claim can_be_priced(deal) == can_be_priced(moved)
+  claim if schedule(deal) returns before and schedule(moved) returns after { before == after }
+
+  flat_map_same(
+    deal.discounts,
+    it => it.requires.filter_map(need => need.as_add_on()),
+    moved.discounts,
+    it => it.requires.filter_map(need => need.as_add_on()),
+  )
+  prove owed(deal) == owed(moved)
+  prove every month: Int { off_bill(deal, month) == off_bill(moved, month) }
+  if schedule(deal) returns before and schedule(moved) returns after {
+    prove every at in 0..deal.months { before.bills[at] == after.bills[at] }
+    prove before.bills == after.bills
+  }
+}

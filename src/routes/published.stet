@@ -78,6 +78,13 @@ fn advertisement(
     }
   }
 
+  // Nor is it told to take it down sooner.
+  claim if result?.last_day is some(stated) {
+    any discount_id in offer.draft.discounts {
+      state.discounts.row(discount_id)?.discount.last_day == stated
+    }
+  }
+
   editions = published.editions_of(state, offer, format, now).map(it => edition_view(it))
   if editions.is_empty() { return none }
   deal = offer.draft.deal(state.discounts) catch UnknownDiscount(_) {
