@@ -238,7 +238,6 @@ pub proof fn same_bills(deal: Deal, moved: Deal) {
   prove owed(deal) == owed(moved)
   prove every month: Int { off_bill(deal, month) == off_bill(moved, month) }
   if schedule(deal) returns before and schedule(moved) returns after {
-    prove every at in 0..deal.months { before.bills[at] == after.bills[at] }
     prove before.bills == after.bills
   }
 }
