@@ -59,6 +59,7 @@
 - Only a discount's last day can be edited, and closing it by hand is final.
 - Stores don't get a released edition while a discount that it relies on has a last day before its printed deadline, or has one and it prints none. The offer stays `released`, and its other editions stay up. This isn't a takedown, so the edition is back if the day is moved to its printed deadline or later.
 - A last day is compared with the server's clock at each fetch, and passing it isn't saved. So if the clock is set back over midnight, the offer is up again, and the day can be moved.
+- A move is judged by the clock as it's made. If that's just before midnight and it's saved just after, a fetch in between finds the offer down.
 
 **Roles**
 - An admin's role can't be lowered, even by another admin.

@@ -48,6 +48,7 @@ Each role includes the ones above it in this table. Someone who has just joined 
 | Anyone | `GET /published/:format`, `GET /published/:format/:id` | What stores may show now, as a `banner`, `shelf_card` or `listing` |
 | | `POST /join`, `POST /login`, `POST /logout`, `GET /healthz` | Accounts, and a health check |
 | `marketer` | `GET`, `POST /discounts`, `POST /discounts/:id/close` | The catalog of discounts |
+| | `PUT /discounts/:id/last_day` | Moves a discount's last day, as with `{"last_day": "2027-04-30"}` |
 | | `GET`, `POST /offers`, `GET`, `PUT /offers/:id` | Drafts. One comes back with its payments, and each edition's conditions and `fine_print`, or why it's `withheld` |
 | | `DELETE /offers/:id/release` | Takes an offer down, so that it can be edited |
 | | `GET /sentences` | The approved sentences |
@@ -61,9 +62,13 @@ A list has `items`, and `next` if there are more, which you pass as `?from=`. It
 
 **After a takedown,** every fingerprint that was read before it gets 409 `changed`, so a reviewer has to read the offer again. A release can be repeated while the offer is up. Taking down an offer that has no release changes nothing.
 
-**Released editions** stay up until the offer is released again or taken down. A whole offer whose status is `released` has `outdated`. That's true if the editions that stores get now differ from those that a release would publish now: one is missing, extra or worded differently. `GET /offers` doesn't have it.
+**Released editions** keep their wording until the offer is released again or taken down. A whole offer whose status is `released` has `outdated`. That's true if the editions that stores get now differ from those that a release would publish now: one is missing, extra or worded differently. `GET /offers` doesn't have it.
 
 **A discount's** `benefit` is `{"won_off_plan": 10000}`, `{"percent_off_plan": 25}` or `{"won_off_device": 300000}`. It `requires` any of `{"family_lines": 3}`, `{"contract_months": 24}`, `{"card": {"name": "신한카드", "monthly_spend": 300000}}`, `"autopay"`, `"number_transfer"`, `"trade_in"`, `{"min_age": 19}`, `{"max_age": 34}` and `{"add_on": {"name": "폰케어", "monthly_fee": 6000, "months": 3}}`. With `"months": 6`, a plan discount is only on the first six bills. With `"last_day": "2027-03-31"`, a discount closes at the end of that day in Korea.
+
+**A last day can be moved** later or earlier, or given to a discount that had none, but not removed. A discount that has closed gets 409 `discount_closed`, and a day before today in Korea gets 422 `day_has_passed`. Drafts print the new day at once, and keep their `drafted_by`. A released offer closes on the new day, and the `last_day` that stores get is the earliest of its discounts' days as they are now. Its wording isn't rewritten, so:
+- After a later day, its editions stay up with the old deadline, and it's `outdated` if a release would print another.
+- **After an earlier day, or a first one, stores stop getting each edition whose deadline is now too late or missing.** A reviewer has to read the offer and release it again. Editions that don't rely on that discount stay up.
 
 **An age** is the customer's at sign-up, from 0 to 120, and the limit itself qualifies. An edition prints only the highest `min_age` and the lowest `max_age` of the discounts that it relies on.
 
@@ -114,6 +119,7 @@ Fine print is measured in columns, to choose the shortest and to see whether it 
 - The device's price after discounts is repaid exactly, in the smallest equal installments that repay it, with interest on what's still owed.
 - An offer has no price just when its discounts exceed the plan's fee or the device's price, or its installments, a contract or an add-on outlast it.
 - In every format, a headline's price is what the whole offer's bills come to, which are the bills that its listing shows. The headline's words end with that price.
+- If two priced offers differ only in their discounts' last days, they have the same bills and total, and each headline has the same price in every format. Last days never decide whether the bills can be worked out.
 
 *Conditions*
 - A customer who does what an edition's conditions ask, and gets just the discounts that they qualify for, is billed its price.
@@ -128,14 +134,16 @@ Fine print is measured in columns, to choose the shortest and to see whether it 
 - No route adds, changes or releases a draft unless, by the catalog, each discount goes with its plan and device, no two share a group, each add-on has one fee, and some age from 0 to 120 qualifies for them all. The check for that refuses no other draft.
 - A draft's preview has every headline in every format, as an edition or as withheld.
 - No route saves a release unless each edition has one of the draft's headlines, the draft's price, conditions and payments, and sentences that are approved at that moment.
-- No route changes a discount's terms, or undoes closing it. None saves a release that's by the draft's `drafted_by`, or changes a draft and leaves it released.
+- No route removes a discount or its last day, or changes any of its other terms. Once a discount has closed, by hand or by its date, no route moves its day or reopens it. That's by the server's clock as the change is made.
+- The function that moves a last day accepts just when the discount is open and the new day hasn't ended in Korea. The discount then has that day.
+- No route saves a release that's by the draft's `drafted_by`, or changes a draft and leaves it released.
 - A save makes a draft the saver's if it changes anything but the title, and otherwise leaves `drafted_by` as it was.
 - No route takes an offer down without counting that, or changes the count in any other way.
 - The function that releases an offer accepts just when it's someone else's draft, its discounts are open, the fingerprint matches and some edition fits. It then saves every edition that fits.
-- The editions that are picked for a store are exactly the released ones in that format whose sentences are still approved, and there are none once any of the offer's discounts has closed. Each goes into the reply with its own price, payments and whole fine print, and the reply's `last_day` is no later than any discount's.
+- The editions that are picked for a store are exactly the released ones in that format whose sentences are still approved, and which give a deadline no later than the current last day of any discount that they rely on. There are none once any of the offer's discounts has closed. Each goes into the reply with its own price, payments and whole fine print, and the reply's `last_day` is the earliest of the discounts'.
 - Adding or editing a draft makes no difference to what a store finds by an id, or to how it's refused.
 
-**Where the proofs stop.** They're about calls that don't panic, and they trust Stet's store and libraries. They end at the values that a handler is given and returns, so they don't cover signing in, reading the clock, paging or JSON. They describe editions as they're made and released today, and one that an earlier version released isn't checked again.
+**Where the proofs stop.** They're about calls that don't panic, and they trust Stet's store and libraries. They end at the values that a handler is given and returns, so they don't cover signing in, reading the clock, paging or JSON. They describe editions as they're made and released today, and one that an earlier version released only has its sentences' approval and its deadline checked again.
 
 **Checked on every call:** an edition is made only if each condition has a line, no line is about a condition that doesn't apply, and the fine print fits its space. Each line has to be a sentence that's approved for that format, word for word, with each name and figure in its placeholder's place. Each change to the data is checked against its author's role, and for rewording a sentence or approving over 500.
 
@@ -145,7 +153,7 @@ Fine print is measured in columns, to choose the shortest and to see whether it 
 - Which spelling of an add-on is printed, and the order of the fine print.
 - That the fingerprint changes with the draft, its wording or the count of takedowns, which is what keeps an offer down.
 - Whether a released offer is `outdated`.
-- That the routes which close a discount, withdraw a sentence or take an offer down do so.
+- That the routes which close a discount, move its last day, withdraw a sentence or take an offer down do so.
 - That the lists and the other routes give away no draft, and that no reply to a store depends on a title.
 - The JSON that's sent, opening an earlier version's data, and surviving races, crashes and disk faults.
 
