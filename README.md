@@ -111,47 +111,64 @@ A `highest_payment` also counts every bill after the offer's months, when the in
 Fine print is measured in columns, to choose the shortest and to see whether it fits. Only ASCII counts as one column, so ※ takes two, as Hangul does. That overcounts some characters, such as é, and may withhold an edition that would have fit.
 
 ## What's proved, and what's tested
+An edition's *conditions* are the facts that its fine print has to give. The proofs are about which conditions it has. Putting them into sentences is checked on every call.
+
 **Proved,** for every input:
 
 *Prices*
 - An offer's total is the sum of its monthly payments. Each payment is whole won, and never negative. It's the plan's fee, less that month's discounts, plus that month's installment and add-ons.
 - An add-on's fee is in a month's payment exactly once if any discount requires it for that month, and otherwise isn't in it.
-- The device's price after discounts is repaid exactly, in the smallest equal installments that repay it, with interest on what's still owed.
+- The device's price after discounts is repaid exactly, with interest on what's still owed. The installments are the smallest equal ones that repay it, though the last may be less.
 - An offer has no price just when its discounts exceed the plan's fee or the device's price, or its installments, a contract or an add-on outlast it.
-- In every format, a headline's price is what the whole offer's bills come to, which are the bills that its listing shows. The headline's words end with that price.
-- If two priced offers differ only in their discounts' last days, they have the same bills and total, and each headline has the same price in every format. Last days never decide whether the bills can be worked out.
+- In every format, a headline's price agrees with the bills that the listing shows, and its words end with that price.
+- A discount's last day makes no difference to any bill, total or headline's price.
 
 *Conditions*
 - A customer who does what an edition's conditions ask, and gets just the discounts that they qualify for, is billed its price.
-- A headline's conditions name the plan and the installments. Of the discounts that went into its price, they give a deadline that's no later than any last day, and the end of each that runs out before the offer does. If an edition shows the payments, its conditions cover every discount in the offer.
-- If a `payment_in_month` headline's price needs a discount that ends, each of its editions has that discount's name and months among its conditions, however few months the offer has. Every listing has them for every discount that ends, whatever its headline is.
-- If any month of the offer costs more than a monthly price, each edition has a `price_period`. No month in that period costs more than the price, and the period is as long as NOTES.md allows.
-- A customer who does what an edition's conditions ask gets no bill for more than a highest payment that it states, during the offer or after it. In an offer with no add-ons, that payment is exactly the highest bill with the discounts that the edition relies on. With add-ons it may be more, but no more than that bill would be if every installment were as large as the first. The closer figure in NOTES.md is only tested.
-- Of the spends that a headline's discounts ask on one card, just the highest is picked.
+- The conditions name the plan and the installments. A listing's also cover every discount in the offer.
+- If a discount that went into the price has a last day, the conditions give a deadline that's no later.
+- They say how long such a discount lasts, if it ends before the offer does. For a monthly price or a listing, they say so whenever it ends.
+- If any month of the offer costs more than a monthly price, the conditions give a `price_period`, and no month in it costs more than the price. It's as long as NOTES.md allows, going by the discounts that the edition relies on.
+- A customer who does what the conditions ask gets no bill above the highest payment that they state, during the offer or after it.
+- Without add-ons, that payment is exactly the highest bill with the discounts that the edition relies on. With add-ons it may be more, but no more than if every installment were as large as the first. The closer figure in NOTES.md is only tested.
 - Each placeholder stands for its own name or figure.
 
-*Releases*
-- No route adds, changes or releases a draft unless, by the catalog, each discount goes with its plan and device, no two share a group, each add-on has one fee, and some age from 0 to 120 qualifies for them all. The check for that refuses no other draft.
-- A draft's preview has every headline in every format, as an edition or as withheld.
-- No route saves a release unless each edition has one of the draft's headlines, the draft's price, conditions and payments, and sentences that are approved at that moment.
-- No route removes a discount or its last day, or changes any of its other terms. Once a discount has closed, by hand or by its date, no route moves its day or reopens it. That's by the server's clock as the change is made.
-- The function that moves a last day accepts just when the discount is open and the new day hasn't ended in Korea. The discount then has that day.
-- No route saves a release that's by the draft's `drafted_by`, or changes a draft and leaves it released.
-- A save makes a draft the saver's if it changes anything but the title, and otherwise leaves `drafted_by` as it was.
-- No route takes an offer down without counting that, or changes the count in any other way.
-- The function that releases an offer accepts just when it's someone else's draft, its discounts are open, the fingerprint matches and some edition fits. It then saves every edition that fits.
-- The editions that are picked for a store are exactly the released ones in that format whose sentences are still approved, and which give a deadline no later than the current last day of any discount that they rely on. There are none once any of the offer's discounts has closed. Each goes into the reply with its own price, payments and whole fine print, and the reply's `last_day` is the earliest of the discounts'.
+*Discounts*
+- No route removes a discount or its last day, or changes any of its other terms.
+- Once a discount has closed, by hand or by its date, no route moves its day or reopens it. Dates go by the server's clock, so setting that back can reopen one.
+- A move is accepted just when the discount is open and the new day hasn't ended in Korea. The discount then has that day.
+
+*Drafts and releases*
+- No route adds, changes or releases a draft that nobody could get, by the catalog. Each discount goes with its plan and device, no two share a group, each add-on has one fee, and some age qualifies for them all. The check for that refuses no other draft.
+- Every headline is worked out in every format, as an edition or as withheld.
+- A release is accepted just when it's of someone else's draft, its discounts are open, the fingerprint matches and some edition fits. Every edition that fits is then saved.
+- No route saves a release unless each edition has one of the draft's headlines, with the draft's price, conditions and payments.
+- No route lets anyone release their own draft, or changes a draft and leaves it released. A draft belongs to whoever last changed anything but its title.
+- No route removes an offer's release without counting a takedown, or changes that count in any other way.
+
+*Stores*
+- No edition is picked for a store once any of the offer's discounts has closed.
+- Until then, a released edition is picked just when its sentences are still approved, and its deadline isn't too late or missing for any discount that it relies on.
+- Each goes out with its own headline, price and payments. The `last_day` beside them is the earliest of the offer's discounts'.
 - Adding or editing a draft makes no difference to what a store finds by an id, or to how it's refused.
 
-**Where the proofs stop.** They're about calls that don't panic, and they trust Stet's store and libraries. They end at the values that a handler is given and returns, so they don't cover signing in, reading the clock, paging or JSON. They describe editions as they're made and released today, and one that an earlier version released only has its sentences' approval and its deadline checked again.
+**Where the proofs stop.**
+- A rule that says "no route" is proved of every route. The others are proved of the functions that the routes call. That a route hands them the right offer, format and time, and saves or sends their answer, is only tested. So are signing in, paging and JSON.
+- They describe editions as they're made today. One that an earlier version released comes down like any other, but its price and conditions aren't worked out again.
+- They're about calls that don't panic, and they trust Stet's store and libraries.
 
-**Checked on every call:** an edition is made only if each condition has a line, no line is about a condition that doesn't apply, and the fine print fits its space. Each line has to be a sentence that's approved for that format, word for word, with each name and figure in its placeholder's place. Each change to the data is checked against its author's role, and for rewording a sentence or approving over 500.
+**Checked on every call:**
+- An edition is made, and so can be released, only if each condition has a sentence, no sentence is about a condition that doesn't apply, and the fine print fits its space.
+- Each sentence has to be approved for that format at that moment, word for word, with each name and figure in its placeholder's place.
+- Each change to the data is checked against its author's role, and for rewording a sentence or approving over 500.
 
 **Only tested:**
-- That the search finds fine print which passes those checks, is the shortest, and isn't withheld needlessly, and that a banner leaves out the discounts that it doesn't need.
+- That the `fine_print` which reviewers and stores get has all of the edition's sentences, uncut.
+- That the fingerprint changes with the draft, its wording or the count of takedowns. This is what makes a release the one that its reviewer read, and keeps an offer down after a takedown.
+- That an edition says no more than it has to. It gives only the strictest of two requirements, such as two spends on one card, and no earlier a deadline than it needs. A banner leaves out the discounts that it doesn't rely on.
+- That the search finds fine print which passes the checks above, is the shortest, and isn't withheld needlessly.
 - The rest of a headline's words, the three spaces, how columns are counted, which requests are refused as malformed, and a 422's code and message.
 - Which spelling of an add-on is printed, and the order of the fine print.
-- That the fingerprint changes with the draft, its wording or the count of takedowns, which is what keeps an offer down.
 - Whether a released offer is `outdated`.
 - That the routes which close a discount, move its last day, withdraw a sentence or take an offer down do so.
 - That the lists and the other routes give away no draft, and that no reply to a store depends on a title.
