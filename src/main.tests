@@ -1204,6 +1204,78 @@ test "a discount that an earlier build saved can be given a last day" {
   })
 }
 
+// An office with just the sentences for a plan, a deadline, an add-on and a card.
+fn open_plain_office() -> Office {
+  office = open_dated_office(spring.replace("10000", "5000"))
+  expect approve(office.ro, `{add_on} 월 {add_on_fee}원 {add_on_months}개월.`, "add_on").status()
+    == 201
+  expect approve(office.ro, `{card} 월 {card_spend}원 사용 시.`, "card").status() == 201
+  office
+}
+
+// Drafts an offer that has 5,000 won off the plan for each of these terms.
+fn Office.offer_on(self, terms: [Text]) -> Reply {
+  ids = terms.map(it => @add_discount(lasting_discount.replace(`"requires":[]`, it)))
+  @mina.post("/offers", draft_5g(ids, 24))
+}
+
+fn limited_to(field: Str, name: Str) -> Text { "\"requires\":[],\"{field}\":[\"{name}\"]" }
+
+fn needs_add_on(name: Str, fee: Int, months: Int) -> Text {
+  add_on = json.object().put("name", name).put("monthly_fee", fee).put("months", months)
+  "\"requires\":[{json.object().object("add_on", add_on).finish()}]"
+}
+
+fn needs_card(name: Str, spend: Int) -> Text {
+  card = json.object().put("name", name).put("monthly_spend", spend)
+  "\"requires\":[{json.object().object("card", card).finish()}]"
+}
+
+test "a group or a plan is the same however it's spaced, and is listed as it was typed" {
+  with_server(() => {
+    (office, first) = (open_plain_office(), limited_to("groups", "선택약정"))
+    refused = office.offer_on([first, limited_to("groups", "선택 약정")])
+    expect refused.status() == 422 and refused.text_at("error") == "discounts_conflict"
+
+    hyphened = office.offer_on([first, limited_to("groups", "선택-약정")])
+    office.expect_published(hyphened, "5G 월 65,000원", plan_terms)
+    office.expect_published(
+      office.offer_on([limited_to("plans", "5 G")]),
+      "5G 월 70,000원",
+      plan_terms,
+    )
+
+    catalog = office.mina.get("/discounts")
+    expect [`["선택약정"]`, `["선택 약정"]`, `["선택-약정"]`, `["5 G"]`].all(
+      it => catalog.contains(it)
+    )
+  })
+}
+
+test "an add-on that's spaced in two ways has one fee, and is billed and printed once" {
+  with_server(() => {
+    (office, first) = (open_plain_office(), needs_add_on("폰케어", 6_000, 3))
+    drafted = office.offer_on([first, needs_add_on("폰 케어", 6_000, 6)])
+    expect drafted.int_at("schedule.total") == 1_596_000
+    office.expect_published(drafted, "5G 월 71,000원", "{plan_terms} 폰 케어 월 6,000원 6개월.")
+
+    refused = office.offer_on([first, needs_add_on("폰 케어", 7_000, 6)])
+    expect refused.status() == 422 and refused.text_at("error") == "add_on_fees_differ"
+  })
+}
+
+test "a card that's spaced in two ways is printed once, with its highest spend" {
+  with_server(() => {
+    office = open_plain_office()
+    drafted = office.offer_on([needs_card("신한카드", 300_000), needs_card("신한 카드", 700_000)])
+    office.expect_published(
+      drafted,
+      "5G 월 65,000원",
+      "{plan_terms} 신한 카드 월 700,000원 사용 시.",
+    )
+  })
+}
+
 // There are two offers. The first has a discount with no last day, and the second also has one that
 // closes tonight, which its banner's price doesn't need.
 type Which = Int where 0 <= it <= 1
