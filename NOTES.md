@@ -18,6 +18,7 @@
 12. If an offer makes me pay for an add-on, its fee is counted exactly once in each monthly price and total that it falls in.
 13. Moving a discount's last day changes no price, and none of its other terms.
 14. Moving a day never reopens a discount that has closed.
+15. The spaces in a name never change a price, or whether discounts go together.
 
 ## Other rules
 **Prices**
@@ -39,11 +40,10 @@
 - A `price_period` is all the months around the headline's that cost no more. If the edition leaves out a device discount, it starts after the installments, since that discount could make one of the last few dearer.
 - With an add-on, one of those last few can be the dearest month. For rule 8, the highest payment then allows for the device discounts that are left out: for one, by its own installments, and for several, by the first installment with the smallest. This only matters if one is tiny, under about 600 won for 24 installments at a usual rate.
 - Where discounts ask for different amounts of one thing, such as two family lines and three, only the strictest is printed.
-- Two names are of one card, plan, device, group or add-on if they differ only in case, in spaces at either end, or in whether their letters are typed whole or in parts. "신한 카드" and "신한카드" are two cards.
 - A sentence is used only in its `formats`, and only if everything that it covers applies. Of wordings that are equally short, the earlier approval is preferred.
 - A sentence that covers one kind is repeated for each condition of that kind. One that covers several is used only if the edition has exactly one of each.
 - There can be 500 approved sentences, of up to 500 characters.
-- Names and sentences can't have line breaks or invisible characters. An accent has to be on a letter, and a joining Hangul vowel or final consonant has to be in a modern syllable.
+- Names and sentences can't have line breaks, invisible characters or any space but the ordinary one. An accent has to be on a letter, and a joining Hangul vowel or final consonant has to be in a modern syllable.
 - A discount, draft or sentence that was already saved with invisible characters is left as it is, and can go into a release.
 
 **Releasing and coming down**

@@ -85,6 +85,8 @@ A list has `items`, and `next` if there are more, which you pass as `?from=`. It
 | `add_on_fees_differ` | One add-on has two fees |
 | `add_on_outlasts_offer` | An add-on has more months than the offer |
 
+**Two names** are of one card, plan, device, group or add-on if they differ only in their spaces, in case, or in whether their letters are typed whole or in parts. They're saved and printed as typed. **Any other spelling is another name,** so "선택약정" conflicts with "선택 약정" but not with "선택-약정". **A discount that's entered twice with no group comes off twice.** Only the reviewer can catch those.
+
 **A headline** is `{"payment_in_month": 1}`, `"total"` or `"device_price"`. The service writes its words and its price.
 
 **A sentence** `covers` one or more kinds of condition, and has each of their placeholders exactly once:

@@ -1,8 +1,7 @@
 // What a customer pays for the add-ons that a deal's discounts require.
-import unicode { name_key }
 import ./discounts { Discount }
 import ./requirements { AddOn }
-import ./values { Months }
+import ./values { Months, name_key }
 
 // The sum of the fees on each of the first bills.
 pub fn fees_by_month(discounts: [Discount], months: Months) -> List<Int> {

@@ -1,10 +1,10 @@
 import ./samples { discount }
 
 // Each add-on has two spellings, and a fee that shows in one digit of a sum.
-table Service | spellings: [Str; 2] | fee: u16 {
-  care        | ["Care", "care "]   | 1
-  music       | ["뮤직", " 뮤직"]   | 100
-  video       | ["뮤 직", "뮤 직 "] | 10_000
+table Service | spellings: [Str; 2]  | fee: u16 {
+  care        | ["Care", "care "]    | 1
+  music       | ["뮤직", " 뮤직"]    | 100
+  video       | ["뮤-직", "뮤 - 직"] | 10_000
 }
 
 type Few = Int where 1 <= it <= 4

@@ -1,9 +1,8 @@
 // Whether anyone could get all of a deal's discounts at once.
-import unicode { name_key }
 import ./discounts { Discount }
 import ./pricing { Deal }
 import ./requirements { Age, Requirement }
-import ./values { Name, Won }
+import ./values { Name, Won, name_key }
 
 // Each case begins with the discount, or the pair, that's at fault.
 pub type Ineligible =

@@ -1,3 +1,4 @@
+import unicode
 import ./requirements { Requirement }
 import ./samples { discount, family_deal }
 
@@ -13,7 +14,7 @@ test "a plan, a device and a group are the same however their names were typed" 
     (unicode.nfd("5G 스탠다드"), unicode.nfd("갤럭시 S27"), unicode.nfd("A약정")),
   )
   limited = Discount { ..in_groups("a", [group]), plans: ["x", plan], devices: ["x", device] }
-  expect check_with([limited, in_groups("b", ["A 약정"])]) succeeds
+  expect check_with([limited, in_groups("b", ["A-약정"])]) succeeds
   expect check_with([limited, in_groups("b", ["A약정"])]) fails :group_shared("a", "b", "A약정")
 }
 
@@ -58,7 +59,7 @@ test "discounts are refused just if no age meets all of their limits" (drawn: [L
 
 test "an add-on has one fee, however it's spelled, and even within one discount" {
   (care, dearer) = (samples.add_on("Care", 1, 3), samples.add_on("care ", 2, 1))
-  first = discount("a", :won_off_plan(0), [care, samples.add_on("Ca re", 2, 3)])
+  first = discount("a", :won_off_plan(0), [care, samples.add_on("Ca-re", 2, 3)])
   expect check_with([first, first]) succeeds
   expect check_with([first, discount("b", :won_off_plan(0), [dearer])]) fails :add_on_fees_differ(
     "a",

@@ -1,6 +1,5 @@
 // What a customer has to do to get a discount.
-import unicode
-import ./values { Months, Name, Won }
+import ./values { Months, Name, Won, name_key }
 
 pub type FamilyLines = Int where 2 <= it <= 99
 
@@ -55,17 +54,14 @@ fn Requirement.demand(self) -> Demand {
   match self {
     :family_lines(lines) => Demand { subject: :family_lines, minimum: lines }
     :contract_months(months) => Demand { subject: :contract_months, minimum: months }
-    :card(card) => Demand {
-      subject: :card(unicode.name_key(card.name)),
-      minimum: card.monthly_spend,
-    }
+    :card(card) => Demand { subject: :card(name_key(card.name)), minimum: card.monthly_spend }
     :autopay => Demand { subject: :autopay }
     :number_transfer => Demand { subject: :number_transfer }
     :trade_in => Demand { subject: :trade_in }
     :min_age(age) => Demand { subject: :min_age, minimum: age }
     :max_age(age) => Demand { subject: :max_age, minimum: -age }  // A lower limit asks for more.
     :add_on(add_on) => Demand {
-      subject: :add_on(unicode.name_key(add_on.name), add_on.monthly_fee),
+      subject: :add_on(name_key(add_on.name), add_on.monthly_fee),
       minimum: add_on.months,
     }
   }
@@ -90,9 +86,7 @@ pub fn strictest(needs: [Requirement]) -> List<Requirement> {
   // **One spend for each card.** A customer never reads two, of which only the higher is enough.
   claim every i, kept in result {
     every j, other in result {
-      if i != j and kept is :card(a) and other is :card(b) {
-        unicode.name_key(a.name) != unicode.name_key(b.name)
-      }
+      if i != j and kept is :card(a) and other is :card(b) { name_key(a.name) != name_key(b.name) }
     }
   }
 
@@ -133,15 +127,14 @@ pub spec fn meets(customer: Customer, need: Requirement) -> Bool {
   match need {
     :family_lines(lines) => customer.family_lines >= lines
     :contract_months(months) => customer.contract_months >= months
-    :card(card) => customer.monthly_spend.get(unicode.name_key(card.name)) is some(won)
-      and won >= card.monthly_spend
+    :card(card) =>
+      customer.monthly_spend.get(name_key(card.name)) is some(won) and won >= card.monthly_spend
     :autopay => customer.has_autopay
     :number_transfer => customer.transfers_number
     :trade_in => customer.trades_in
     :min_age(age) => customer.age >= age
     :max_age(age) => customer.age <= age
-    :add_on(it) => customer.add_on_months.get((unicode.name_key(it.name), it.monthly_fee))
-        is some(months)
+    :add_on(it) => customer.add_on_months.get((name_key(it.name), it.monthly_fee)) is some(months)
       and months >= it.months
   }
 }

@@ -11,6 +11,10 @@ pub type Months = Int where 1 <= it <= 120
 pub type Name = Text
   where it.char_count() <= 60 and is_legible(it), "must be 1 to 60 visible characters on one line"
 
+// Two names are of one card, plan, device, group or add-on if they have the same key. Korean names
+// are spaced in more than one way, and a Name has no other kind of space than this one.
+pub fn name_key(name: Str) -> Text { unicode.name_key(name.replace(" ", "")) }
+
 // Text that's printed can't have line breaks or invisible characters, since those could hide or
 // reorder the fine print around it.
 pub fn is_legible(text: Str) -> Bool {
@@ -24,3 +28,10 @@ pub fn is_distinct<T: Equal>(items: [T]) -> Bool {
 
 expect is_legible("가족 3회선 결합 시")
 expect not is_legible(each("", "  ", "a\nb", "a\u{202e}b", "a\u{200b}b", "\u{3164}"))
+
+test "every kind of space is either refused in a name, or ignored" {
+  for code in 0..=0x10_ffff {
+    c = Char.of(u32(code)) else continue
+    if c.is_space() and is_legible("a{c}b") { expect name_key("a{c}b") == name_key("ab") }
+  }
+}
