@@ -1276,6 +1276,51 @@ test "a card that's spaced in two ways is printed once, with its highest spend" 
   })
 }
 
+// The build at commit 70e78d9 wrote this data, when a space inside a name made another name. Its
+// offers are all released. The first has the groups "선택약정" and "선택 약정", and the next two
+// have the add-ons "폰케어" and "폰 케어".
+const data_before_spaces = embed "../test/data-before-spaces/"
+const old_shared_group = "0664874b8c89c0b060ed239b6d91d22a"
+const old_billed_twice = "0664874b8c8da8413f9693ed6380b3e5"
+const old_with_two_fees = "0664874b8c95786c1248da2f0b594756"
+
+fn is_published_at(id: Str, price: Int) -> Bool {
+  ["banner", "shelf_card", "listing"].all(
+    format => anonymous().get("/published/{format}/{id}").int_at("editions.0.price") == price
+  )
+}
+
+test "an add-on that an earlier build billed twice is billed once from the next release" {
+  with_old_data(data_before_spaces, () => {
+    ada = log_in("ada")
+    expect ada.get("/offers").text_at("items.1.status") == "released"
+    seen = ada.get("/offers/{old_billed_twice}")
+    expect seen.json_at("outdated") == "true" and is_published_at(old_billed_twice, 77_000)
+    expect release(ada, seen).status() == 200 and is_published_at(old_billed_twice, 71_000)
+  })
+}
+
+test "an earlier release whose discounts now clash stays up, and can be taken down and corrected" {
+  with_old_data(data_before_spaces, () => {
+    ada = log_in("ada")
+    for (at, id, price, code) in [
+      (0, old_shared_group, 65_000, "discounts_conflict"),
+      (2, old_with_two_fees, 78_000, "add_on_fees_differ"),
+    ] {
+      path = "/offers/{id}"
+      expect_refused(ada.get(path), code, ["가", "나"])
+      expect_refused(ada.post("{path}/release", `{"fingerprint":"a"}`), code, ["가", "나"])
+      listed = ada.get("/offers")
+      expect listed.text_at("items.{at}.status") == "released" and is_published_at(id, price)
+
+      expect ada.delete("{path}/release").status() == 204 and formats_of(id) == []
+      expect_refused(ada.get(path), code, ["가", "나"])
+      corrected = ada.put(path, draft_5g([ada.get("/discounts").text_at("items.0.id")], 24))
+      expect corrected.text_at("editions.0.text") == "5G 월 70,000원"
+    }
+  })
+}
+
 // There are two offers. The first has a discount with no last day, and the second also has one that
 // closes tonight, which its banner's price doesn't need.
 type Which = Int where 0 <= it <= 1
