@@ -105,6 +105,38 @@ test "an admin's role can't be lowered" {
   })
 }
 
+fn try_log_in(name: Str, password: Str) -> Reply {
+  anonymous().post("/login", json.object().put("name", name).put("password", password).finish())
+}
+
+fn change_password(by: TestClient, from: Str, to: Str) -> Reply {
+  by.put("/password", json.object().put("old_password", from).put("new_password", to).finish())
+}
+
+const new_password = "a brand new password"
+
+test "a new password shuts out the old one and every earlier token, even after a restart" {
+  with_server(() => {
+    (mina, first, second) = (hire("mina", "marketer"), log_in("boss"), log_in("boss"))
+    changed = change_password(first, "boss password", new_password)
+    expect changed.status() == 200
+
+    for _ in 0..2 {
+      expect as_user("boss").with_login(changed).get("/members").status() == 200
+      expect first.get("/members").status() == 401 and second.get("/members").status() == 401
+      expect try_log_in("boss", "boss password").status() == 401
+      expect mina.get("/offers").status() == 200
+
+      login = try_log_in("boss", new_password)
+      expect login.status() == 200
+      expect login.body.replace(login.text_at("token"), changed.text_at("token")) == changed.body
+
+      power_loss()
+      start([])
+    }
+  })
+}
+
 test "a closed discount stays closed, even after a power failure" {
   with_server(() => {
     boss = log_in("boss")
