@@ -19,6 +19,7 @@
 13. Moving a discount's last day changes no price, and none of its other terms.
 14. Moving a day never reopens a discount that has closed.
 15. The spaces in a name never change a price, or whether discounts go together.
+16. Once I've changed my password, neither the old one nor an earlier token gets anyone in.
 
 ## Other rules
 **Prices**
@@ -62,5 +63,8 @@
 - A last day is compared with the server's clock at each fetch, and passing it isn't saved. So if the clock is set back over midnight, the offer is up again, and the day can be moved.
 - A move is judged by the clock as it's made. If that's just before midnight and it's saved just after, a fetch in between finds the offer down.
 
-**Roles**
+**Accounts**
 - An admin's role can't be lowered, even by another admin.
+- A password needs at least 8 characters, and can't be a common one or its member's name.
+- A new password may be the same as the old one. That only ends the earlier tokens.
+- A change of password that lacks either field gets 400 `bad_password`.

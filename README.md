@@ -8,7 +8,7 @@ A marketer drafts an offer from a plan, a device on installments and some discou
     stet build
     ADMIN_NAME=boss ADMIN_PASSWORD='a long password' tmp/main
 
-It listens on `HOST` (127.0.0.1) and `PORT` (8080), and keeps its data in the folder `DATA` (data). Set `HOSTS` to its public names. The first start makes the admin. Back up `DATA` before an upgrade, since an earlier version may not open it afterward.
+It listens on `HOST` (127.0.0.1) and `PORT` (8080), and keeps its data in the folder `DATA` (data). Set `HOSTS` to its public names. The first start makes the admin. **`ADMIN_PASSWORD` resets nothing after that,** so change the password with `PUT /password`. Back up `DATA` before an upgrade, since an earlier version may not open it afterward.
 
 This publishes a banner, with the admin as its reviewer:
 
@@ -47,6 +47,7 @@ Each role includes the ones above it in this table. Someone who has just joined 
 |-|-|-|
 | Anyone | `GET /published/:format`, `GET /published/:format/:id` | What stores may show now, as a `banner`, `shelf_card` or `listing` |
 | | `POST /join`, `POST /login`, `POST /logout`, `GET /healthz` | Accounts, and a health check |
+| `no_access` | `PUT /password` | Changes the caller's own password |
 | `marketer` | `GET`, `POST /discounts`, `POST /discounts/:id/close` | The catalog of discounts |
 | | `PUT /discounts/:id/last_day` | Moves a discount's last day, as with `{"last_day": "2027-04-30"}` |
 | | `GET`, `POST /offers`, `GET`, `PUT /offers/:id` | Drafts. One comes back with its payments, and each edition's conditions and `fine_print`, or why it's `withheld` |
@@ -57,6 +58,8 @@ Each role includes the ones above it in this table. Someone who has just joined 
 | `admin` | `GET /members`, `PUT /members/:id/role` | Roles |
 
 A list has `items`, and `next` if there are more, which you pass as `?from=`. It takes a `limit` of up to 200. An error has a code in `error`, and a `message`.
+
+**Changing a password** takes `old_password` and `new_password`. The reply is a login's, with a new `token`, and all of that member's earlier tokens stop working. A wrong old password gets 403 `bad_password`, and a new one that joining would refuse gets 400 `bad_password`. A refusal changes nothing.
 
 **A draft's** `drafted_by` is whoever last changed its terms, and they get 403 `own_draft` if they release it. A save that changes nothing, or only the title, leaves that as it was.
 

@@ -1,5 +1,8 @@
-// Joining, logging in and out, and giving people their roles.
+// Joining, logging in and out, changing a password, and giving people their roles.
+import error
 import json { Json }
+import unicode
+import server/account
 import server/http { Anyone, NoLimit, Request, Response, SignedIn }
 import server/members
 import server/verbs { Verbs }
@@ -16,6 +19,7 @@ pub fn add_routes(edit router: http.Router<Text>) {
   router.with(members.slow, group => {
     group.write("POST /join", join)
     group.write("POST /login", log_in)
+    group.write("PUT /password", change_password)
   })
 }
 
@@ -30,6 +34,40 @@ fn log_in(_: Anyone<NoLimit>, request: Request) -> Response {
 
 fn log_out(caller: SignedIn<Text>, request: Request) -> Response {
   members.log_out(request, caller, database)
+}
+
+fn change_password(caller: SignedIn<Text>, request: Request) -> Response {
+  old_password = account.password_in(request, "old_password")
+  new_password = account.password_in(request, "new_password")
+  refuse_name_as_password(caller, request)
+  members.new_password(request, caller, old_password, new_password, database, (_, member) => {
+    member.to_response()
+  })
+}
+
+// server/members has all of joining's rules for a new password but this one.
+fn refuse_name_as_password(caller: SignedIn<Text>, request: Request) {
+  member = database.members().get(caller.id) else panic("a member is never removed")
+
+  // This fails if the password has a NUL, which no name does.
+  password = account.text_in(request, "new_password") catch error.Error { status: 400, .. } {
+    return
+  }
+
+  if folded(password) == folded(member.name) {
+    fail error.bad_request(
+      "the password can't be the name that you sign in with",
+      code: "bad_password",
+    )
+  }
+}
+
+// Leaves out what joining ignores when it compares a password with a name.
+fn folded(text: Str) -> Text {
+  unicode.fold_simple(unicode.nfc(unicode.trim(text)))
+    .replace("ß", "ss")
+    .replace("İ", "i")
+    .replace("ı", "i")
 }
 
 data MemberView { id: Text, name: Text, role: Role }
