@@ -1492,6 +1492,62 @@ test "an earlier release whose discounts now clash stays up, and can be taken do
   })
 }
 
+// An offer's `editions_down`, which has to be the same in the list as in the whole offer.
+fn Office.editions_down(self, at: Int = 0) -> Int {
+  listed = @mina.get("/offers")
+  whole = @mina.get("/offers/{listed.text_at("items.{at}.id")}")
+  expect listed.int_at("items.{at}.editions_down") == whole.int_at("editions_down")
+  whole.int_at("editions_down")
+}
+
+test "a released offer counts the editions that a withdrawn sentence took down" {
+  with_server(() => {
+    office = open_plain_office()
+    (ro, drafted) = (office.ro, office.offer_on([]))
+    expect not drafted.contains("editions_down") and not ro.get("/offers").contains("editions_down")
+    expect release(ro, drafted).int_at("editions_down") == 0 and office.editions_down() == 0
+    expect not advertisements(drafted).any(it => it.contains("editions_down"))
+
+    expect ro.delete("/sentences/{ro.get("/sentences").text_at("items.0.id")}").status() == 204
+    seen = office.reread(drafted)
+    expect seen.text_at("status") == "released" and seen.json_at("outdated") == "false"
+    expect office.editions_down() == 3
+
+    listing = `{"text":"{plan} 월 {plan_fee}원.","covers":["plan"],"formats":["listing"]}`
+    sentence_id = ro.post("/sentences", listing).text_at("id")
+    expect office.editions_down() == 3
+
+    // The count is no part of the fingerprint, and leaves out what the release withheld.
+    reread = office.reread(drafted)
+    expect release(ro, reread).text_at("fingerprint") == reread.text_at("fingerprint")
+    expect office.editions_down() == 0 and formats_of(drafted.text_at("id")) == ["listing"]
+
+    expect ro.delete("/sentences/{sentence_id}").status() == 204 and office.editions_down() == 1
+  })
+}
+
+test "a released offer counts the editions that an earlier day took down" {
+  with_server(() => {
+    office = open_plain_office()
+    dated = release(office.ro, office.offer_5g())
+    expect release(office.ro, office.offer_on([])).status() == 200
+    expect office.move_day("2099-03-15").status() == 200
+    expect office.editions_down(0) == 3 and office.editions_down(1) == 0
+    start([])
+    expect office.editions_down(0) == 3 and office.editions_down(1) == 0
+
+    expect office.move_day("2099-04-30").status() == 200
+    expect office.editions_down(0) == 0 and office.editions_down(1) == 0
+    expect office.reread(dated).json_at("outdated") == "true"
+
+    expect office.mina.post("/discounts/{office.discount_id}/close", "").status() == 200
+    listed = office.mina.get("/offers")
+    expect listed.text_at("items.0.status") == "discount_closed"
+    expect not listed.json_at("items.0").contains("editions_down")
+    expect not office.reread(dated).contains("editions_down")
+  })
+}
+
 // There are two offers. The first has a discount with no last day, and the second also has one that
 // closes tonight, which its banner's price doesn't need.
 type Which = Int where 0 <= it <= 1
