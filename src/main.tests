@@ -1659,6 +1659,7 @@ fn Model.apply(edit self, action: Action) {
   }
 
   @expect_stores_agree()
+  @expect_staff_are_told()
 }
 
 fn earliest(days: [Int]) -> Int { days.min() else panic("an offer has a discount") }
@@ -1681,6 +1682,22 @@ fn Model.expect_stores_agree(self) {
       }
     } else {
       expect formats_of(offer.id) == []
+    }
+  }
+}
+
+// Each release here has an edition in every format, so staff have to hear of any that's missing.
+fn Model.expect_staff_are_told(self) {
+  listed = @office.mina.get("/offers")
+  for which, offer in @offers {
+    whole = @office.mina.get("/offers/{offer.id}")
+    if offer.release is not none and @is_open(which) {
+      lost = advertisements(whole).count(it => it.status() == 404)
+      expect listed.int_at("items.{which}.editions_down") == lost
+      expect whole.int_at("editions_down") == lost
+    } else {
+      expect not listed.json_at("items.{which}").contains("editions_down")
+      expect not whole.contains("editions_down")
     }
   }
 }
