@@ -1,8 +1,5 @@
 # Notes
 
-## Open question
-**Should a released edition stay up when its deadline is brought forward?** A released offer is to follow a discount's new last day, without being reworded. But its edition would then give a date that's too late, or no date, which breaks rule 1. So for now stores don't get that edition until a reviewer releases the offer again.
-
 ## Rules that must always hold
 1. Every condition that I have to meet to get the headline price is in the edition that I'm reading. If one can't be, the edition is withheld.
 2. My monthly payments add up to the advertised total, in whole won.
@@ -20,6 +17,7 @@
 14. Moving a day never reopens a discount that has closed.
 15. The spaces in a name never change a price, or whether discounts go together.
 16. Once I've changed my password, neither the old one nor an earlier token gets anyone in.
+17. A released offer's `editions_down` is 0 just when stores get every edition that was released.
 
 ## Other rules
 **Prices**

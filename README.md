@@ -67,6 +67,8 @@ A list has `items`, and `next` if there are more, which you pass as `?from=`. It
 
 **Released editions** keep their wording until the offer is released again or taken down. A whole offer whose status is `released` has `outdated`. That's true if the editions that stores get now differ from those that a release would publish now: one is missing, extra or worded differently. `GET /offers` doesn't have it.
 
+**`editions_down`** is the number of a `released` offer's editions that stores don't get now, because a sentence was withdrawn or a last day was moved. One that was withheld at the release doesn't count. It's in `GET /offers` and in the whole offer, and an offer with another status doesn't have it. It's no part of the fingerprint, and stores never see it.
+
 **A discount's** `benefit` is `{"won_off_plan": 10000}`, `{"percent_off_plan": 25}` or `{"won_off_device": 300000}`. It `requires` any of `{"family_lines": 3}`, `{"contract_months": 24}`, `{"card": {"name": "신한카드", "monthly_spend": 300000}}`, `"autopay"`, `"number_transfer"`, `"trade_in"`, `{"min_age": 19}`, `{"max_age": 34}` and `{"add_on": {"name": "폰케어", "monthly_fee": 6000, "months": 3}}`. With `"months": 6`, a plan discount is only on the first six bills. With `"last_day": "2027-03-31"`, a discount closes at the end of that day in Korea.
 
 **A last day can be moved** later or earlier, or given to a discount that had none, but not removed. A discount that has closed gets 409 `discount_closed`, and a day before today in Korea gets 422 `day_has_passed`. Drafts print the new day at once, and keep their `drafted_by`. A released offer closes on the new day, and the `last_day` that stores get is the earliest of its discounts' days as they are now. Its wording isn't rewritten, so:
@@ -155,6 +157,7 @@ An edition's *conditions* are the facts that its fine print has to give. The pro
 - No edition is picked for a store once any of the offer's discounts has closed.
 - Until then, a released edition is picked just when its sentences are still approved, and its deadline isn't too late or missing for any discount that it relies on.
 - Each goes out with its own headline, price and payments. The `last_day` beside them is the earliest of the offer's discounts'.
+- An offer has `editions_down` just when it's `released`. That counts the released editions which aren't picked, so it's 0 just when they all are.
 - Adding or editing a draft makes no difference to what a store finds by an id, or to how it's refused.
 
 **Where the proofs stop.**

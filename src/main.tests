@@ -1464,7 +1464,10 @@ fn is_published_at(id: Str, price: Int) -> Bool {
 test "an add-on that an earlier build billed twice is billed once from the next release" {
   with_old_data(data_before_spaces, () => {
     ada = log_in("ada")
-    expect ada.get("/offers").text_at("items.1.status") == "released"
+    listed = ada.get("/offers")
+    expect listed.text_at("items.1.status") == "released"
+    expect listed.int_at("items.1.editions_down") == 0
+
     seen = ada.get("/offers/{old_billed_twice}")
     expect seen.json_at("outdated") == "true" and is_published_at(old_billed_twice, 77_000)
     expect release(ada, seen).status() == 200 and is_published_at(old_billed_twice, 71_000)
@@ -1483,6 +1486,7 @@ test "an earlier release whose discounts now clash stays up, and can be taken do
       expect_refused(ada.post("{path}/release", `{"fingerprint":"a"}`), code, ["가", "나"])
       listed = ada.get("/offers")
       expect listed.text_at("items.{at}.status") == "released" and is_published_at(id, price)
+      expect listed.int_at("items.{at}.editions_down") == 0
 
       expect ada.delete("{path}/release").status() == 204 and formats_of(id) == []
       expect_refused(ada.get(path), code, ["가", "나"])
@@ -1545,6 +1549,18 @@ test "a released offer counts the editions that an earlier day took down" {
     expect listed.text_at("items.0.status") == "discount_closed"
     expect not listed.json_at("items.0").contains("editions_down")
     expect not office.reread(dated).contains("editions_down")
+  })
+}
+
+test "each headline's editions are counted apart" {
+  with_server(() => {
+    office = open_office(spring)
+    headlines = `"total","device_price"`
+    expect release(office.ro, office.offer_s27([office.discount_id], headlines)).status() == 200
+    expect office.move_day("2099-03-15").status() == 200
+
+    // The banner and the shelf card of the device's price don't rely on the discount.
+    expect office.editions_down() == 4
   })
 }
 

@@ -3,6 +3,7 @@
 import ./discounts { has_closed }
 import ./editions { Edition }
 import ./offers { Offer, UnknownDiscount }
+import ./pricing { Deal }
 import ./sentences { Format }
 import ./state { State }
 
@@ -33,15 +34,41 @@ pub fn editions_of(state: State, offer: Offer, format: Format, now: Moment) -> L
 
   release = offer.release else return []
   if not offer.draft.is_open(state.discounts, now) { return [] }
-  deal = offer.draft.deal(state.discounts) catch UnknownDiscount(_) {
-    panic("a discount is never removed")
+  deal = deal_of(state, offer)
+  release.editions.filter(edition => edition.format == format and is_up(state, deal, edition))
+}
+
+// How many of the released editions stores don't get. Only a `released` offer has this count.
+pub fn editions_down(state: State, offer: Offer, now: Moment) -> Int? {
+  claim (result is not none) == (offer.status(state.discounts, now) is :released)
+  claim if result is some(count) and offer.release is some(release) {
+    count == release.editions.count(
+      it => not (is_still_approved(state, it) and is_in_time(state, offer, it))
+    )
   }
 
-  release.editions.filter(edition => {
-    edition.format == format
-      and edition.lines.all(line => state.sentences.has(line.sentence_id))
-      and edition.has_safe_deadline(deal)
-  })
+  // **No unseen outages.** It's 0 just when stores get every edition that was released.
+  claim if result is some(count) and offer.release is some(release) {
+    (count == 0)
+      == every it in release.editions { editions_of(state, offer, it.format, now).has(it) }
+  }
+
+  release = try offer.release
+  if not offer.draft.is_open(state.discounts, now) { return none }
+  deal = deal_of(state, offer)
+  release.editions.count(edition => not is_up(state, deal, edition))
+}
+
+// Whether stores get this edition, given that its offer's discounts are open.
+fn is_up(state: State, deal: Deal, edition: Edition) -> Bool {
+  edition.lines.all(line => state.sentences.has(line.sentence_id))
+    and edition.has_safe_deadline(deal)
+}
+
+fn deal_of(state: State, offer: Offer) -> Deal {
+  offer.draft.deal(state.discounts) catch UnknownDiscount(_) {
+    panic("a discount is never removed")
+  }
 }
 
 spec fn has_every_discount(state: State, offer: Offer, now: Moment) -> Bool {

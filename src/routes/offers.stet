@@ -9,6 +9,7 @@ import ../eligibility { Ineligible }
 import ../headlines { BadHeadline }
 import ../offers { Draft, Offer, Preview, Release, Status, UnknownDiscount }
 import ../pricing { Unpriceable }
+import ../published
 import ../state { State, database }
 import ./blanks { refuse_blanks }
 import ./paging { Page, Wanted }
@@ -24,13 +25,18 @@ pub fn add_routes(edit router: http.Router<Text>) {
   router.write("DELETE /offers/:id/release", withdraw)
 }
 
-data Summary is Json { id: Text, title: Text, status: Status }
+data Summary is Json { id: Text, title: Text, status: Status, editions_down: Int? }
 
 fn list(_: Marketer, request: Request, wanted: Wanted) -> Page<Summary> {
   now = Clock.now()
   database.read(request, state => {
     page = state.offers.all().page(wanted.from, wanted.limit, (id, offer) => {
-      Summary { id, title: offer.draft.title, status: offer.status(state.discounts, now) }
+      Summary {
+        id,
+        title: offer.draft.title,
+        status: offer.status(state.discounts, now),
+        editions_down: published.editions_down(state, offer, now),
+      }
     })
 
     Page { items: page.items, next: page.next }

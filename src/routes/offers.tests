@@ -1,5 +1,4 @@
 import ../pricing { Plan }
-import ../published
 import ../samples
 import ../sentences { Format, Sentence }
 

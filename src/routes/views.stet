@@ -6,9 +6,10 @@ import ../fine_print { Withheld }
 import ../headlines { Headline }
 import ../offers { Candidate, Draft, Offer, Preview, Status }
 import ../pricing { Schedule }
+import ../published { editions_down }
 import ../sentences { Disclosure, Format, disclosure }
 import ../state { State }
-import ./published { is_outdated }
+import ./published as stores { is_outdated }
 
 pub data OfferView {
   id: Text,
@@ -16,7 +17,8 @@ pub data OfferView {
   draft: Draft,
   drafted_by: Text,
   released_by: Text?,
-  outdated: Bool?,  // Only an offer whose status is `released` has this.
+  outdated: Bool?,  // Only an offer whose status is `released` has this and the next.
+  editions_down: Int?,
   schedule: Schedule,
   editions: List<CandidateView>,
   fingerprint: Text,
@@ -39,6 +41,7 @@ CandidateView is Json
 
 pub fn offer_view(state: State, id: Str, offer: Offer, preview: Preview, now: Moment) -> OfferView {
   claim (result.outdated is not none) == (result.status is :released)
+  claim (result.editions_down is not none) == (result.status is :released)
 
   status = offer.status(state.discounts, now)
   OfferView {
@@ -52,6 +55,7 @@ pub fn offer_view(state: State, id: Str, offer: Offer, preview: Preview, now: Mo
     } else {
       none
     },
+    editions_down: editions_down(state, offer, now),
     schedule: preview.schedule,
     editions: preview.editions.map(it => candidate_view(it)),
     fingerprint: fingerprint(id, offer, preview),
