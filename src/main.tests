@@ -36,8 +36,9 @@ fn hire(name: Str, role: Str) -> TestClient {
   as_user(name).with_login(joined)
 }
 
-fn approve(by: TestClient, text: Str, kind: Str) -> Reply {
-  covers: List<Text> = [kind]
+fn approve(by: TestClient, text: Str, kind: Str) -> Reply { approve_for(by, text, [kind]) }
+
+fn approve_for(by: TestClient, text: Str, covers: List<Text>) -> Reply {
   formats: List<Text> = ["banner", "shelf_card", "listing"]
   by.post(
     "/sentences",
@@ -1561,6 +1562,58 @@ test "each headline's editions are counted apart" {
 
     // The banner and the shelf card of the device's price don't rely on the discount.
     expect office.editions_down() == 4
+  })
+}
+
+// Its discount has an add-on and a last day, and its one sentence covers the plan and the add-on.
+fn open_care_office() -> Office {
+  (mina, ro) = (hire("mina", "marketer"), hire("ro", "reviewer"))
+  text = `{plan} 월 {plan_fee}원, {add_on} 월 {add_on_fee}원 {add_on_months}개월.`
+  expect approve_for(ro, text, ["plan", "add_on"]).status() == 201
+  discount =
+    spring.replace("10000", "5000").replace(`"requires":[]`, needs_add_on("폰케어", 6_000, 3))
+  Office { discount_id: mina.post("/discounts", discount).text_at("id"), mina, ro }
+}
+
+const care_terms = "5G 월 75,000원, 폰케어 월 6,000원 3개월."
+const dated_add_on = `{last_day}까지 {add_on} 월 {add_on_fee}원 {add_on_months}개월 가입 시.`
+
+test "an add-on is printed once, even if it would be shorter to print it twice" {
+  with_server(() => {
+    office = open_care_office()
+    deadline = `이 혜택은 {last_day}까지 가입을 완료한 고객에게만 적용됩니다.`
+    expect approve(office.ro, deadline, "deadline").status() == 201
+    expect approve_for(office.ro, dated_add_on, ["add_on", "deadline"]).status() == 201
+    office.expect_published(
+      office.offer_5g(),
+      "5G 월 76,000원",
+      "{care_terms} 이 혜택은 2099-03-31까지 가입을 완료한 고객에게만 적용됩니다.",
+    )
+  })
+}
+
+test "an edition is withheld if every wording that fits would repeat an add-on" {
+  with_server(() => {
+    office = open_care_office()
+    drafted = office.offer_5g()
+    expect approve_for(office.ro, dated_add_on, ["add_on", "deadline"]).status() == 201
+    repeating = office.reread(drafted)
+    for at in 0..3 {
+      path = "editions.{at}.withheld"
+      expect drafted.json_at(path) == `{"reason":"no_sentence","kinds":["deadline"]}`
+      expect repeating.json_at(path) == `{"reason":"repeats_add_on"}`
+    }
+
+    refused = release(office.ro, repeating)
+    expect refused.status() == 409 and refused.text_at("error") == "nothing_fits"
+
+    marks = "※".repeat(55)
+    expect approve(office.ro, `{last_day}` + marks, "deadline").status() == 201
+    seen = office.reread(drafted)
+    expect seen.json_at("editions.0.withheld") == `{"reason":"too_long","columns":161,"space":160}`
+    for at in 1..3 {
+      expect seen.text_at("editions.{at}.fine_print") == "{care_terms} 2099-03-31{marks}"
+    }
   })
 }
 
