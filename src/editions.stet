@@ -177,6 +177,13 @@ pub fn assemble(deal: Deal, headline: Headline, format: Format, library: Library
       and sentences.columns_of(result.fine_print()) <= result.format.space
   }
 
+  // **One fee reads as one.** Each add-on is in just one sentence.
+  claim if succeeds {
+    every it in result.quote.conditions {
+      if it is :requirement(:add_on(_)) { result.lines.count(line => line.discloses.has(it)) == 1 }
+    }
+  }
+
   claim if succeeds { belongs_to(result, deal) }
 
   quote = quote_for(deal, headline, format)

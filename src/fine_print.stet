@@ -10,7 +10,7 @@ pub type Library = List<(Text, Sentence)>
 // One sentence, filled in for the conditions that it discloses.
 pub data Line { sentence_id: Text, text: Text, discloses: List<Condition> }
 
-pub type Withheld = no_sentence(Uncovered) | too_long(Overflow)
+pub type Withheld = no_sentence(Uncovered) | repeats_add_on | too_long(Overflow)
 pub data Uncovered { kinds: List<Kind> }
 pub data Overflow { columns: Int, space: Int }
 pub Withheld is Json { tag = :member("reason") }

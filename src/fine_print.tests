@@ -5,6 +5,7 @@ import ./samples { sentence }
 const plan = Condition.plan(Plan { name: "5G", monthly_fee: 75_000 })
 const family = Condition.requirement(:family_lines(3))
 const autopay = Condition.requirement(:autopay)
+const care = Condition.requirement(samples.add_on("폰케어", 6_000, 3))
 
 fn banner(conditions: [Condition], approved: [Sentence]) -> Text {
   text_of(compose(conditions, :banner, samples.library_of(approved)))
@@ -122,22 +123,38 @@ table Filler     | text: Str {
 data Wording { kinds: TopicBits, padding: Padding, filler: Filler, is_for_listing: Bool }
 
 // Each kind, with its placeholders and the columns that their values take.
-const topics: List<(Kind, Text, Int)> = [
-  (:plan, `{plan}{plan_fee}`, 8),
-  (:family_lines, `{family_lines}`, 1),
-  (:autopay, "", 0),
-  (:trade_in, "", 0),
-]
+fn topics(has_add_on: Bool) -> List<(Kind, Text, Int)> {
+  [
+    (:plan, `{plan}{plan_fee}`, 8),
+    if has_add_on {
+      (:add_on, `{add_on}{add_on_fee}{add_on_months}`, 12)
+    } else {
+      (:family_lines, `{family_lines}`, 1)
+    },
+    (:autopay, "", 0),
+    (:trade_in, "", 0),
+  ]
+}
 
-test "no choice of sentences is shorter, and a banner is withheld only if none fits" (
+// A set of sentences, with its kinds as bits, and how many of them give the add-on.
+data Choice { kinds: Int, columns: Int, add_ons: Int }
+
+test "fine print is the shortest that gives an add-on once, and is withheld only if none fits" (
   drawn: [Wording; 6],
 ) {
-  // `choices` has every set of the banner's sentences, as its kinds and its columns.
-  var approved = List<Sentence>(), choices: List<(Int, Int)> = [(0, -1)]
+  for has_add_on in [false, true] {
+    for format in [Format.banner, :shelf_card] { expect_shortest(drawn, has_add_on, format) }
+  }
+}
+
+fn expect_shortest(drawn: [Wording], has_add_on: Bool, format: Format) {
+  // `choices` has every set of the format's sentences.
+  var approved = List<Sentence>()
+  var choices: List<Choice> = [Choice { kinds: 0, columns: -1, add_ons: 0 }]
   for it in drawn {
     var text = it.filler.text.repeat(it.padding), columns = 2 * it.padding
     var covers = List<Kind>()
-    for bit, (kind, placeholders, values_columns) in topics {
+    for bit, (kind, placeholders, values_columns) in topics(has_add_on) {
       if ((it.kinds >> bit) & 1) == 0 { continue }
       text.add(placeholders)
       covers.push(kind)
@@ -147,20 +164,32 @@ test "no choice of sentences is shorter, and a banner is withheld only if none f
     approved.push(Sentence {
       text,
       covers,
-      formats: [if it.is_for_listing { :listing } else { :banner }],
+      formats: [if it.is_for_listing { :listing } else { format }],
     })
 
     if not it.is_for_listing {
-      choices.append(choices.map(((kinds, taken)) => (kinds | it.kinds, taken + 1 + columns)))
+      choices.append(choices.map(others => Choice {
+        kinds: others.kinds | it.kinds,
+        columns: others.columns + 1 + columns,
+        add_ons: others.add_ons + text.count(`{add_on}`),
+      }))
     }
   }
 
-  conditions = [plan, family, autopay]
-  match choices.filter(it => it.0 == 0b111).map(it => it.1).min() {
-    none => expect banner(conditions, approved) fails Withheld.no_sentence(_)
-    some(least) if least <= 160 => expect columns_of(banner(conditions, approved)) == least
-    some(least) =>
-      expect banner(conditions, approved) fails Withheld.too_long(over) and over.columns == least
+  conditions = [plan, if has_add_on { care } else { family }, autopay]
+  library = samples.library_of(approved)
+  complete = choices.filter(it => it.kinds == 0b111)
+  match complete.filter(it => it.add_ons <= 1).map(it => it.columns).min() {
+    none if complete.is_empty() =>
+      expect compose(conditions, format, library) fails Withheld.no_sentence(_)
+    none => expect compose(conditions, format, library) fails Withheld.repeats_add_on
+    some(least) if least <= format.space => {
+      printed = text_of(compose(conditions, format, library))
+      expect columns_of(printed) == least
+        and printed.count("폰케어") == if has_add_on { 1 } else { 0 }
+    }
+    some(least) => expect compose(conditions, format, library) fails Withheld.too_long(over)
+      and over.columns == least
   }
 }
 
