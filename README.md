@@ -115,6 +115,14 @@ So a listing or a `payment_in_month` headline always says how long its discounts
 
 A `highest_payment` also counts every bill after the offer's months, when the installments are over and each discount runs for its own months. A price that only rises after the offer has no `price_period`.
 
+**The fine print** is the shortest that discloses every condition and gives each add-on once. Other conditions may be repeated. If there's none that fits, the edition is `withheld`:
+
+| `reason` | When |
+|-|-|
+| `no_sentence` | No sentence can be used for the `kinds` that it lists |
+| `repeats_add_on` | Every condition has a sentence, but every wording would repeat an add-on |
+| `too_long` | That shortest wording's `columns` are more than the `space` |
+
 Fine print is measured in columns, to choose the shortest and to see whether it fits. Only ASCII counts as one column, so ※ takes two, as Hangul does. That overcounts some characters, such as é, and may withhold an edition that would have fit.
 
 ## What's proved, and what's tested
@@ -166,7 +174,7 @@ An edition's *conditions* are the facts that its fine print has to give. The pro
 - They're about calls that don't panic, and they trust Stet's store and libraries.
 
 **Checked on every call:**
-- An edition is made, and so can be released, only if each condition has a sentence, no sentence is about a condition that doesn't apply, and the fine print fits its space.
+- An edition is made, and so can be released, only if each condition has a sentence, each add-on is in just one, no sentence is about a condition that doesn't apply, and the fine print fits its space.
 - Each sentence has to be approved for that format at that moment, word for word, with each name and figure in its placeholder's place.
 - Each change to the data is checked against its author's role, and for rewording a sentence or approving over 500.
 

@@ -15,12 +15,13 @@ pub data Uncovered { kinds: List<Kind> }
 pub data Overflow { columns: Int, space: Int }
 pub Withheld is Json { tag = :member("reason") }
 
-// Returns the shortest fine print that discloses every condition, or fails with Withheld. Nothing
-// is ever dropped or cut to make it fit.
+// Returns the shortest fine print that discloses every condition and gives each add-on once, or
+// fails with Withheld. Nothing is ever dropped or cut to make it fit.
 pub fn compose(conditions: [Condition], format: Format, library: Library) -> List<Line> {
   claim if succeeds {
     discloses_all(result, conditions)
       and discloses_only(result, conditions)
+      and gives_add_ons_once(result, conditions)
       and is_approved(result, format, library)
   }
 
@@ -29,6 +30,7 @@ pub fn compose(conditions: [Condition], format: Format, library: Library) -> Lis
   lines = propose(conditions, format, library)
   if not (discloses_all(lines, conditions)
       and discloses_only(lines, conditions)
+      and gives_add_ons_once(lines, conditions)
       and is_approved(lines, format, library)) {
     panic("the search wrote words that aren't approved, or that don't match the conditions")
   }
@@ -61,6 +63,13 @@ pub fn discloses_only(lines: [Line], conditions: [Condition]) -> Bool {
   lines.all(line => line.discloses.all(condition => conditions.has(condition)))
 }
 
+// An add-on that's in two lines reads as two fees. Other conditions may be repeated.
+fn gives_add_ons_once(lines: [Line], conditions: [Condition]) -> Bool {
+  conditions.all(it => {
+    it is not :requirement(:add_on(_)) or lines.count(line => line.discloses.has(it)) == 1
+  })
+}
+
 pub fn is_approved(lines: [Line], format: Format, library: Library) -> Bool {
   lines.all(
     line => library.any(
@@ -89,16 +98,17 @@ fn propose(conditions: [Condition], format: Format, library: Library) -> List<Li
 
   needed = Kind.all.filter(kind => not groups[Int(kind)].conditions.is_empty())
   usable = library.filter(((_, sentence)) => is_usable(sentence, format, groups))
+  kinds = needed.filter(kind => not usable.any(((_, sentence)) => sentence.covers.has(kind)))
+  if not kinds.is_empty() { fail Withheld.no_sentence(Uncovered { kinds }) }
+
   options = usable.map(((_, sentence)) => cover.Option {
     covers: mask(sentence.covers),
     cost: width(sentence, groups),
   })
 
-  chosen = cover.cheapest(mask(needed), options) else {
-    kinds = needed.filter(kind => not usable.any(((_, sentence)) => sentence.covers.has(kind)))
-    fail Withheld.no_sentence(Uncovered { kinds })
-  }
-
+  wanted = mask(needed)
+  chosen = cover.cheapest(wanted, options, once: wanted & mask([:add_on]))
+    else fail Withheld.repeats_add_on
   chosen.flat_map(at => lines_of(usable[at].0, usable[at].1, groups))
 }
 

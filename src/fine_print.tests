@@ -54,6 +54,15 @@ test "a sentence is repeated for each condition of its kind, unless it's a combi
   })
 }
 
+test "another condition may be repeated, even beside an add-on" {
+  approved = [
+    sentence(`{plan} {plan_fee} {add_on} {add_on_fee} {add_on_months}`, [:plan, :add_on]),
+    sentence(`{plan} 월 {plan_fee}원 자동이체 시.`, [:plan, :autopay]),
+  ]
+  expect banner([plan, autopay, care], approved)
+    == "5G 75,000 폰케어 6,000 3 5G 월 75,000원 자동이체 시."
+}
+
 test "a sentence is only used in the formats that it's approved for" {
   terse = Sentence { text: "자동이체.", covers: [:autopay], formats: [:banner] }
   library = samples.library_of([terse])

@@ -1450,11 +1450,12 @@ test "a card that's spaced in two ways is printed once, with its highest spend" 
 
 // The build at commit 70e78d9 wrote this data, when a space inside a name made another name. Its
 // offers are all released. The first has the groups "선택약정" and "선택 약정", and the next two
-// have the add-ons "폰케어" and "폰 케어".
+// have the add-ons "폰케어" and "폰 케어". The last prints one add-on twice.
 const data_before_spaces = embed "../test/data-before-spaces/"
 const old_shared_group = "0664874b8c89c0b060ed239b6d91d22a"
 const old_billed_twice = "0664874b8c8da8413f9693ed6380b3e5"
 const old_with_two_fees = "0664874b8c95786c1248da2f0b594756"
+const old_printed_twice = "0664874b8c9d48683b0f7b82d5c89969"
 
 fn is_published_at(id: Str, price: Int) -> Bool {
   ["banner", "shelf_card", "listing"].all(
@@ -1614,6 +1615,17 @@ test "an edition is withheld if every wording that fits would repeat an add-on" 
     for at in 1..3 {
       expect seen.text_at("editions.{at}.fine_print") == "{care_terms} 2099-03-31{marks}"
     }
+  })
+}
+
+test "an earlier release that prints an add-on twice stays up, and is outdated" {
+  with_old_data(data_before_spaces, () => {
+    banner = anonymous().get("/published/banner/{old_printed_twice}")
+    expect banner.text_at("editions.0.fine_print").count("폰케어") == 2
+
+    seen = log_in("ada").get("/offers/{old_printed_twice}")
+    expect seen.json_at("outdated") == "true" and seen.int_at("editions_down") == 0
+    expect seen.text_at("editions.0.withheld.reason") == "repeats_add_on"
   })
 }
 
