@@ -1902,6 +1902,7 @@ test "nobody outside the staff can tell that there's a draft" {
   two_worlds.run(with_server, worlds => {
     office = open_office()
     outsider = as_user("out").with_login(join("out"))
+    expect change_password(outsider, "not the password", new_password).status() == 403
     _ = office.publish()
     _ = worlds.secretly(
       owner: office.mina,

@@ -10,6 +10,8 @@ data Session is Json { id: Text, token: Text }
 data Drafted is Json { id: Text, fingerprint: Text, schedule: Schedule, editions: List<Candidate> }
 data Candidate { withheld: json.RawJson? = none }
 data Released is Json { outdated: Bool }
+data Offers is Json { items: List<Summary> }
+data Summary { editions_down: Int? }
 data Listings is Json { items: List<Listing>, next: Text? }
 data Listing { editions: List<Edition> }
 data Edition { schedule: Schedule }
@@ -143,8 +145,10 @@ fn main() {
     add_on(0),
   ]
   discounts = List.filled_by(20, at => add_discount(mina, at, long_name(0), one_of_each))
+  var released = List<Int>()
   for _ in 0..20 {
     offer = add_offer(mina, discounts)
+    released.push(offer.editions.count(it => it.withheld is none))
     reviewed = json.object().put("fingerprint", offer.fingerprint).finish()
     if post<Released>(boss, "/offers/{offer.id}/release", reviewed).outdated {
       panic("a new release is outdated")
@@ -155,6 +159,9 @@ fn main() {
   if not guest.get_json<Listings>("/published/listing?limit=200").items.is_empty() {
     panic("a listing's deadline is too late")
   }
+
+  counts = mina.get_json<Offers>("/offers?limit=200").items.filter_map(it => it.editions_down)
+  if counts != released { panic("an edition that's down isn't counted") }
 
   move_last_day(mina, discounts[19], "9999-12-31")
   _ = exec.stop(server, :kill, 0s)
