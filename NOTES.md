@@ -52,7 +52,6 @@
 - An offer that had no release when takedowns began to be counted is treated as taken down then, so it has to be read again.
 - Released wording stays as it is until the offer is released again or taken down, even if an earlier version wrote it and it falls short of rule 4, 6, 8, 11, 12 or 15. A release that's refused leaves the earlier one up. `GET /offers/:id` shows what a release would publish now, and /published shows what stores get.
 - A released offer is `outdated` if those two differ. Only what stores get is compared, and not which sentences it was made from. An edition that's down, and that a release would withhold too, makes no difference.
-- An earlier version may have saved an offer whose discounts clash once spaces are ignored. Reading or releasing it gets the 422 that a new draft would, and it can still be listed, taken down and corrected.
 - Stores don't sign in. A released edition is an advertisement, so anyone may fetch it.
 - Withdrawing a sentence takes down just the editions that use it.
 - When any of an offer's discounts closes, all of its editions come down, even those whose headline didn't need that discount.

@@ -67,6 +67,8 @@ A list has `items`, and `next` if there are more, which you pass as `?from=`. It
 
 **Released editions** keep their wording until the offer is released again or taken down. A whole offer whose status is `released` has `outdated`. That's true if the editions that stores get now differ from those that a release would publish now: one is missing, extra or worded differently. `GET /offers` doesn't have it.
 
+**An offer from before spaces were ignored** may have discounts that now clash. If it's released, **it stays up, and `GET /offers` gives no sign of that,** so read each released offer after upgrading. Reading or releasing it gets the 422 that a new draft would. It can still be taken down and corrected.
+
 **`editions_down`** is the number of a `released` offer's editions that stores don't get now, because a sentence was withdrawn or a last day was moved. One that was withheld at the release doesn't count. It's in `GET /offers` and in the whole offer, and an offer with another status doesn't have it. It's no part of the fingerprint, and stores never see it.
 
 **A discount's** `benefit` is `{"won_off_plan": 10000}`, `{"percent_off_plan": 25}` or `{"won_off_device": 300000}`. It `requires` any of `{"family_lines": 3}`, `{"contract_months": 24}`, `{"card": {"name": "신한카드", "monthly_spend": 300000}}`, `"autopay"`, `"number_transfer"`, `"trade_in"`, `{"min_age": 19}`, `{"max_age": 34}` and `{"add_on": {"name": "폰케어", "monthly_fee": 6000, "months": 3}}`. With `"months": 6`, a plan discount is only on the first six bills. With `"last_day": "2027-03-31"`, a discount closes at the end of that day in Korea.
@@ -182,8 +184,10 @@ An edition's *conditions* are the facts that its fine print has to give. The pro
 - That the `fine_print` which reviewers and stores get has all of the edition's sentences, uncut.
 - That the fingerprint changes with the draft, its wording or the count of takedowns. This is what makes a release the one that its reviewer read, and keeps an offer down after a takedown.
 - That an edition says no more than it has to. It gives only the strictest of two requirements, such as two spends on one card, and no earlier a deadline than it needs. A banner leaves out the discounts that it doesn't rely on.
-- That the search finds fine print which passes the checks above, is the shortest, and isn't withheld needlessly.
+- That the search finds fine print which passes the checks above, is the shortest, and isn't withheld needlessly or for the wrong reason.
 - The rest of a headline's words, the three spaces, how columns are counted, which requests are refused as malformed, and a 422's code and message.
+- Which spellings are of one name, and so that spaces never change a price or whether discounts go together. The proofs compare names as the code does.
+- That a change of password shuts out the old one, and every earlier token.
 - Which spelling of an add-on is printed, and the order of the fine print.
 - Whether a released offer is `outdated`.
 - That the routes which close a discount, move its last day, withdraw a sentence or take an offer down do so.
