@@ -24,7 +24,7 @@
 - Amounts include VAT, and are at most 100,000,000 won. An offer has up to 120 months, 20 discounts and 8 headlines, and a discount has up to 10 requirements.
 - Plan discounts begin with the first bill, and each percentage is of the full fee. Device discounts come off before interest.
 - A month's interest and a percentage discount are rounded down to a won.
-- Installments are the smallest equal amounts that repay the device. The last takes up the difference, so it may be less.
+- Installments are the smallest equal amounts that repay the device. The last ones take up the difference, so they may be less, or nothing: 100 won over 24 months is twenty of 5 won and four of 0.
 - There are nine kinds of requirement. A discount that needs something else, such as an occupation, can't be described, and mustn't be entered without it.
 - A discount with no `plans`, `min_plan_fee`, `devices` or `groups` goes with anything. That includes all that were entered before the catalog had those, so the reviewer still checks them.
 - Those lists may repeat a name, and a discount that names a group twice doesn't conflict with itself.
@@ -39,7 +39,7 @@
 - A `price_period` is all the months around the headline's that cost no more. If the edition leaves out a device discount, it starts after the installments, since that discount could make one of the last few dearer.
 - With an add-on, one of those last few can be the dearest month. For rule 8, the highest payment then allows for the device discounts that are left out: for one, by its own installments, and for several, by the first installment with the smallest. This only matters if one is tiny, under about 600 won for 24 installments at a usual rate.
 - Where discounts ask for different amounts of one thing, such as two family lines and three, only the strictest is printed.
-- A sentence is used only in its `formats`, and only if everything that it covers applies. Of wordings that are equally short, the earlier approval is preferred.
+- A sentence is used only in its `formats`, and only if everything that it covers applies. Of wordings that are equally short, the one whose first printed sentence was approved earlier is preferred. If that sentence is the same, the next decides.
 - A sentence that covers one kind is repeated for each condition of that kind. One that covers several is used only if the edition has exactly one of each.
 - There can be 500 approved sentences, of up to 500 characters.
 - Names and sentences can't have line breaks, invisible characters or any space but the ordinary one. An accent has to be on a letter, and a joining Hangul vowel or final consonant has to be in a modern syllable.
@@ -48,7 +48,7 @@
 **Releasing and coming down**
 - Any marketer may edit a draft unless it's released. Reordering its discounts or headlines counts as changing its terms.
 - A release gets 409 if the draft or its wording has changed since it was read, a discount has closed, or no edition fits.
-- A release that repeats its `idempotency-key` gets its first reply and does nothing, even after a takedown.
+- A release that repeats its `idempotency-key` does nothing, even after a takedown. It gets its first reply, or 409 `already_done` if that was over 1 MiB.
 - An offer that had no release when takedowns began to be counted is treated as taken down then, so it has to be read again.
 - Released wording stays as it is until the offer is released again or taken down, even if an earlier version wrote it and it falls short of rule 4, 6, 8, 11, 12 or 15. A release that's refused leaves the earlier one up. `GET /offers/:id` shows what a release would publish now, and /published shows what stores get.
 - A released offer is `outdated` if those two differ. Only what stores get is compared, and not which sentences it was made from. An edition that's down, and that a release would withhold too, makes no difference.

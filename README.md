@@ -135,7 +135,7 @@ An edition's *conditions* are the facts that its fine print has to give. The pro
 *Prices*
 - An offer's total is the sum of its monthly payments. Each payment is whole won, and never negative. It's the plan's fee, less that month's discounts, plus that month's installment and add-ons.
 - An add-on's fee is in a month's payment exactly once if any discount requires it for that month, and otherwise isn't in it.
-- The device's price after discounts is repaid exactly, with interest on what's still owed. The installments are the smallest equal ones that repay it, though the last may be less.
+- The device's price after discounts is repaid exactly, with interest on what's still owed. The installments are the smallest equal ones that repay it, though the last ones may be less.
 - An offer has no price just when its discounts exceed the plan's fee or the device's price, or its installments, a contract or an add-on outlast it.
 - In every format, a headline's price agrees with the bills that the listing shows, and its words end with that price.
 - A discount's last day makes no difference to any bill, total or headline's price.
