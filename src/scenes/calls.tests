@@ -1,0 +1,54 @@
+// The requests that scenes of several subjects make. Mina's password is "mina password", and so on.
+import json { Json }
+import server/scenarios { Reply, TestClient, anonymous, as_user }
+import ./bodies { Discount, Sentence }
+
+pub fn join(name: Str) -> Reply {
+  anonymous().post("/join", "name={name}&password={name}+password", :form)
+}
+
+pub fn log_in(name: Str) -> TestClient {
+  as_user(name)
+    .with_login(anonymous().post("/login", "name={name}&password={name}+password", :form))
+}
+
+// Someone who has just joined, and has no role.
+pub fn newcomer(name: Str) -> TestClient { as_user(name).with_login(join(name)) }
+
+pub fn hire(name: Str, role: Str) -> TestClient {
+  joined = join(name)
+  expect set_role(log_in("boss"), joined.text_at("id"), role).status() == 204
+  as_user(name).with_login(joined)
+}
+
+pub fn set_role(by: TestClient, id: Str, role: Str) -> Reply {
+  by.put("/members/{id}/role", json.object().put("role", role).finish())
+}
+
+pub fn change_password(by: TestClient, from: Str, to: Str) -> Reply {
+  by.put("/password", json.object().put("old_password", from).put("new_password", to).finish())
+}
+
+pub fn post_discount(by: TestClient, discount: Discount) -> Reply {
+  by.post("/discounts", json.encode(discount))
+}
+
+pub fn approve(by: TestClient, sentence: Sentence) -> Reply {
+  by.post("/sentences", json.encode(sentence))
+}
+
+pub data Approved { id: Text, sentence: Sentence }
+data SentencePage is Json { items: List<Approved>, next: Text? }
+
+// Reads every page of the list.
+pub fn approved_sentences(by: TestClient) -> List<Approved> {
+  var approved = List<Approved>(), cursor: Text? = ""
+  while cursor is some(from) {
+    page = json.try_decode<SentencePage>(by.get("/sentences?from={from}").body)
+      else panic("that's a page of sentences")
+    approved.extend(page.items)
+    cursor = page.next
+  }
+
+  approved
+}
