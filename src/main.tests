@@ -50,53 +50,11 @@ const family_discount = """
   \{"name":"가족결합","benefit":\{"won_off_plan":10000},"requires":[\{"family_lines":3}]}
   """
 
-test "a discount is added to the catalog" {
-  with_server(() => {
-    added = log_in("boss").post("/discounts", family_discount)
-    expect added.status() == 201 and added.json_at("discount") == family_discount
-    expect anonymous().post("/discounts", family_discount).status() == 401
-  })
-}
-
-test "a discount that makes no sense is refused" {
-  with_server(() => {
-    boss = log_in("boss")
-    for body in [
-      `{"name":"a","benefit":{"won_off_plan":1000}}`,
-      `{"name":"a","benefit":{"won_off_plan":-1},"requires":[]}`,
-      `{"name":"a","benefit":{"won_off_plan":0.5},"requires":[]}`,
-      `{"name":"a","benefit":{"percent_off_plan":101},"requires":[]}`,
-      `{"name":"a","benefit":{"won_off_device":1000},"requires":[],"months":6}`,
-      `{"name":"a","benefit":{"won_off_plan":1000},"requires":["student"]}`,
-      `{"name":"a","benefit":{"won_off_plan":1000},"requires":[{"min_age":121}]}`,
-      `{"name":"a","benefit":{"won_off_plan":1000},"requires":[{"max_age":-1}]}`,
-      `{"name":"a","benefit":{"won_off_plan":1},"requires":[{"add_on":{"name":"a","months":1}}]}`,
-      `{"name":"a\u202e","benefit":{"won_off_plan":1000},"requires":[]}`,
-    ] {
-      expect boss.post("/discounts", body).status() == 400
-    }
-  })
-}
-
 fn change_password(by: TestClient, from: Str, to: Str) -> Reply {
   by.put("/password", json.object().put("old_password", from).put("new_password", to).finish())
 }
 
 const new_password = "a brand new password"
-
-test "a closed discount stays closed, even after a power failure" {
-  with_server(() => {
-    boss = log_in("boss")
-    id = boss.post("/discounts", family_discount).text_at("id")
-    expect boss.get("/discounts").json_at("items.0.is_open") == "true"
-    expect boss.post("/discounts/{id}/close", "").status() == 200
-    expect boss.post("/discounts/unknown/close", "").status() == 404
-
-    power_loss()
-    start([])
-    expect boss.get("/discounts").json_at("items.0.is_open") == "false"
-  })
-}
 
 // A marketer and a reviewer, with the sample sentences approved and a discount in the catalog.
 data Office { mina: TestClient, ro: TestClient, discount_id: Text }
@@ -119,51 +77,12 @@ fn Office.draft(self) -> Text {
     + `"headlines":[{"payment_in_month":1}]}`
 }
 
-test "a draft is priced, and gets fine print for each format" {
-  with_server(() => {
-    office = open_office()
-    id = office.mina.post("/offers", office.draft()).text_at("id")
-    shown = office.ro.get("/offers/{id}")
-    expect shown.int_at("schedule.bills.size") == 24 and shown.int_at("editions.size") == 3
-    expect shown.text_at("editions.0.text") == "S27 월 109,276원"
-    expect shown.json_at("editions.0.conditions.2")
-      == `{"kind":"family_lines","values":{"family_lines":"3"}}`
-    expect shown.text_at("editions.0.fine_print")
-      == "5G 요금제(월 75,000원) 기준. 24개월 할부(연 5.9%). 가족 3회선 결합 시."
-
-    edited = office.mina.put("/offers/{id}", office.draft().replace("75000", "65000"))
-    expect edited.int_at("editions.0.price") == 99_276
-    expect office.ro.get("/offers/{id}").int_at("editions.0.price") == 99_276
-    expect office.ro.get("/offers").int_at("items.size") == 1
-    expect office.mina.put("/offers/unknown", office.draft()).status() == 404
-  })
-}
-
 // Expects a 422 whose message is a sentence, and names just these discounts.
 fn expect_refused(reply: Reply, code: Str, names: [Str] = []) {
   expect reply.status() == 422 and reply.text_at("error") == code
   message = reply.text_at("message")
   expect message.words().count() > 5 and message.ends_with(".") and not message.contains(code)
   expect names.all(name => message.contains("“{name}”")) and message.count("“") == names.size
-}
-
-test "a draft that can't be priced honestly isn't saved" {
-  with_server(() => {
-    office = open_office()
-    for (from, to, code) in [
-      (office.discount_id[..], "other", "unknown_discount"),
-      ("75000", "9999", "discounts_exceed_plan_fee"),
-      (`"installments":24`, `"installments":36`, "installments_outlast_offer"),
-      (`"payment_in_month":1`, `"payment_in_month":25`, "month_is_after_offer"),
-    ] {
-      expect_refused(office.mina.post("/offers", office.draft().replace(from, to)), code)
-    }
-
-    twice =
-      office.draft().replace(office.discount_id, "{office.discount_id}\",\"{office.discount_id}")
-    expect office.mina.post("/offers", twice).status() == 400
-    expect office.mina.get("/offers").int_at("items.size") == 0
-  })
 }
 
 test "a name or a sentence can't be hidden with blank braille" {
@@ -457,20 +376,6 @@ fn draft_5g(
 ) -> Text {
   `{"title":"봄","plan":{"name":"5G","monthly_fee":75000},`
     + "\"months\":{months},\"discounts\":{json.encode(discount_ids)},\"headlines\":[{headline}]}"
-}
-
-test "a draft that lacks a device, or the months for a contract, is told so" {
-  with_server(() => {
-    office = open_office(`{"name":"a","benefit":{"won_off_device":1},"requires":[]}`)
-    contract = office.add_discount(half_year_discount.replace("[]", `[{"contract_months":7}]`))
-    for (draft, code) in [
-      (draft_5g([office.discount_id]), "discounts_exceed_device_price"),
-      (draft_5g([], headline: `"device_price"`), "offer_has_no_device"),
-      (draft_5g([contract]), "contract_outlasts_offer"),
-    ] {
-      expect_refused(office.mina.post("/offers", draft), code)
-    }
-  })
 }
 
 test "a highest payment counts the bills after the offer's months" {
@@ -774,37 +679,6 @@ test "a discount goes only with its plans and devices, which stores never see" {
     ] {
       expect_refused(office.mina.post("/offers", draft), code, ["프리미엄"])
     }
-  })
-}
-
-test "a discount's plans, devices and groups are limited in number, and have to be visible" {
-  with_server(() => {
-    boss = log_in("boss")
-    for (field, most) in [("plans", 50), ("devices", 50), ("groups", 10)] {
-      for (count, name, status) in [
-        (most, "a".repeat(60), 201),
-        (most + 1, "a", 400),
-        (0, "a", 400),
-        (1, "a".repeat(61), 400),
-        (1, " ", 400),
-        (1, "a\u{200b}", 400),
-        (1, "\u{2800}", 400),
-      ] {
-        names = json.encode(List.filled(count, name))
-        body = subsidy.replace(`"groups":["약정"]`, "\"{field}\":{names}")
-        expect boss.post("/discounts", body).status() == status
-      }
-    }
-
-    expect boss.post("/discounts", premium.replace("75000", "-1")).status() == 400
-  })
-}
-
-test "the longest lists of names are accepted, even if every character is escaped" {
-  with_server(() => {
-    names = json.encode(List.filled(50, "😀".repeat(60))).replace("😀", `\ud83d\ude00`)
-    body = subsidy.replace(`"groups"`, "\"plans\":{names},\"devices\":{names},\"groups\"")
-    expect body.size > 65_536 and log_in("boss").post("/discounts", body).status() == 201
   })
 }
 

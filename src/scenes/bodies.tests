@@ -48,3 +48,50 @@ pub Sentence is Json
 pub const sample_wording: List<Sentence> = samples.wording().map(it => {
   Sentence { text: it.text, covers: it.covers.map(kind => "{kind.name}") }
 })
+
+// What the sample wording prints for the default plan.
+pub const sample_plan_line = "5G 요금제(월 75,000원) 기준."
+
+pub const short_plan_sentence = Sentence { text: `{plan} 월 {plan_fee}원.`, covers: ["plan"] }
+pub const deadline_sentence = Sentence { text: `{last_day}까지 가입 시.`, covers: ["deadline"] }
+
+// Enough for an offer whose discounts require nothing, and are on every bill.
+pub const short_wording: List<Sentence> = [
+  short_plan_sentence,
+  Sentence { text: `{installments}개월 할부(연 {annual_percent}%).`, covers: ["installments"] },
+  deadline_sentence,
+]
+
+// What the short wording prints for the default plan, and for that plan with `s27`.
+pub const short_plan_line: Text = "5G 월 75,000원."
+pub const short_plan_and_s27_lines: Text = "5G 월 75,000원. 24개월 할부(연 0%)."
+
+pub data Draft {
+  title: Text = "봄",
+  months: Int = 24,
+  plan: Plan = Plan {},
+  device: Device? = none,
+  discounts: List<Text> = [],
+  headlines: List<Headline> = [:payment_in_month(1)],
+}
+
+pub Draft is Json
+
+pub data Plan { name: Text = "5G", monthly_fee: Int = 75_000 }
+pub type AnnualPercent = Decimal(2)
+pub data Device { name: Text, price: Int, installments: Int, annual_percent: AnnualPercent }
+pub type Headline = payment_in_month(Int) | total | device_price
+
+// Each installment is 50,000 won.
+pub const s27 = Device { name: "S27", price: 1_200_000, installments: 24, annual_percent: 0 }
+
+// Each installment but the last is 44,276 won.
+pub const s27_with_interest = Device { ..s27, price: 1_000_000, annual_percent: 5.9 }
+
+pub fn Draft.with_plan_fee(self, monthly_fee: Int) -> Draft {
+  Draft { ..self, plan: Plan { ..@plan, monthly_fee } }
+}
+
+pub fn Draft.with_headline(self, headline: Headline) -> Draft {
+  Draft { ..self, headlines: [headline] }
+}

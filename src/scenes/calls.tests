@@ -1,7 +1,7 @@
 // The requests that scenes of several subjects make. Mina's password is "mina password", and so on.
 import json { Json }
 import server/scenarios { Reply, TestClient, anonymous, as_user }
-import ./bodies { Discount, Sentence }
+import ./bodies { Discount, Draft, Sentence }
 
 pub fn join(name: Str) -> Reply {
   anonymous().post("/join", "name={name}&password={name}+password", :form)
@@ -33,6 +33,8 @@ pub fn post_discount(by: TestClient, discount: Discount) -> Reply {
   by.post("/discounts", json.encode(discount))
 }
 
+pub fn close_discount(by: TestClient, id: Str) -> Reply { by.post("/discounts/{id}/close", "") }
+
 pub fn approve(by: TestClient, sentence: Sentence) -> Reply {
   by.post("/sentences", json.encode(sentence))
 }
@@ -51,4 +53,22 @@ pub fn approved_sentences(by: TestClient) -> List<Approved> {
   }
 
   approved
+}
+
+pub fn post_draft(by: TestClient, draft: Draft) -> Reply { by.post("/offers", json.encode(draft)) }
+
+pub fn put_draft(by: TestClient, id: Str, draft: Draft) -> Reply {
+  by.put("/offers/{id}", json.encode(draft))
+}
+
+pub fn is_error(reply: Reply, status: Int, code: Str) -> Bool {
+  reply.status() == status and reply.text_at("error") == code
+}
+
+// Expects a 422 whose message is a sentence, and names just these discounts.
+pub fn expect_refused(reply: Reply, code: Str, names: [Str] = []) {
+  expect is_error(reply, 422, code)
+  message = reply.text_at("message")
+  expect message.words().count() > 5 and message.ends_with(".") and not message.contains(code)
+  expect names.all(name => message.contains("“{name}”")) and message.count("“") == names.size
 }
