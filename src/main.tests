@@ -112,51 +112,6 @@ fn release(by: TestClient, seen: Reply) -> Reply {
   by.post("/offers/{seen.text_at("id")}/release", body)
 }
 
-test "a reviewer releases someone else's draft, which is then fixed until it's withdrawn" {
-  with_server(() => {
-    office = open_office()
-    (mina, ro) = (office.mina, office.ro)
-    expect release(ro, ro.post("/offers", office.draft())).text_at("error") == "own_draft"
-    expect release(mina, ro.post("/offers", office.draft())).status() == 403
-
-    drafted = mina.post("/offers", office.draft())
-    path = "/offers/{drafted.text_at("id")}"
-    expect release(ro, drafted).text_at("status") == "released"
-    expect mina.put(path, office.draft()).text_at("error") == "released"
-    expect mina.delete("{path}/release").status() == 204
-    expect mina.put(path, office.draft()).text_at("status") == "draft"
-  })
-}
-
-test "a release is refused if the draft or its wording has changed since it was read" {
-  with_server(() => {
-    office = open_office()
-    first = office.mina.post("/offers", office.draft())
-    path = "/offers/{first.text_at("id")}"
-    second = office.mina.put(path, office.draft().replace("75000", "65000"))
-    expect release(office.ro, first).text_at("error") == "changed"
-
-    expect approve(office.ro, `{family_lines}회선.`, "family_lines").status() == 201
-    expect release(office.ro, second).text_at("error") == "changed"
-    expect release(office.ro, office.ro.get(path)).status() == 200
-  })
-}
-
-test "an offer isn't released if a discount has closed, or nothing fits" {
-  with_server(() => {
-    office = open_office()
-    sentence_id = office.ro.get("/sentences").text_at("items.0.id")
-    expect office.ro.delete("/sentences/{sentence_id}").status() == 204
-    drafted = office.mina.post("/offers", office.draft())
-    expect drafted.json_at("editions.2.withheld") == `{"reason":"no_sentence","kinds":["plan"]}`
-    expect release(office.ro, drafted).text_at("error") == "nothing_fits"
-
-    expect office.mina.post("/discounts/{office.discount_id}/close", "").status() == 200
-    expect release(office.ro, drafted).text_at("error") == "discount_closed"
-    expect office.ro.get("/offers").text_at("items.0.status") == "discount_closed"
-  })
-}
-
 // Drafts and releases the office's offer, and returns its id.
 fn Office.publish(self) -> Text { release(@ro, @mina.post("/offers", @draft())).text_at("id") }
 
@@ -167,33 +122,6 @@ fn formats_of(id: Str) -> List<Text> {
     is_shown = anonymous().get("/published/{format}/{id}").status() == 200
     expect anonymous().get("/published/{format}").contains(id) == is_shown
     is_shown
-  })
-}
-
-test "stores get an offer from its release until it's withdrawn, even after a power failure" {
-  with_server(() => {
-    office = open_office()
-    drafted = office.mina.post("/offers", office.draft())
-    id = drafted.text_at("id")
-    expect formats_of(id) == []
-    expect release(office.ro, drafted).status() == 200
-
-    power_loss()
-    start([])
-    expect formats_of(id) == ["banner", "shelf_card", "listing"]
-    banner = anonymous().get("/published/banner/{id}")
-    expect banner.header("cache-control") == "no-store"
-    expect banner.json_at("editions")
-      == `[{"headline":{"payment_in_month":1},"text":"S27 월 109,276원",`
-        + `"price":109276,"fine_print":"5G 요금제(월 75,000원) 기준. 24개월 할부(연 5.9%). 가족 3회선 결합 시."}]`
-
-    listing = anonymous().get("/published/listing/{id}")
-    payments = List.filled_by(24, at => listing.int_at("editions.0.schedule.bills.{at}.payment"))
-    expect payments.sum() == listing.int_at("editions.0.schedule.total")
-    expect anonymous().get("/published/poster").status() == 404
-
-    expect office.mina.delete("/offers/{id}/release").status() == 204
-    expect formats_of(id) == []
   })
 }
 
@@ -214,53 +142,6 @@ test "a banner that doesn't fit stays withheld until shorter wording is approved
     expect formats_of(id) == ["shelf_card", "listing"]
     expect release(office.ro, office.ro.get("/offers/{id}")).status() == 200
     expect formats_of(id) == ["banner", "shelf_card", "listing"]
-  })
-}
-
-test "withdrawing a sentence takes down the editions that use it" {
-  with_server(() => {
-    office = open_office()
-    terse = `{"text":"{family_lines}회선.","covers":["family_lines"],"formats":["banner"]}`
-    sentence_id = office.ro.post("/sentences", terse).text_at("id")
-    id = office.publish()
-    expect office.ro.delete("/sentences/{sentence_id}").status() == 204
-    expect formats_of(id) == ["shelf_card", "listing"]
-  })
-}
-
-test "closing a discount takes down the offers that rely on it, and no others" {
-  with_server(() => {
-    office = open_office()
-    other = Office {
-      ..office,
-      discount_id: office.mina.post("/discounts", family_discount).text_at("id"),
-    }
-
-    (first, kept, last) = (office.publish(), other.publish(), office.publish())
-    expect office.mina.post("/discounts/{office.discount_id}/close", "").status() == 200
-    expect formats_of(first) == [] and formats_of(last) == [] and formats_of(kept).size == 3
-
-    page = anonymous().get("/published/banner?limit=1")
-    expect page.text_at("items.0.id") == kept and not page.contains(`"next"`)
-  })
-}
-
-test "an offer comes down at midnight in Korea, after a discount's last day" {
-  with_server(() => {
-    office =
-      open_office(family_discount.replace(`"requires"`, `"last_day":"2027-03-01","requires"`))
-    id = office.publish()
-    banner = anonymous().get("/published/banner/{id}")
-    expect banner.text_at("last_day") == "2027-03-01" and banner.contains("2027-03-01까지 가입 시.")
-
-    move_clock(5h + 58m)
-    expect formats_of(id).size == 3
-    move_clock(2m)
-    expect formats_of(id) == []
-
-    // Passing a last day isn't saved.
-    move_clock(-2m)
-    expect formats_of(id).size == 3
   })
 }
 
@@ -422,78 +303,11 @@ test "a total's listing gives the months of every discount that ends" {
   })
 }
 
-test "a draft stays its author's until someone else changes its terms" {
-  with_server(() => {
-    office = open_office(half_year_discount)
-    (mina, ro, draft) = (office.mina, office.ro, draft_5g([office.discount_id]))
-    drafted = ro.post("/offers", draft)
-    path = "/offers/{drafted.text_at("id")}"
-    for title in ["봄", "여름"] {
-      saved = mina.put(path, draft.replace("봄", title))
-      expect saved.text_at("draft.title") == title and ro.get(path).body == saved.body
-      refused = release(ro, saved)
-      expect refused.status() == 403 and refused.text_at("error") == "own_draft"
-      expect saved.text_at("drafted_by") == drafted.text_at("drafted_by")
-    }
-
-    changed = mina.put(path, draft_5g([office.discount_id], months: 7))
-    expect changed.text_at("drafted_by") == mina.post("/offers", draft).text_at("drafted_by")
-    expect release(ro, changed).status() == 200
-  })
-}
-
 // Expects a release of the offer as it was in this reply to be refused, and the offer to stay down.
 fn Office.expect_stale(self, seen: Reply) {
   refused = release(@ro, seen)
   expect refused.status() == 409 and refused.text_at("error") == "changed"
   expect formats_of(seen.text_at("id")) == []
-}
-
-test "after a takedown, an offer stays down until a reviewer reads it again" {
-  with_server(() => {
-    office = open_office(half_year_discount)
-    (mina, ro, draft) = (office.mina, office.ro, draft_5g([office.discount_id]))
-    first = mina.post("/offers", draft)
-    path = "/offers/{first.text_at("id")}"
-    expect release(ro, first).status() == 200 and release(ro, first).status() == 200
-
-    expect mina.delete("{path}/release").status() == 204
-    office.expect_stale(first)
-    expect mina.put(path, draft).status() == 200
-    office.expect_stale(first)
-    power_loss()
-    start([])
-    office.expect_stale(first)
-
-    second = ro.get(path)
-    expect release(ro, second).status() == 200
-    expect mina.delete("{path}/release").status() == 204
-    office.expect_stale(first)
-    office.expect_stale(second)
-  })
-}
-
-test "a release that repeats its idempotency key after a takedown just gets its first reply" {
-  with_server(() => {
-    office = open_office()
-    ro = office.ro.with_header("idempotency-key", "release-of-the-spring-offer")
-    drafted = office.mina.post("/offers", office.draft())
-    (id, first) = (drafted.text_at("id"), release(ro, drafted))
-    expect office.mina.delete("/offers/{id}/release").status() == 204
-    expect release(ro, drafted).body == first.body and formats_of(id) == []
-  })
-}
-
-test "a takedown of an offer that has no release changes nothing" {
-  with_server(() => {
-    office = open_office()
-    drafted = office.mina.post("/offers", office.draft())
-    path = "/offers/{drafted.text_at("id")}"
-    expect office.mina.delete("{path}/release").status() == 204
-    expect office.mina.get(path).body == drafted.body
-    expect release(office.ro, drafted).status() == 200
-    expect office.mina.delete("/offers/unknown/release").status() == 404
-  })
 }
 
 // The build at commit 175cd58 wrote this data. Mina drafted these three offers, and the boss

@@ -1,7 +1,7 @@
 // The requests that scenes of several subjects make. Mina's password is "mina password", and so on.
 import json { Json }
 import server/scenarios { Reply, TestClient, anonymous, as_user }
-import ./bodies { Discount, Draft, Sentence }
+import ./bodies { Discount, Draft, Sentence, all_formats }
 
 pub fn join(name: Str) -> Reply {
   anonymous().post("/join", "name={name}&password={name}+password", :form)
@@ -59,6 +59,23 @@ pub fn post_draft(by: TestClient, draft: Draft) -> Reply { by.post("/offers", js
 
 pub fn put_draft(by: TestClient, id: Str, draft: Draft) -> Reply {
   by.put("/offers/{id}", json.encode(draft))
+}
+
+// Releases the offer as it was in this reply.
+pub fn release(by: TestClient, seen: Reply) -> Reply {
+  body = json.object().put("fingerprint", seen.text_at("fingerprint")).finish()
+  by.post("/offers/{seen.text_at("id")}/release", body)
+}
+
+pub fn take_down(by: TestClient, id: Str) -> Reply { by.delete("/offers/{id}/release") }
+
+// The formats in which a store can get the offer, both by its id and in a list.
+pub fn formats_of(id: Str) -> List<Text> {
+  all_formats.filter(format => {
+    is_shown = anonymous().get("/published/{format}/{id}").status() == 200
+    expect anonymous().get("/published/{format}").contains(id) == is_shown
+    is_shown
+  })
 }
 
 pub fn is_error(reply: Reply, status: Int, code: Str) -> Bool {

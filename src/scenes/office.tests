@@ -1,7 +1,9 @@
 // The staff that most scenes begin with.
 import server/scenarios { Reply, TestClient }
 import ./bodies { Discount, Draft, Sentence, family_discount, s27_with_interest, sample_wording }
-import ./calls { approve, hire, post_discount, post_draft }
+import ./calls {
+  approve, approved_sentences, formats_of, hire, is_error, post_discount, post_draft, release,
+}
 
 // Mina is a marketer, and Ro is a reviewer.
 pub data Office { mina: TestClient, ro: TestClient }
@@ -11,6 +13,17 @@ pub fn open_office(wording: [Sentence] = sample_wording, prefix: Str = "") -> Of
   (mina, ro) = (hire("{prefix}mina", "marketer"), hire("{prefix}ro", "reviewer"))
   for sentence in wording { expect approve(ro, sentence).status() == 201 }
   Office { mina, ro }
+}
+
+// The id of the one approved sentence that covers just this kind.
+pub fn Office.sentence_id(self, kind: Text) -> Text {
+  [found] = approved_sentences(@ro).filter(it => it.sentence.covers == [kind])
+    else panic("just one sentence covers that kind")
+  found.id
+}
+
+pub fn Office.withdraw_sentence(self, kind: Text) {
+  expect @ro.delete("/sentences/{@sentence_id(kind)}").status() == 204
 }
 
 // Returns its id.
@@ -30,3 +43,14 @@ pub fn Office.family_draft(self) -> Draft {
 
 // Mina saves it as a new offer.
 pub fn Office.save(self, draft: Draft) -> Reply { post_draft(@mina, draft) }
+
+// Saves and releases it, and returns its id.
+pub fn Office.publish(self, draft: Draft) -> Text { release(@ro, @save(draft)).text_at("id") }
+
+pub fn Office.reread(self, seen: Reply) -> Reply { @ro.get("/offers/{seen.text_at("id")}") }
+
+// Expects a release of the offer as it was in this reply to be refused, and the offer to stay down.
+pub fn Office.expect_stale(self, seen: Reply) {
+  expect is_error(release(@ro, seen), 409, "changed")
+  expect formats_of(seen.text_at("id")) == []
+}
