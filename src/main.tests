@@ -125,41 +125,6 @@ fn formats_of(id: Str) -> List<Text> {
   })
 }
 
-test "a banner that doesn't fit stays withheld until shorter wording is approved and released" {
-  with_server(() => {
-    office = open_office(
-      family_discount.replace(
-        "[",
-        `[{"card":{"name":"신한카드 딥드림 플래티넘","monthly_spend":300000}},"autopay","number_transfer","trade_in",`,
-      )
-    )
-    id = office.publish()
-    expect formats_of(id) == ["shelf_card", "listing"]
-    expect office.ro.get("/offers/{id}").text_at("editions.0.withheld.reason") == "too_long"
-
-    terse = `{"text":"자동이체·번호이동·반납 시.","covers":["autopay","number_transfer","trade_in"],"formats":["banner"]}`
-    expect office.ro.post("/sentences", terse).status() == 201
-    expect formats_of(id) == ["shelf_card", "listing"]
-    expect release(office.ro, office.ro.get("/offers/{id}")).status() == 200
-    expect formats_of(id) == ["banner", "shelf_card", "listing"]
-  })
-}
-
-const welcome_discount = """
-  \{"name":"웰컴","benefit":\{"won_off_plan":28600},"requires":[],"months":7}
-  """
-
-const lte_terms = "LTE 11GB 요금제(월 38,500원) 기준."
-
-// Drafts an offer of a plan with the office's discount, and no device.
-fn Office.draft_lte(self, months: Int, headline: Str = `{"payment_in_month":1}`) -> Reply {
-  @mina.post(
-    "/offers",
-    `{"title":"봄","plan":{"name":"LTE 11GB","monthly_fee":38500},`
-      + "\"months\":{months},\"discounts\":[\"{@discount_id}\"],\"headlines\":[{headline}]}",
-  )
-}
-
 // Releases the draft, and expects these words in each format, for the reviewer and for stores.
 // A listing's fine print goes on with `listing_adds`.
 fn Office.expect_published(self, drafted: Reply, text: Str, words: Str, listing_adds: Str = "") {
@@ -175,71 +140,8 @@ fn Office.expect_published(self, drafted: Reply, text: Str, words: Str, listing_
   }
 }
 
-test "a monthly price says how long its discount lasts, even if the offer ends first or with it" {
-  months = each(7, 6)
-  with_server(() => {
-    office = open_office(welcome_discount)
-    office.expect_published(
-      office.draft_lte(months),
-      "LTE 11GB 월 9,900원",
-      "{lte_terms} 웰컴 할인은 7개월간.",
-    )
-  })
-}
-
-test "a monthly price that rises during the offer also says how high it goes" {
-  with_server(() => {
-    office = open_office(welcome_discount)
-    office.expect_published(
-      office.draft_lte(8),
-      "LTE 11GB 월 9,900원",
-      "{lte_terms} 웰컴 할인은 7개월간. 1~7개월차 기준, 그 외 최대 월 38,500원.",
-    )
-  })
-}
-
-test "only a total's listing needs a period for a discount that's on all of its bills" {
-  with_server(() => {
-    office = open_office(welcome_discount)
-    office.expect_published(
-      office.draft_lte(7, `"total"`),
-      "LTE 11GB 7개월 총 69,300원",
-      lte_terms,
-      listing_adds: " 웰컴 할인은 7개월간.",
-    )
-  })
-}
-
-test "a monthly price needs no period for a discount that never ends" {
-  with_server(() => {
-    office = open_office(welcome_discount.replace(`,"months":7`, ""))
-    office.expect_published(office.draft_lte(7), "LTE 11GB 월 9,900원", lte_terms)
-  })
-}
-
-test "a monthly price is withheld if no sentence can say how long its discount lasts" {
-  with_server(() => {
-    office = open_office(welcome_discount)
-    sentences = office.ro.get("/sentences")
-    expect sentences.json_at("items.8.sentence.covers") == `["discount_period"]`
-    expect office.ro.delete("/sentences/{sentences.text_at("items.8.id")}").status() == 204
-
-    drafted = office.draft_lte(7)
-    refused = release(office.ro, drafted)
-    expect refused.status() == 409 and refused.text_at("error") == "nothing_fits"
-    for at in 0..3 {
-      expect drafted.json_at("editions.{at}.withheld")
-        == `{"reason":"no_sentence","kinds":["discount_period"]}`
-    }
-  })
-}
-
 const half_year_discount = """
   \{"name":"반년","benefit":\{"won_off_plan":50000},"requires":[],"months":6}
-  """
-
-const brief_discount = """
-  \{"name":"웰컴","benefit":\{"won_off_plan":1000},"requires":[],"months":3}
   """
 
 const terms_5g = "5G 요금제(월 75,000원) 기준."
@@ -257,50 +159,6 @@ fn draft_5g(
 ) -> Text {
   `{"title":"봄","plan":{"name":"5G","monthly_fee":75000},`
     + "\"months\":{months},\"discounts\":{json.encode(discount_ids)},\"headlines\":[{headline}]}"
-}
-
-test "a highest payment counts the bills after the offer's months" {
-  months = each(6, 4)
-  with_server(() => {
-    office = open_office(half_year_discount)
-    var ids: List<Text> = [office.add_discount(brief_discount), office.discount_id]
-    office.expect_published(
-      office.mina.post("/offers", draft_5g(ids, months)),
-      "5G 월 24,000원",
-      "{terms_5g} {both_periods} 1~3개월차 기준, 그 외 최대 월 75,000원.",
-    )
-
-    ids.push(office.add_discount(`{"name":"평생","benefit":{"won_off_plan":5000},"requires":[]}`))
-    office.expect_published(
-      office.mina.post("/offers", draft_5g(ids, months)),
-      "5G 월 19,000원",
-      "{terms_5g} {both_periods} 1~3개월차 기준, 그 외 최대 월 70,000원.",
-    )
-  })
-}
-
-test "a price that only rises after the offer's months needs no highest payment" {
-  with_server(() => {
-    office = open_office(half_year_discount)
-    office.expect_published(
-      office.mina.post("/offers", draft_5g([office.discount_id])),
-      "5G 월 25,000원",
-      "{terms_5g} 반년 할인은 6개월간.",
-    )
-  })
-}
-
-test "a total's listing gives the months of every discount that ends" {
-  with_server(() => {
-    office = open_office(half_year_discount)
-    draft = draft_5g([office.add_discount(brief_discount), office.discount_id], headline: `"total"`)
-    office.expect_published(
-      office.mina.post("/offers", draft),
-      "5G 6개월 총 147,000원",
-      "{terms_5g} 웰컴 할인은 3개월간.",
-      listing_adds: " 반년 할인은 6개월간.",
-    )
-  })
 }
 
 // Expects a release of the offer as it was in this reply to be refused, and the offer to stay down.
@@ -448,63 +306,6 @@ fn Office.offer_s27(self, ids: List<Text>, headline: Str = `{"payment_in_month":
 const subsidy =
   `{"name":"공시","benefit":{"won_off_device":480000},"requires":[],"groups":["약정"]}`
 
-const rate_cut =
-  `{"name":"선약","benefit":{"percent_off_plan":25},"requires":[],"groups":["요금","약정 "]}`
-
-const premium: Text = `{"name":"프리미엄","benefit":{"won_off_plan":10000},"requires":[],`
-  + `"plans":["5g","5G 플러스"],"min_plan_fee":75000,"devices":["S27"]}`
-
-test "two discounts that share a group can't be in one offer" {
-  with_server(() => {
-    office = open_phone_office(subsidy)
-    (first, second) = (office.discount_id, office.add_discount(rate_cut))
-    drafted = office.offer_s27([first])
-    path = "/offers/{drafted.text_at("id")}"
-    for refused in [
-      office.offer_s27([first, second]),
-      office.ro.put(path, draft_s27([first, second])),
-      office.offer_s27([first, second], `"device_price"`),
-    ] {
-      expect_refused(refused, "discounts_conflict", ["공시", "선약"])
-    }
-
-    expect office.mina.get(path).body == drafted.body
-    expect office.mina.get("/offers").int_at("items.size") == 1
-    office.expect_published(drafted, "S27 월 105,000원", phone_terms)
-    office.expect_published(office.offer_s27([second]), "S27 월 106,250원", phone_terms)
-  })
-}
-
-test "a discount goes only with its plans and devices, which stores never see" {
-  with_server(() => {
-    office = open_phone_office(premium)
-    expect office.mina.get("/discounts").json_at("items.0.discount") == premium
-
-    ids: List<Text> = [office.discount_id, office.add_discount(rate_cut)]
-    office.expect_published(office.offer_s27(ids), "S27 월 96,250원", phone_terms)
-    listings = anonymous().get("/published/listing")
-    expect not ["플러스", "min_plan_fee", "devices", "약정"].any(it => listings.contains(it))
-
-    for (draft, code) in [
-      (draft_s27(ids).replace(":75000", ":74999"), "plan_not_eligible"),
-      (draft_s27(ids).replace("5G", "LTE"), "plan_not_eligible"),
-      (draft_s27(ids).replace("S27", "S27+"), "device_not_eligible"),
-      (draft_5g(ids, 24), "device_not_eligible"),
-    ] {
-      expect_refused(office.mina.post("/offers", draft), code, ["프리미엄"])
-    }
-  })
-}
-
-test "a refusal gives long and odd names just as they were written" {
-  with_server(() => {
-    (long, odd) = ("😀".repeat(60), `{message} "a" \ <b>`)
-    office = open_phone_office(subsidy.replace("공시", long))
-    other = office.add_discount(rate_cut.replace(`"선약"`, json.quote(odd)))
-    expect_refused(office.offer_s27([office.discount_id, other]), "discounts_conflict", [long, odd])
-  })
-}
-
 test "a discount from before there were limits goes with one that has them" {
   with_old_data(data_before_limits, () => {
     ada = log_in("ada")
@@ -514,38 +315,8 @@ test "a discount from before there were limits goes with one that has them" {
   })
 }
 
-const youth =
-  `{"name":"청년","benefit":{"won_off_plan":5000},"requires":[{"min_age":19},{"max_age":34}]}`
-
-const student = `{"name":"학생","benefit":{"won_off_device":120000},"requires":[{"max_age":24}]}`
-
 fn fine_prints(drafted: Reply) -> List<Text> {
   List.filled_by(3, at => drafted.text_at("editions.{at}.fine_print"))
-}
-
-test "an edition has the narrowest ages of the discounts that it relies on" {
-  with_server(() => {
-    office = open_phone_office(youth)
-    ids: List<Text> = [office.add_discount(student), office.discount_id]
-    both = "{phone_terms} 만 19세 이상. 만 24세 이하."
-    office.expect_published(office.offer_s27(ids), "S27 월 115,000원", both)
-
-    (device, upper) = (office.offer_s27(ids, `"device_price"`), "{phone_terms} 만 24세 이하.")
-    expect device.text_at("editions.0.text") == "S27 기기값 1,080,000원"
-    expect fine_prints(device) == [upper, upper, both]
-  })
-}
-
-test "a draft is saved only if some age qualifies for all of its discounts" {
-  with_server(() => {
-    office = open_phone_office(youth)
-    senior = `{"name":"장년","benefit":{"won_off_plan":1},"requires":[{"min_age":34}]}`
-    expect office.offer_s27([office.discount_id, office.add_discount(senior)]).status() == 201
-
-    refused =
-      office.offer_s27([office.discount_id, office.add_discount(senior.replace("34", "35"))])
-    expect_refused(refused, "no_age_qualifies", ["청년", "장년"])
-  })
 }
 
 const needs_care = `"requires":[{"add_on":{"name":"폰케어","monthly_fee":6000,"months":3}}]}`

@@ -78,6 +78,16 @@ pub fn formats_of(id: Str) -> List<Text> {
   })
 }
 
+// For an offer with one headline, the fine print that staff are shown in each format.
+pub fn fine_prints(seen: Reply) -> List<Text> {
+  List.filled_by(3, at => seen.text_at("editions.{at}.fine_print"))
+}
+
+// Expects such an offer to be withheld in each format, with this JSON for the reason.
+pub fn expect_withheld(seen: Reply, why: Str) {
+  for at in 0..3 { expect seen.json_at("editions.{at}.withheld") == why }
+}
+
 pub fn is_error(reply: Reply, status: Int, code: Str) -> Bool {
   reply.status() == status and reply.text_at("error") == code
 }

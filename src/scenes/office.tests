@@ -1,6 +1,8 @@
 // The staff that most scenes begin with.
-import server/scenarios { Reply, TestClient }
-import ./bodies { Discount, Draft, Sentence, family_discount, s27_with_interest, sample_wording }
+import server/scenarios { Reply, TestClient, anonymous }
+import ./bodies {
+  Discount, Draft, Sentence, all_formats, family_discount, s27_with_interest, sample_wording,
+}
 import ./calls {
   approve, approved_sentences, formats_of, hire, is_error, post_discount, post_draft, release,
 }
@@ -44,10 +46,35 @@ pub fn Office.family_draft(self) -> Draft {
 // Mina saves it as a new offer.
 pub fn Office.save(self, draft: Draft) -> Reply { post_draft(@mina, draft) }
 
+pub fn Office.save_with(self, discounts: [Discount], draft: Draft = Draft {}) -> Reply {
+  @save(@draft_with(discounts, draft))
+}
+
 // Saves and releases it, and returns its id.
 pub fn Office.publish(self, draft: Draft) -> Text { release(@ro, @save(draft)).text_at("id") }
 
 pub fn Office.reread(self, seen: Reply) -> Reply { @ro.get("/offers/{seen.text_at("id")}") }
+
+// Releases the draft, and expects these words in each format, for the reviewer and for stores.
+// A listing's fine print goes on with `listing_adds`.
+pub fn Office.expect_published(
+  self,
+  drafted: Reply,
+  text: Str,
+  words: Str,
+  listing_adds: Str = "",
+) {
+  expect release(@ro, drafted).status() == 200
+  for at, format in all_formats {
+    fine_print = words + if format == "listing" { listing_adds } else { "" }
+    expect drafted.text_at("editions.{at}.text") == text
+    expect drafted.text_at("editions.{at}.fine_print") == fine_print
+
+    fetched = anonymous().get("/published/{format}/{drafted.text_at("id")}")
+    expect fetched.int_at("editions.size") == 1 and fetched.text_at("editions.0.text") == text
+    expect fetched.text_at("editions.0.fine_print") == fine_print
+  }
+}
 
 // Expects a release of the offer as it was in this reply to be refused, and the offer to stay down.
 pub fn Office.expect_stale(self, seen: Reply) {
