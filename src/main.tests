@@ -85,27 +85,6 @@ fn expect_refused(reply: Reply, code: Str, names: [Str] = []) {
   expect names.all(name => message.contains("“{name}”")) and message.count("“") == names.size
 }
 
-test "a name or a sentence can't be hidden with blank braille" {
-  with_server(() => {
-    (office, blank) = (open_office(), "\u{2800}")
-    id = office.mina.post("/offers", office.draft()).text_at("id")
-    expect office.mina.post("/discounts", family_discount.replace("가족결합", blank)).status()
-      == 400
-    expect office.mina.post("/offers", office.draft().replace("5G", blank)).status() == 400
-    expect office.mina.put("/offers/{id}", office.draft().replace("S27", blank)).status() == 400
-    expect approve(office.ro, blank, "autopay").status() == 400
-  })
-}
-
-test "a card's name can't print as nothing, or take more room than is counted for it" {
-  name = each("\u{301}", "\u{1d159}", "a" + "\u{1161}".repeat(59))
-  with_server(() => {
-    card = `{"card":{"name":"NAME","monthly_spend":300000}}`.replace("NAME", name)
-    discount = family_discount.replace(`{"family_lines":3}`, card)
-    expect log_in("boss").post("/discounts", discount).status() == 400
-  })
-}
-
 // Releases the offer as it was in this reply.
 fn release(by: TestClient, seen: Reply) -> Reply {
   body = json.object().put("fingerprint", seen.text_at("fingerprint")).finish()
@@ -273,24 +252,6 @@ test "a released offer is outdated while shorter wording waits, and no other has
   })
 }
 
-// An office with short sentences, for offers of a phone.
-fn open_phone_office(discount: Str) -> Office {
-  (mina, ro) = (hire("mina", "marketer"), hire("ro", "reviewer"))
-  for (kind, text) in [
-    ("plan", `{plan} 월 {plan_fee}원.`),
-    ("installments", `{installments}개월 할부(연 {annual_percent}%).`),
-    ("min_age", `만 {min_age}세 이상.`),
-    ("max_age", `만 {max_age}세 이하.`),
-    ("add_on", `{add_on}(월 {add_on_fee}원) {add_on_months}개월 유지.`),
-    ("discount_period", `{discount} {discount_months}개월간.`),
-    ("price_period", `{first_month}~{last_month}개월차 기준, 최대 월 {highest_payment}원.`),
-  ] {
-    expect approve(ro, text, kind).status() == 201
-  }
-
-  Office { discount_id: mina.post("/discounts", discount).text_at("id"), mina, ro }
-}
-
 // Without its discounts, each of its 24 months costs 125,000 won.
 fn draft_s27(discount_ids: List<Text>, headline: Str = `{"payment_in_month":1}`) -> Text {
   draft_5g(discount_ids, 24, headline).replace(
@@ -317,87 +278,6 @@ test "a discount from before there were limits goes with one that has them" {
 
 fn fine_prints(drafted: Reply) -> List<Text> {
   List.filled_by(3, at => drafted.text_at("editions.{at}.fine_print"))
-}
-
-const needs_care = `"requires":[{"add_on":{"name":"폰케어","monthly_fee":6000,"months":3}}]}`
-const care: Text = `{"name":"케어","benefit":{"won_off_device":240000},` + needs_care
-
-// One figure from each of an offer's 24 bills.
-fn billed(reply: Reply, field: Str, schedule: Str = "schedule") -> List<Int> {
-  List.filled_by(24, at => reply.int_at("{schedule}.bills.{at}.{field}"))
-}
-
-test "an add-on's fee is in the first payments and the total, and not in the device's price" {
-  with_server(() => {
-    office = open_phone_office(care)
-    terms = "{phone_terms} 폰케어(월 6,000원) 3개월 유지."
-    var offer_ids = List<Text>()
-    for (headline, text, period) in [
-      (`{"payment_in_month":1}`, "S27 월 121,000원", ""),
-      (`"total"`, "S27 24개월 총 2,778,000원", ""),
-      (`"device_price"`, "S27 기기값 960,000원", ""),
-      (`{"payment_in_month":4}`, "S27 월 115,000원", " 4~24개월차 기준, 최대 월 121,000원."),
-    ] {
-      drafted = office.offer_s27([office.discount_id], headline)
-      office.expect_published(drafted, text, terms + period)
-      offer_ids.push(drafted.text_at("id"))
-    }
-
-    (listing, schedule) = (anonymous().get("/published/listing"), "items.0.editions.0.schedule")
-    expect billed(listing, "add_ons", schedule) == List.filled(3, 6_000) + List.filled(21, 0)
-    expect billed(listing, "payment", schedule)
-      == List.filled(3, 121_000) + List.filled(21, 115_000)
-
-    sentence_id = office.ro.get("/sentences").text_at("items.4.id")
-    expect office.ro.delete("/sentences/{sentence_id}").status() == 204
-    for id in offer_ids {
-      expect formats_of(id) == []
-      for at in 0..3 {
-        expect office.ro.get("/offers/{id}").json_at("editions.{at}.withheld")
-          == `{"reason":"no_sentence","kinds":["add_on"]}`
-      }
-    }
-  })
-}
-
-test "an add-on that two discounts require is billed and printed once, for the most months" {
-  with_server(() => {
-    office = open_phone_office(care)
-    welcome =
-      `{"name":"웰컴","benefit":{"won_off_plan":2000},"months":2,` + needs_care.replace("3", "6")
-    ids: List<Text> = [office.discount_id, office.add_discount(welcome)]
-    drafted = office.offer_s27(ids, `{"payment_in_month":7}`)
-    expect drafted.int_at("schedule.total") == 2_792_000
-    expect billed(drafted, "payment")
-      == List.filled(2, 119_000) + List.filled(4, 121_000) + List.filled(18, 115_000)
-
-    office.expect_published(
-      drafted,
-      "S27 월 115,000원",
-      "{phone_terms} 폰케어(월 6,000원) 6개월 유지. 웰컴 2개월간. 7~24개월차 기준, 최대 월 121,000원.",
-    )
-    expect office.offer_s27(ids, `"device_price"`).text_at("editions.0.fine_print")
-      == "{phone_terms} 폰케어(월 6,000원) 3개월 유지."
-  })
-}
-
-test "an add-on has a visible name and one fee, ends within the offer, and isn't discounted" {
-  with_server(() => {
-    office = open_phone_office(care)
-    expect office.mina.post("/discounts", care.replace("폰케어", "\u{2800}")).status() == 400
-
-    dearer = office.add_discount(care.replace(`"케어"`, `"안심"`).replace("6000", "7000"))
-    expect_refused(office.offer_s27([office.discount_id, dearer]), "add_on_fees_differ", [
-      "케어", "안심",
-    ])
-
-    expect office.offer_s27([office.add_discount(care.replace("3", "24"))]).status() == 201
-    longer = office.add_discount(care.replace("3", "25"))
-    expect_refused(office.offer_s27([longer]), "add_on_outlasts_offer", ["케어"])
-
-    large = `{"name":"a","benefit":{"won_off_plan":76000},` + needs_care.replace("3", "24")
-    expect_refused(office.offer_s27([office.add_discount(large)]), "discounts_exceed_plan_fee")
-  })
 }
 
 const spring =
@@ -642,63 +522,6 @@ fn Office.offer_on(self, terms: [Text]) -> Reply {
   @mina.post("/offers", draft_5g(ids, 24))
 }
 
-fn limited_to(field: Str, name: Str) -> Text { "\"requires\":[],\"{field}\":[\"{name}\"]" }
-
-fn needs_add_on(name: Str, fee: Int, months: Int) -> Text {
-  add_on = json.object().put("name", name).put("monthly_fee", fee).put("months", months)
-  "\"requires\":[{json.object().object("add_on", add_on).finish()}]"
-}
-
-fn needs_card(name: Str, spend: Int) -> Text {
-  card = json.object().put("name", name).put("monthly_spend", spend)
-  "\"requires\":[{json.object().object("card", card).finish()}]"
-}
-
-test "a group or a plan is the same however it's spaced, and is listed as it was typed" {
-  with_server(() => {
-    (office, first) = (open_plain_office(), limited_to("groups", "선택약정"))
-    refused = office.offer_on([first, limited_to("groups", "선택 약정")])
-    expect refused.status() == 422 and refused.text_at("error") == "discounts_conflict"
-
-    hyphened = office.offer_on([first, limited_to("groups", "선택-약정")])
-    office.expect_published(hyphened, "5G 월 65,000원", plan_terms)
-    office.expect_published(
-      office.offer_on([limited_to("plans", "5 G")]),
-      "5G 월 70,000원",
-      plan_terms,
-    )
-
-    catalog = office.mina.get("/discounts")
-    expect [`["선택약정"]`, `["선택 약정"]`, `["선택-약정"]`, `["5 G"]`].all(
-      it => catalog.contains(it)
-    )
-  })
-}
-
-test "an add-on that's spaced in two ways has one fee, and is billed and printed once" {
-  with_server(() => {
-    (office, first) = (open_plain_office(), needs_add_on("폰케어", 6_000, 3))
-    drafted = office.offer_on([first, needs_add_on("폰 케어", 6_000, 6)])
-    expect drafted.int_at("schedule.total") == 1_596_000
-    office.expect_published(drafted, "5G 월 71,000원", "{plan_terms} 폰 케어 월 6,000원 6개월.")
-
-    refused = office.offer_on([first, needs_add_on("폰 케어", 7_000, 6)])
-    expect refused.status() == 422 and refused.text_at("error") == "add_on_fees_differ"
-  })
-}
-
-test "a card that's spaced in two ways is printed once, with its highest spend" {
-  with_server(() => {
-    office = open_plain_office()
-    drafted = office.offer_on([needs_card("신한카드", 300_000), needs_card("신한 카드", 700_000)])
-    office.expect_published(
-      drafted,
-      "5G 월 65,000원",
-      "{plan_terms} 신한 카드 월 700,000원 사용 시.",
-    )
-  })
-}
-
 // The build at commit 70e78d9 wrote this data, when a space inside a name made another name. Its
 // offers are all released. The first has the groups "선택약정" and "선택 약정", and the next two
 // have the add-ons "폰케어" and "폰 케어". The last prints one add-on twice.
@@ -814,58 +637,6 @@ test "each headline's editions are counted apart" {
 
     // The banner and the shelf card of the device's price don't rely on the discount.
     expect office.editions_down() == 4
-  })
-}
-
-// Its discount has an add-on and a last day, and its one sentence covers the plan and the add-on.
-fn open_care_office() -> Office {
-  (mina, ro) = (hire("mina", "marketer"), hire("ro", "reviewer"))
-  text = `{plan} 월 {plan_fee}원, {add_on} 월 {add_on_fee}원 {add_on_months}개월.`
-  expect approve_for(ro, text, ["plan", "add_on"]).status() == 201
-  discount =
-    spring.replace("10000", "5000").replace(`"requires":[]`, needs_add_on("폰케어", 6_000, 3))
-  Office { discount_id: mina.post("/discounts", discount).text_at("id"), mina, ro }
-}
-
-const care_terms = "5G 월 75,000원, 폰케어 월 6,000원 3개월."
-const dated_add_on = `{last_day}까지 {add_on} 월 {add_on_fee}원 {add_on_months}개월 가입 시.`
-
-test "an add-on is printed once, even if it would be shorter to print it twice" {
-  with_server(() => {
-    office = open_care_office()
-    deadline = `이 혜택은 {last_day}까지 가입을 완료한 고객에게만 적용됩니다.`
-    expect approve(office.ro, deadline, "deadline").status() == 201
-    expect approve_for(office.ro, dated_add_on, ["add_on", "deadline"]).status() == 201
-    office.expect_published(
-      office.offer_5g(),
-      "5G 월 76,000원",
-      "{care_terms} 이 혜택은 2099-03-31까지 가입을 완료한 고객에게만 적용됩니다.",
-    )
-  })
-}
-
-test "an edition is withheld if every wording that fits would repeat an add-on" {
-  with_server(() => {
-    office = open_care_office()
-    drafted = office.offer_5g()
-    expect approve_for(office.ro, dated_add_on, ["add_on", "deadline"]).status() == 201
-    repeating = office.reread(drafted)
-    for at in 0..3 {
-      path = "editions.{at}.withheld"
-      expect drafted.json_at(path) == `{"reason":"no_sentence","kinds":["deadline"]}`
-      expect repeating.json_at(path) == `{"reason":"repeats_add_on"}`
-    }
-
-    refused = release(office.ro, repeating)
-    expect refused.status() == 409 and refused.text_at("error") == "nothing_fits"
-
-    marks = "※".repeat(55)
-    expect approve(office.ro, `{last_day}` + marks, "deadline").status() == 201
-    seen = office.reread(drafted)
-    expect seen.json_at("editions.0.withheld") == `{"reason":"too_long","columns":161,"space":160}`
-    for at in 1..3 {
-      expect seen.text_at("editions.{at}.fine_print") == "{care_terms} 2099-03-31{marks}"
-    }
   })
 }
 

@@ -33,6 +33,8 @@ pub type Requirement =
 pub data Card { name: Text, monthly_spend: Int = 300_000 }
 pub data AddOn { name: Text, monthly_fee: Int, months: Int }
 
+pub const phone_care = AddOn { name: "폰케어", monthly_fee: 6_000, months: 3 }
+
 pub const family_discount = Discount {
   name: "가족결합",
   benefit: :won_off_plan(10_000),
