@@ -2,7 +2,6 @@
 // Korea on 2027-03-01.
 import json
 import tasks
-import time
 import server/access_test { Customer }
 import server/request_search
 import server/scenarios {
@@ -102,21 +101,6 @@ fn formats_of(id: Str) -> List<Text> {
     expect anonymous().get("/published/{format}").contains(id) == is_shown
     is_shown
   })
-}
-
-// Releases the draft, and expects these words in each format, for the reviewer and for stores.
-// A listing's fine print goes on with `listing_adds`.
-fn Office.expect_published(self, drafted: Reply, text: Str, words: Str, listing_adds: Str = "") {
-  expect release(@ro, drafted).status() == 200
-  for at, format in ["banner", "shelf_card", "listing"] {
-    fine_print = words + if format == "listing" { listing_adds } else { "" }
-    expect drafted.text_at("editions.{at}.text") == text
-    expect drafted.text_at("editions.{at}.fine_print") == fine_print
-
-    fetched = anonymous().get("/published/{format}/{drafted.text_at("id")}")
-    expect fetched.int_at("editions.size") == 1 and fetched.text_at("editions.0.text") == text
-    expect fetched.text_at("editions.0.fine_print") == fine_print
-  }
 }
 
 const half_year_discount = """
@@ -276,10 +260,6 @@ test "a discount from before there were limits goes with one that has them" {
   })
 }
 
-fn fine_prints(drafted: Reply) -> List<Text> {
-  List.filled_by(3, at => drafted.text_at("editions.{at}.fine_print"))
-}
-
 const spring =
   `{"name":"봄","benefit":{"won_off_plan":10000},"requires":[],"last_day":"2099-03-31"}`
 
@@ -297,74 +277,7 @@ fn move_day(by: TestClient, discount_id: Str, day: Str) -> Reply {
 
 fn Office.move_day(self, day: Str) -> Reply { move_day(@mina, @discount_id, day) }
 
-// Sets the clock to a time in Korea.
-fn set_clock(to: Str) {
-  moment = time.parse("{to}+09:00") else panic("that's a time")
-  move_clock(moment - Clock.now())
-}
-
-test "a discount's last day is moved, and stays moved after a power failure" {
-  with_server(() => {
-    office = open_dated_office()
-    moved = office.move_day("2099-04-30")
-    expect moved.status() == 200 and moved.text_at("id") == office.discount_id
-    expect moved.json_at("discount") == spring.replace("03-31", "04-30")
-    expect moved.json_at("is_open") == "true"
-    expect office.mina.get("/discounts").json_at("items") == "[{moved.body}]"
-
-    power_loss()
-    start([])
-    expect office.mina.get("/discounts").json_at("items") == "[{moved.body}]"
-    again = office.move_day("2099-04-30")
-    expect again.status() == 200 and again.body == moved.body
-  })
-}
-
-test "a last day can be today in Korea but no earlier, and a closed discount's can't be moved" {
-  with_server(() => {
-    set_clock("2099-03-10T00:30:00")
-    office = open_dated_office()
-    for day in ["2099-03-09", "0001-01-01"] {
-      expect_refused(office.move_day(day), "day_has_passed")
-    }
-
-    expect office.mina.get("/discounts").json_at("items.0.discount") == spring
-    for day in ["9999-12-31", "2099-03-10"] {
-      expect office.move_day(day).json_at("is_open") == "true"
-    }
-
-    closed = office.mina.post("/discounts/{office.discount_id}/close", "")
-    refused = office.move_day("2099-04-30")
-    expect refused.status() == 409 and refused.text_at("error") == "discount_closed"
-    expect office.mina.get("/discounts").json_at("items.0") == closed.body
-  })
-}
-
-test "a move that's malformed, of no discount or by an outsider changes nothing" {
-  with_server(() => {
-    office = open_dated_office()
-    (id, before) = (office.discount_id, office.mina.get("/discounts"))
-    for body in [
-      `{}`,
-      `{"last_day":null}`,
-      `{"last_day":"2099-02-30"}`,
-      `{"last_day":"2099-04-30","name":"가을"}`,
-    ] {
-      expect office.mina.put("/discounts/{id}/last_day", body).status() == 400
-    }
-
-    unknown = move_day(office.mina, "unknown", "2099-04-30")
-    expect unknown.status() == 404 and unknown.text_at("error") == "not_found"
-    expect move_day(anonymous(), id, "2099-04-30").status() == 401
-    expect move_day(as_user("out").with_login(join("out")), id, "2099-04-30").status() == 403
-    expect office.mina.get("/discounts").body == before.body
-  })
-}
-
 const lasting_discount = `{"name":"상시","benefit":{"won_off_plan":5000},"requires":[]}`
-const plan_terms: Text = "5G 월 75,000원."
-
-fn terms_until(day: Str) -> Text { "{plan_terms} {day}까지 가입 시." }
 
 fn Office.offer_5g(self) -> Reply { @mina.post("/offers", draft_5g([@discount_id], 24)) }
 
@@ -379,119 +292,6 @@ fn advertisements(seen: Reply) -> List<Reply> {
 
 fn has_last_day(seen: Reply, day: Str) -> Bool {
   advertisements(seen).all(it => it.text_at("last_day") == day)
-}
-
-test "a draft prints the new day at once, and stays its author's" {
-  with_server(() => {
-    office = open_dated_office()
-    first = office.reread(office.offer_5g())
-    expect first.text_at("editions.0.text") == "5G 월 65,000원"
-    expect fine_prints(first) == List.filled(3, terms_until("2099-03-31"))
-
-    expect move_day(office.ro, office.discount_id, "2099-03-15").status() == 200
-    office.expect_stale(first)
-    second = office.reread(first)
-    expect ["drafted_by", "schedule"].all(it => second.json_at(it) == first.json_at(it))
-    office.expect_published(second, "5G 월 65,000원", terms_until("2099-03-15"))
-    expect has_last_day(second, "2099-03-15")
-  })
-}
-
-test "a discount that had no last day can be given one" {
-  with_server(() => {
-    office = open_dated_office(lasting_discount)
-    drafted = office.offer_5g()
-    expect drafted.text_at("editions.0.text") == "5G 월 70,000원"
-    expect fine_prints(drafted) == List.filled(3, plan_terms)
-
-    expect office.move_day("2099-06-30").status() == 200
-    office.expect_published(office.reread(drafted), "5G 월 70,000원", terms_until("2099-06-30"))
-  })
-}
-
-test "a released offer keeps its wording when its day is made later, and is outdated" {
-  with_server(() => {
-    office = open_dated_office()
-    released = release(office.ro, office.offer_5g())
-    before = advertisements(released)
-    expect office.move_day("2099-04-30").status() == 200
-    for at, it in advertisements(released) {
-      expect it.json_at("editions") == before[at].json_at("editions")
-      expect it.text_at("last_day") == "2099-04-30"
-    }
-
-    seen = office.reread(released)
-    expect seen.text_at("status") == "released" and seen.json_at("outdated") == "true"
-    office.expect_published(seen, "5G 월 65,000원", terms_until("2099-04-30"))
-    expect office.reread(released).json_at("outdated") == "false"
-  })
-}
-
-test "an offer comes down at the end of the new day, and another move doesn't bring it back" {
-  with_server(() => {
-    office = open_dated_office()
-    id = release(office.ro, office.offer_5g()).text_at("id")
-    expect office.move_day("2099-04-30").status() == 200
-
-    set_clock("2099-04-30T23:59:59")
-    expect formats_of(id).size == 3
-    move_clock(1s)
-    expect anonymous().get("/published/banner/{id}").status() == 404
-
-    refused = move_day(log_in("mina"), office.discount_id, "2099-05-31")
-    expect refused.status() == 409 and refused.text_at("error") == "discount_closed"
-    expect formats_of(id) == []
-  })
-}
-
-test "only the earliest of an offer's last days makes a difference to it" {
-  with_server(() => {
-    office = open_dated_office()
-    summer = office.add_discount(
-      `{"name":"여름","benefit":{"won_off_plan":5000},"requires":[],"last_day":"2099-08-31"}`
-    )
-    drafted = office.mina.post("/offers", draft_5g([office.discount_id, summer], 24))
-    office.expect_published(drafted, "5G 월 60,000원", terms_until("2099-03-31"))
-    before = advertisements(drafted).map(it => it.body)
-
-    expect move_day(office.mina, summer, "2099-09-30").status() == 200
-    expect advertisements(drafted).map(it => it.body) == before
-    seen = office.reread(drafted)
-    expect seen.text_at("fingerprint") == drafted.text_at("fingerprint")
-    expect seen.json_at("outdated") == "false"
-
-    expect office.move_day("2099-12-31").status() == 200
-    expect has_last_day(drafted, "2099-09-30")
-  })
-}
-
-test "an edition that misses an earlier deadline is down until it's released again" {
-  discount: Text = each(spring, lasting_discount.replace("5000", "10000"))
-  with_server(() => {
-    office = open_dated_office(discount)
-    released = release(office.ro, office.offer_5g())
-    expect office.move_day("2099-03-30").status() == 200
-    expect formats_of(released.text_at("id")) == []
-
-    seen = office.reread(released)
-    expect seen.text_at("status") == "released" and seen.json_at("outdated") == "true"
-    office.expect_stale(released)
-    office.expect_published(seen, "5G 월 65,000원", terms_until("2099-03-30"))
-  })
-}
-
-test "an earlier day takes down only the editions that rely on it, until it's moved back" {
-  with_server(() => {
-    office = open_office(spring)
-    released = release(office.ro, office.offer_s27([office.discount_id], `"device_price"`))
-    (id, before) = (released.text_at("id"), advertisements(released).map(it => it.body))
-    expect office.move_day("2099-03-15").status() == 200
-    expect formats_of(id) == ["banner", "shelf_card"]
-    expect anonymous().get("/published/banner/{id}").text_at("last_day") == "2099-03-15"
-
-    expect office.move_day("2099-03-31").status() == 200
-    expect advertisements(released).map(it => it.body) == before
-  })
 }
 
 test "a discount that an earlier build saved can be given a last day" {

@@ -41,6 +41,12 @@ pub const family_discount = Discount {
   requires: [:family_lines(3)],
 }
 
+pub const until_march_31 = Discount {
+  name: "봄",
+  benefit: :won_off_plan(10_000),
+  last_day: "2099-03-31",
+}
+
 pub const all_formats: List<Text> = ["banner", "shelf_card", "listing"]
 
 pub data Sentence { text: Text, covers: List<Text>, formats: List<Text> = all_formats }

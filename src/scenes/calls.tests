@@ -35,6 +35,10 @@ pub fn post_discount(by: TestClient, discount: Discount) -> Reply {
 
 pub fn close_discount(by: TestClient, id: Str) -> Reply { by.post("/discounts/{id}/close", "") }
 
+pub fn move_day(by: TestClient, discount_id: Str, day: Str) -> Reply {
+  by.put("/discounts/{discount_id}/last_day", json.object().put("last_day", day).finish())
+}
+
 pub fn approve(by: TestClient, sentence: Sentence) -> Reply {
   by.post("/sentences", json.encode(sentence))
 }
@@ -76,6 +80,15 @@ pub fn formats_of(id: Str) -> List<Text> {
     expect anonymous().get("/published/{format}").contains(id) == is_shown
     is_shown
   })
+}
+
+// What stores get for the offer, in each format.
+pub fn advertisements(id: Str) -> List<Reply> {
+  all_formats.map(format => anonymous().get("/published/{format}/{id}"))
+}
+
+pub fn is_advertised_until(id: Str, day: Str) -> Bool {
+  advertisements(id).all(it => it.text_at("last_day") == day)
 }
 
 // For an offer with one headline, the fine print that staff are shown in each format.
