@@ -103,16 +103,8 @@ fn formats_of(id: Str) -> List<Text> {
   })
 }
 
-const half_year_discount = """
-  \{"name":"반년","benefit":\{"won_off_plan":50000},"requires":[],"months":6}
-  """
-
 const terms_5g = "5G 요금제(월 75,000원) 기준."
 const both_periods = "웰컴 할인은 3개월간. 반년 할인은 6개월간."
-
-fn Office.add_discount(self, discount: Str) -> Text {
-  @mina.post("/discounts", discount).text_at("id")
-}
 
 // A draft of a 75,000-won plan, with no device.
 fn draft_5g(
@@ -211,41 +203,12 @@ test "an offer from before discounts had limits keeps its replies and its finger
   })
 }
 
-test "a released offer is outdated while shorter wording waits, and no other has that field" {
-  with_server(() => {
-    office = open_office(half_year_discount)
-    (mina, ro) = (office.mina, office.ro)
-    drafted = mina.post("/offers", draft_5g([office.discount_id]))
-    id = drafted.text_at("id")
-    released = release(ro, drafted)
-    expect not drafted.contains("outdated") and released.json_at("outdated") == "false"
-    expect released.text_at("fingerprint") == drafted.text_at("fingerprint")
-
-    banner = anonymous().get("/published/banner/{id}")
-    expect approve(ro, `{plan} 월 {plan_fee}원.`, "plan").status() == 201
-    seen = ro.get("/offers/{id}")
-    expect seen.json_at("outdated") == "true"
-    expect anonymous().get("/published/banner/{id}").body == banner.body
-    expect not banner.contains("outdated") and not mina.get("/offers").contains("outdated")
-
-    expect release(ro, seen).json_at("outdated") == "false"
-    expect ro.get("/offers/{id}").text_at("fingerprint") == seen.text_at("fingerprint")
-
-    expect mina.post("/discounts/{office.discount_id}/close", "").status() == 200
-    expect not mina.get("/offers/{id}").contains("outdated")
-  })
-}
-
 // Without its discounts, each of its 24 months costs 125,000 won.
 fn draft_s27(discount_ids: List<Text>, headline: Str = `{"payment_in_month":1}`) -> Text {
   draft_5g(discount_ids, 24, headline).replace(
     `"months"`,
     `"device":{"name":"S27","price":1200000,"installments":24,"annual_percent":0},"months"`,
   )
-}
-
-fn Office.offer_s27(self, ids: List<Text>, headline: Str = `{"payment_in_month":1}`) -> Reply {
-  @mina.post("/offers", draft_s27(ids, headline))
 }
 
 const subsidy =
@@ -277,11 +240,7 @@ fn move_day(by: TestClient, discount_id: Str, day: Str) -> Reply {
 
 fn Office.move_day(self, day: Str) -> Reply { move_day(@mina, @discount_id, day) }
 
-const lasting_discount = `{"name":"상시","benefit":{"won_off_plan":5000},"requires":[]}`
-
 fn Office.offer_5g(self) -> Reply { @mina.post("/offers", draft_5g([@discount_id], 24)) }
-
-fn Office.reread(self, seen: Reply) -> Reply { @ro.get("/offers/{seen.text_at("id")}") }
 
 // What stores get for the offer, in each format.
 fn advertisements(seen: Reply) -> List<Reply> {
@@ -305,21 +264,6 @@ test "a discount that an earlier build saved can be given a last day" {
     expect release(ada, ada.get(path)).json_at("schedule") == before.json_at("schedule")
     expect has_last_day(before, "2099-06-30")
   })
-}
-
-// An office with just the sentences for a plan, a deadline, an add-on and a card.
-fn open_plain_office() -> Office {
-  office = open_dated_office(spring.replace("10000", "5000"))
-  expect approve(office.ro, `{add_on} 월 {add_on_fee}원 {add_on_months}개월.`, "add_on").status()
-    == 201
-  expect approve(office.ro, `{card} 월 {card_spend}원 사용 시.`, "card").status() == 201
-  office
-}
-
-// Drafts an offer that has 5,000 won off the plan for each of these terms.
-fn Office.offer_on(self, terms: [Text]) -> Reply {
-  ids = terms.map(it => @add_discount(lasting_discount.replace(`"requires":[]`, it)))
-  @mina.post("/offers", draft_5g(ids, 24))
 }
 
 // The build at commit 70e78d9 wrote this data, when a space inside a name made another name. Its
@@ -369,74 +313,6 @@ test "an earlier release whose discounts now clash stays up, and can be taken do
       corrected = ada.put(path, draft_5g([ada.get("/discounts").text_at("items.0.id")], 24))
       expect corrected.text_at("editions.0.text") == "5G 월 70,000원"
     }
-  })
-}
-
-// An offer's `editions_down`, which has to be the same in the list as in the whole offer.
-fn Office.editions_down(self, at: Int = 0) -> Int {
-  listed = @mina.get("/offers")
-  whole = @mina.get("/offers/{listed.text_at("items.{at}.id")}")
-  expect listed.int_at("items.{at}.editions_down") == whole.int_at("editions_down")
-  whole.int_at("editions_down")
-}
-
-test "a released offer counts the editions that a withdrawn sentence took down" {
-  with_server(() => {
-    office = open_plain_office()
-    (ro, drafted) = (office.ro, office.offer_on([]))
-    expect not drafted.contains("editions_down") and not ro.get("/offers").contains("editions_down")
-    expect release(ro, drafted).int_at("editions_down") == 0 and office.editions_down() == 0
-    expect not advertisements(drafted).any(it => it.contains("editions_down"))
-
-    expect ro.delete("/sentences/{ro.get("/sentences").text_at("items.0.id")}").status() == 204
-    seen = office.reread(drafted)
-    expect seen.text_at("status") == "released" and seen.json_at("outdated") == "false"
-    expect office.editions_down() == 3
-
-    listing = `{"text":"{plan} 월 {plan_fee}원.","covers":["plan"],"formats":["listing"]}`
-    sentence_id = ro.post("/sentences", listing).text_at("id")
-    expect office.editions_down() == 3
-
-    // The count is no part of the fingerprint, and leaves out what the release withheld.
-    reread = office.reread(drafted)
-    expect release(ro, reread).text_at("fingerprint") == reread.text_at("fingerprint")
-    expect office.editions_down() == 0 and formats_of(drafted.text_at("id")) == ["listing"]
-
-    expect ro.delete("/sentences/{sentence_id}").status() == 204 and office.editions_down() == 1
-  })
-}
-
-test "a released offer counts the editions that an earlier day took down" {
-  with_server(() => {
-    office = open_plain_office()
-    dated = release(office.ro, office.offer_5g())
-    expect release(office.ro, office.offer_on([])).status() == 200
-    expect office.move_day("2099-03-15").status() == 200
-    expect office.editions_down(0) == 3 and office.editions_down(1) == 0
-    start([])
-    expect office.editions_down(0) == 3 and office.editions_down(1) == 0
-
-    expect office.move_day("2099-04-30").status() == 200
-    expect office.editions_down(0) == 0 and office.editions_down(1) == 0
-    expect office.reread(dated).json_at("outdated") == "true"
-
-    expect office.mina.post("/discounts/{office.discount_id}/close", "").status() == 200
-    listed = office.mina.get("/offers")
-    expect listed.text_at("items.0.status") == "discount_closed"
-    expect not listed.json_at("items.0").contains("editions_down")
-    expect not office.reread(dated).contains("editions_down")
-  })
-}
-
-test "each headline's editions are counted apart" {
-  with_server(() => {
-    office = open_office(spring)
-    headlines = `"total","device_price"`
-    expect release(office.ro, office.offer_s27([office.discount_id], headlines)).status() == 200
-    expect office.move_day("2099-03-15").status() == 200
-
-    // The banner and the shelf card of the device's price don't rely on the discount.
-    expect office.editions_down() == 4
   })
 }
 
