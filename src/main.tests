@@ -76,14 +76,6 @@ fn Office.draft(self) -> Text {
     + `"headlines":[{"payment_in_month":1}]}`
 }
 
-// Expects a 422 whose message is a sentence, and names just these discounts.
-fn expect_refused(reply: Reply, code: Str, names: [Str] = []) {
-  expect reply.status() == 422 and reply.text_at("error") == code
-  message = reply.text_at("message")
-  expect message.words().count() > 5 and message.ends_with(".") and not message.contains(code)
-  expect names.all(name => message.contains("“{name}”")) and message.count("“") == names.size
-}
-
 // Releases the offer as it was in this reply.
 fn release(by: TestClient, seen: Reply) -> Reply {
   body = json.object().put("fingerprint", seen.text_at("fingerprint")).finish()
@@ -103,9 +95,6 @@ fn formats_of(id: Str) -> List<Text> {
   })
 }
 
-const terms_5g = "5G 요금제(월 75,000원) 기준."
-const both_periods = "웰컴 할인은 3개월간. 반년 할인은 6개월간."
-
 // A draft of a 75,000-won plan, with no device.
 fn draft_5g(
   discount_ids: List<Text>,
@@ -123,103 +112,13 @@ fn Office.expect_stale(self, seen: Reply) {
   expect formats_of(seen.text_at("id")) == []
 }
 
-// The build at commit 175cd58 wrote this data. Mina drafted these three offers, and the boss
-// released them. Mina then took the last one down.
-const old_data = embed "../test/old-data/"
-const old_understated = "066484e2354ec8519aea291117f77053"
-const old_still_up = "066484e2355e68d595937d316639eff2"
-const old_taken_down = "066484e2356a20daa4daab235c94112e"
-
 // A scene can't check a password that was hashed outside it, so this adds an admin, Ada.
-fn with_old_data(files: [(Str, [u8])], scene: fn()) {
+pub fn with_saved_data(files: [(Str, [u8])], scene: fn()) {
   variables = ["DATA=data", "ADMIN_NAME=ada", "ADMIN_PASSWORD=ada password"]
   scenarios.run(main, autostart: false, settings: variables, () => {
     for (name, bytes) in files { write_file("data/{name}", bytes) }
     start([])
     scene()
-  })
-}
-
-fn expect_highest_payment(id: Str, won: Str) {
-  for format in ["banner", "shelf_card", "listing"] {
-    expect anonymous().get("/published/{format}/{id}").text_at("editions.0.fine_print")
-      == "{terms_5g} {both_periods} 1~3개월차 기준, 그 외 최대 월 {won}원."
-  }
-}
-
-test "what an earlier build released stays up, and is outdated until it's released again" {
-  with_old_data(old_data, () => {
-    ada = log_in("ada")
-    expect_highest_payment(old_understated, "25,000")
-    seen = ada.get("/offers/{old_understated}")
-    expect seen.json_at("outdated") == "true"
-    expect ada.get("/offers/{old_still_up}").json_at("outdated") == "false"
-
-    expect release(ada, seen).json_at("outdated") == "false"
-    expect_highest_payment(old_understated, "75,000")
-  })
-}
-
-test "a release from before an upgrade can be repeated, but doesn't undo a takedown" {
-  with_old_data(old_data, () => {
-    ada = log_in("ada")
-    up = `{"fingerprint":"65e089d70d20cb1d9a2b801c7903d4bdabb8316690c4ea991eb4023abb68b17f"}`
-    down = `{"fingerprint":"5c4ef0fef8a18e1d22df126494cbe3e23fc2097664186535b195307983c85d3b"}`
-    expect ada.post("/offers/{old_still_up}/release", up).status() == 200
-
-    refused = ada.post("/offers/{old_taken_down}/release", down)
-    expect refused.status() == 409 and refused.text_at("error") == "changed"
-    expect formats_of(old_taken_down) == []
-    expect release(ada, ada.get("/offers/{old_taken_down}")).status() == 200
-
-    expect ada.delete("/offers/{old_still_up}/release").status() == 204
-    expect ada.post("/offers/{old_still_up}/release", up).text_at("error") == "changed"
-  })
-}
-
-// The build at commit 70ecd4d wrote this data, before discounts had limits, ages or add-ons. It has
-// a discount of 5,000 won off the plan, and a released offer of a phone with that discount.
-const data_before_limits = embed "../test/data-before-limits/"
-const old_phone_offer = "06648536068d78b5d459687abee41933"
-
-const phone_terms = "5G 월 75,000원. 24개월 할부(연 0%)."
-
-test "an offer from before discounts had limits keeps its replies and its fingerprint" {
-  with_old_data(data_before_limits, () => {
-    parts = `"plan_fee":75000,"discount":5000,"device":50000,"interest":0,"payment":120000`
-    bills = List.filled_by(24, at => "\{\"month\":{at + 1},{parts}}").join(",")
-    schedule = ",\"schedule\":\{\"bills\":[{bills}],\"total\":2880000}"
-    for format in ["banner", "shelf_card", "listing"] {
-      expect anonymous().get("/published/{format}/{old_phone_offer}").body
-        == "\{\"id\":\"{old_phone_offer}\","
-          + `"editions":[{"headline":{"payment_in_month":1},"text":"S27 월 120,000원","price":120000,`
-          + "\"fine_print\":\"{phone_terms}\"{if format == "listing" { schedule } else { "" }}}]}"
-    }
-
-    seen = log_in("ada").get("/offers/{old_phone_offer}")
-    expect seen.json_at("outdated") == "false"
-    expect seen.text_at("fingerprint")
-      == "e95c1c6aaf9b9821476bd672cc1536c515ea134251c71d49a5be3f9f15c6e429"
-  })
-}
-
-// Without its discounts, each of its 24 months costs 125,000 won.
-fn draft_s27(discount_ids: List<Text>, headline: Str = `{"payment_in_month":1}`) -> Text {
-  draft_5g(discount_ids, 24, headline).replace(
-    `"months"`,
-    `"device":{"name":"S27","price":1200000,"installments":24,"annual_percent":0},"months"`,
-  )
-}
-
-const subsidy =
-  `{"name":"공시","benefit":{"won_off_device":480000},"requires":[],"groups":["약정"]}`
-
-test "a discount from before there were limits goes with one that has them" {
-  with_old_data(data_before_limits, () => {
-    ada = log_in("ada")
-    lasting = ada.get("/discounts").text_at("items.0.id")
-    draft = draft_s27([lasting, ada.post("/discounts", subsidy).text_at("id")])
-    expect ada.post("/offers", draft).text_at("editions.0.text") == "S27 월 100,000원"
   })
 }
 
@@ -247,84 +146,6 @@ fn advertisements(seen: Reply) -> List<Reply> {
   ["banner", "shelf_card", "listing"].map(
     format => anonymous().get("/published/{format}/{seen.text_at("id")}")
   )
-}
-
-fn has_last_day(seen: Reply, day: Str) -> Bool {
-  advertisements(seen).all(it => it.text_at("last_day") == day)
-}
-
-test "a discount that an earlier build saved can be given a last day" {
-  with_old_data(data_before_limits, () => {
-    (ada, path) = (log_in("ada"), "/offers/{old_phone_offer}")
-    (id, before) = (ada.get("/discounts").text_at("items.0.id"), ada.get(path))
-    expect move_day(ada, id, "2099-06-30").text_at("discount.last_day") == "2099-06-30"
-    expect formats_of(old_phone_offer) == []
-
-    expect approve(ada, `{last_day}까지 가입 시.`, "deadline").status() == 201
-    expect release(ada, ada.get(path)).json_at("schedule") == before.json_at("schedule")
-    expect has_last_day(before, "2099-06-30")
-  })
-}
-
-// The build at commit 70e78d9 wrote this data, when a space inside a name made another name. Its
-// offers are all released. The first has the groups "선택약정" and "선택 약정", and the next two
-// have the add-ons "폰케어" and "폰 케어". The last prints one add-on twice.
-const data_before_spaces = embed "../test/data-before-spaces/"
-const old_shared_group = "0664874b8c89c0b060ed239b6d91d22a"
-const old_billed_twice = "0664874b8c8da8413f9693ed6380b3e5"
-const old_with_two_fees = "0664874b8c95786c1248da2f0b594756"
-const old_printed_twice = "0664874b8c9d48683b0f7b82d5c89969"
-
-fn is_published_at(id: Str, price: Int) -> Bool {
-  ["banner", "shelf_card", "listing"].all(
-    format => anonymous().get("/published/{format}/{id}").int_at("editions.0.price") == price
-  )
-}
-
-test "an add-on that an earlier build billed twice is billed once from the next release" {
-  with_old_data(data_before_spaces, () => {
-    ada = log_in("ada")
-    listed = ada.get("/offers")
-    expect listed.text_at("items.1.status") == "released"
-    expect listed.int_at("items.1.editions_down") == 0
-
-    seen = ada.get("/offers/{old_billed_twice}")
-    expect seen.json_at("outdated") == "true" and is_published_at(old_billed_twice, 77_000)
-    expect release(ada, seen).status() == 200 and is_published_at(old_billed_twice, 71_000)
-  })
-}
-
-test "an earlier release whose discounts now clash stays up, and can be taken down and corrected" {
-  with_old_data(data_before_spaces, () => {
-    ada = log_in("ada")
-    for (at, id, price, code) in [
-      (0, old_shared_group, 65_000, "discounts_conflict"),
-      (2, old_with_two_fees, 78_000, "add_on_fees_differ"),
-    ] {
-      path = "/offers/{id}"
-      expect_refused(ada.get(path), code, ["가", "나"])
-      expect_refused(ada.post("{path}/release", `{"fingerprint":"a"}`), code, ["가", "나"])
-      listed = ada.get("/offers")
-      expect listed.text_at("items.{at}.status") == "released" and is_published_at(id, price)
-      expect listed.int_at("items.{at}.editions_down") == 0
-
-      expect ada.delete("{path}/release").status() == 204 and formats_of(id) == []
-      expect_refused(ada.get(path), code, ["가", "나"])
-      corrected = ada.put(path, draft_5g([ada.get("/discounts").text_at("items.0.id")], 24))
-      expect corrected.text_at("editions.0.text") == "5G 월 70,000원"
-    }
-  })
-}
-
-test "an earlier release that prints an add-on twice stays up, and is outdated" {
-  with_old_data(data_before_spaces, () => {
-    banner = anonymous().get("/published/banner/{old_printed_twice}")
-    expect banner.text_at("editions.0.fine_print").count("폰케어") == 2
-
-    seen = log_in("ada").get("/offers/{old_printed_twice}")
-    expect seen.json_at("outdated") == "true" and seen.int_at("editions_down") == 0
-    expect seen.text_at("editions.0.withheld.reason") == "repeats_add_on"
-  })
 }
 
 // There are two offers. The first has a discount with no last day, and the second also has one that
