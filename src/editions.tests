@@ -3,9 +3,10 @@ import ./fine_print { Withheld }
 import ./pricing { Device, Plan }
 import ./requirements { Card, Requirement }
 import ./samples { discount, family_deal }
+import ./sentences { Kind }
 
 fn edition(headline: Headline, format: Format) -> Edition {
-  assemble(family_deal(), headline, format, samples.library_of(samples.wording()))
+  assemble(family_deal(), headline, format, samples.library())
 }
 
 test "a price with many conditions fits a shelf card, and is withheld from a banner" {
@@ -32,7 +33,7 @@ test "ages and add-ons are printed after a trade-in, and each add-on has its own
     :trade_in,
   ]
   deal = Deal { ..family_deal(), discounts: [discount("청년", :won_off_plan(0), needs, months: 2)] }
-  expect assemble(deal, :total, :shelf_card, samples.library_of(samples.wording())).fine_print()
+  expect assemble(deal, :total, :shelf_card, samples.library()).fine_print()
     == "5G 스탠다드 요금제(월 75,000원) 기준. 24개월 할부(연 0%). 기존 기기 반납 시. "
       + "만 19세 이상. 만 34세 이하. 케어(월 6,000원) 3개월 유지. 뮤직(월 0원) 1개월 유지. "
       + "청년 할인은 2개월간."
@@ -45,21 +46,22 @@ test "a listing shows the payments, so it discloses their conditions too" {
 }
 
 test "an edition is withheld if any one of its sentences is missing" {
-  var wording = samples.wording()
-  missing = wording.remove(each(0, 1, 2, 3, 5, 7, 8, 9))
-  expect assemble(
-    family_deal(),
-    :payment_in_month(1),
-    each(Format.all),
-    samples.library_of(wording),
-  ) fails Withheld.no_sentence(uncovered) and uncovered.kinds == missing.covers
+  missing: Kind = each(
+    :plan, :installments, :contract_months, :family_lines, :autopay, :trade_in, :discount_period,
+    :price_period,
+  )
+  library = samples.library().filter(((_, it)) => it.covers != [missing])
+  format = each(Format.all)
+  expect assemble(family_deal(), :payment_in_month(1), format, library) fails Withheld.no_sentence(
+    uncovered
+  ) and uncovered.kinds == [missing]
 }
 
 test "a banner is withheld if it has no room to say how long a discount lasts" {
   plan = Plan { name: "LTE", monthly_fee: 38_500 }
   discounts = [discount("가".repeat(60), :won_off_plan(28_600), months: 7)]
   deal = Deal { months: each(6, 7), plan, device: none, discounts: copy discounts }
-  library = samples.library_of(samples.wording())
+  library = samples.library()
   expect assemble(deal, :payment_in_month(1), :banner, library) fails Withheld.too_long(_)
   expect assemble(deal, :payment_in_month(1), :shelf_card, library) succeeds
   expect assemble(deal, :total, :banner, library) succeeds
@@ -79,7 +81,7 @@ test "a card is printed once, with its highest spend, however its name was typed
     discounts,
   }
 
-  expect assemble(deal, :total, :banner, samples.library_of(samples.wording())).fine_print()
+  expect assemble(deal, :total, :banner, samples.library()).fine_print()
     == "LTE 요금제(월 38,500원) 기준. KB국민카드 월 700,000원 이상 사용 시."
 }
 
@@ -123,7 +125,7 @@ test "the fine print gives the months of just the discounts whose end matters to
   offer_months: Few,
 ) {
   deal = promoted_deal(promotions, offer_months, has_device: true)
-  library = samples.library_of(samples.wording())
+  library = samples.library()
   monthly = List.filled_by(offer_months, at => Headline.payment_in_month(at + 1))
   for headline in monthly + [Headline.total, :device_price] {
     for format in Format.all {
@@ -173,7 +175,7 @@ test "a listing isn't for a deal that has the same total, but other payments" {
   device = Device { name: "S27", price: 100, installments: 1, annual_percent: 0 }
   deal = Deal { months: 2, plan, device, discounts: [discount("a", :won_off_plan(10))] }
   other = Deal { ..deal, discounts: [discount("a", :won_off_device(20))] }
-  listing = assemble(deal, :total, :listing, samples.library_of(samples.wording()))
+  listing = assemble(deal, :total, :listing, samples.library())
   expect listing.quote == quote_for(other, :total, :listing)
   expect listing.is_for(deal) and not listing.is_for(other)
 }

@@ -35,7 +35,7 @@ fn preview_with(name: Name, discounts: [Discount]) -> Preview {
     headlines: [:total],
   }
 
-  draft.preview(catalog, samples.library_of(samples.wording()))
+  draft.preview(catalog, samples.library())
 }
 
 fn needing(needs: [Requirement]) -> Discount { samples.discount("a", :won_off_plan(1), needs) }

@@ -12,8 +12,7 @@ type Day = Int where 1 <= it <= 4
 data LastDays { plan: Day?, device: Day? }
 
 fn with_last_days(days: LastDays) -> State {
-  var state = State {}
-  for (id, it) in samples.library_of(samples.wording()) { state.sentences.put(id, it) }
+  var state = samples.state_with_library()
   for (id, discount, day) in [
     ("plan", samples.discount("a", :won_off_plan(1), months: 1), days.plan),
     ("device", samples.discount("b", :won_off_device(1)), days.device),

@@ -4,6 +4,7 @@ import ./discounts { Benefit, Discount }
 import ./requirements { AddOn, Requirement }
 import ./pricing { Deal, Device, Plan }
 import ./sentences { Format, Kind, Sentence, Template }
+import ./state { State }
 import ./values { Months, Name, Won }
 
 pub fn discount(
@@ -44,24 +45,33 @@ pub fn library_of(approved: [Sentence]) -> List<(Text, Sentence)> {
   List.filled_by(approved.size, at => ("{at}", approved[at]))
 }
 
-// A sentence for each kind of condition.
-pub fn wording() -> List<Sentence> {
-  [
-    sentence(`{plan} 요금제(월 {plan_fee}원) 기준.`, [:plan]),
-    sentence(`{installments}개월 할부(연 {annual_percent}%).`, [:installments]),
-    sentence(`{contract_months}개월 약정 시.`, [:contract_months]),
-    sentence(`가족 {family_lines}회선 결합 시.`, [:family_lines]),
-    sentence(`{card} 월 {card_spend}원 이상 사용 시.`, [:card]),
-    sentence("자동이체 시.", [:autopay]),
-    sentence("번호이동 시.", [:number_transfer]),
-    sentence("기존 기기 반납 시.", [:trade_in]),
-    sentence(`{discount} 할인은 {discount_months}개월간.`, [:discount_period]),
-    sentence(`{first_month}~{last_month}개월차 기준, 그 외 최대 월 {highest_payment}원.`, [
-      :price_period,
-    ]),
-    sentence(`{last_day}까지 가입 시.`, [:deadline]),
-    sentence(`만 {min_age}세 이상.`, [:min_age]),
-    sentence(`만 {max_age}세 이하.`, [:max_age]),
-    sentence(`{add_on}(월 {add_on_fee}원) {add_on_months}개월 유지.`, [:add_on]),
-  ]
+pub fn sentence_for(kind: Kind) -> Sentence { sentence(words_for(kind), [kind]) }
+
+table words_for(kind: Kind) -> Str {
+  :plan            => `{plan} 요금제(월 {plan_fee}원) 기준.`
+  :installments    => `{installments}개월 할부(연 {annual_percent}%).`
+  :contract_months => `{contract_months}개월 약정 시.`
+  :family_lines    => `가족 {family_lines}회선 결합 시.`
+  :card            => `{card} 월 {card_spend}원 이상 사용 시.`
+  :autopay         => "자동이체 시."
+  :number_transfer => "번호이동 시."
+  :trade_in        => "기존 기기 반납 시."
+  :min_age         => `만 {min_age}세 이상.`
+  :max_age         => `만 {max_age}세 이하.`
+  :add_on          => `{add_on}(월 {add_on_fee}원) {add_on_months}개월 유지.`
+  :discount_period => `{discount} 할인은 {discount_months}개월간.`
+  :price_period    => `{first_month}~{last_month}개월차 기준, 그 외 최대 월 {highest_payment}원.`
+  :deadline        => `{last_day}까지 가입 시.`
+}
+
+// A sentence for each kind of condition, whose id is the kind's name.
+pub fn library() -> List<(Text, Sentence)> {
+  Kind.all.map(kind => ("{kind.name}", sentence_for(kind)))
+}
+
+// It has those sentences approved, and nothing else.
+pub fn state_with_library() -> State {
+  var state = State {}
+  for (id, it) in library() { state.sentences.put(id, it) }
+  state
 }

@@ -181,8 +181,7 @@ const editions_rule = "a release has its draft's editions, in approved words"
 
 // The offer "o" is drafted with the discount "d", and the sample sentences are approved.
 fn drafted() -> State {
-  var state = State {}
-  for (id, it) in samples.library_of(samples.wording()) { state.sentences.put(id, it) }
+  var state = samples.state_with_library()
   discount = samples.discount("a", :won_off_plan(1), [:autopay])
   state.discounts.put("d", CatalogEntry { discount })
   state.discounts.put("unconditional", entry(1))
@@ -218,11 +217,11 @@ test "a release can't have an edition of another draft, even one with the same p
 test "a release can't have a sentence that's withdrawn, or that's approved in another form" {
   var before = drafted()
   editions = editions_of(before, offer("a", "mina").draft)
-  autopay = samples.wording()[5]
+  autopay = samples.sentence_for(:autopay)
   each(
-    before.sentences.remove("5"),
-    before.sentences.put("5", Sentence { ..autopay, text: "자동이체 필수." }),
-    before.sentences.put("5", Sentence { ..autopay, formats: [:banner] }),
+    before.sentences.remove("autopay"),
+    before.sentences.put("autopay", Sentence { ..autopay, text: "자동이체 필수." }),
+    before.sentences.put("autopay", Sentence { ..autopay, formats: [:banner] }),
   )
   expect broken_by_releasing(before, editions) == editions_rule
 }

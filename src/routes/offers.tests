@@ -6,12 +6,6 @@ fn by(user: Str) -> Tx {
   saved_state.fake_tx(user, Moment.epoch(), role: access.reviewer)
 }
 
-fn with_wording() -> State {
-  var state = State {}
-  for (id, it) in samples.library_of(samples.wording()) { state.sentences.put(id, it) }
-  state
-}
-
 fn draft_of(monthly_fee: u16) -> Draft {
   Draft { title: "봄", months: 1, plan: Plan { name: "5G", monthly_fee }, headlines: [:total] }
 }
@@ -27,7 +21,7 @@ type Step = save(Which, is_cheap: Bool) | release(Which) | take_down(Which)
 type Steps = List<Step> where it.size <= 16
 
 test "no fingerprint that was read before a takedown works after it" (steps: Steps) {
-  var state = with_wording(), ever_read = List<Text>()
+  var state = samples.state_with_library(), ever_read = List<Text>()
   var is_up = [false, false], stale: [List<Text>; 2] = [[], []]
   for id in ["0", "1"] { _ = save_draft(edit state, by("mina"), id, draft_of(100)) }
 
@@ -135,10 +129,11 @@ test "a missing or reworded edition makes an offer outdated, and the same words 
 // An earlier build could release a banner that's now too wide, and editing a sentence stands in for
 // it.
 test "an offer is outdated if stores get an edition that would now be withheld" {
-  var state = with_wording()
+  var state = samples.state_with_library()
   _ = save_draft(edit state, by("mina"), "o", draft_of(100))
   _ = release_as_read(edit state, "o")
 
-  state.sentences.put("0", Sentence { ..samples.wording()[0], formats: [:shelf_card, :listing] })
+  not_for_banners = Sentence { ..samples.sentence_for(:plan), formats: [:shelf_card, :listing] }
+  state.sentences.put("plan", not_for_banners)
   expect read_offer(state, "o").outdated == true
 }

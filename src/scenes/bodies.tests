@@ -53,7 +53,7 @@ pub data Sentence { text: Text, covers: List<Text>, formats: List<Text> = all_fo
 pub Sentence is Json
 
 // A sentence for each kind of condition, as in the modules' own tests.
-pub const sample_wording: List<Sentence> = samples.wording().map(it => {
+pub const sample_wording: List<Sentence> = samples.library().map(((_, it)) => {
   Sentence { text: it.text, covers: it.covers.map(kind => "{kind.name}") }
 })
 
