@@ -88,58 +88,60 @@ pub fn Line.is_from(self, sentence: Sentence, format: Format) -> Bool {
 }
 
 // The conditions of one kind, and the columns that their values take between them.
-data Group { conditions: List<Condition>, values_width: Int }
+data OfKind { conditions: List<Condition>, values_columns: Int }
 
 fn propose(conditions: [Condition], format: Format, library: Library) -> List<Line> {
-  groups = Kind.all.map(kind => {
+  by_kind = Kind.all.map(kind => {
     alike = conditions.filter(it => disclosure(it).kind == kind)
-    Group { values_width: alike.sum(it => values_width(disclosure(it))), conditions: alike }
+    OfKind { values_columns: alike.sum(it => values_columns(disclosure(it))), conditions: alike }
   })
 
-  needed = Kind.all.filter(kind => not groups[Int(kind)].conditions.is_empty())
-  usable = library.filter(((_, sentence)) => is_usable(sentence, format, groups))
+  needed = Kind.all.filter(kind => not by_kind[Int(kind)].conditions.is_empty())
+  usable = library.filter(((_, sentence)) => is_usable(sentence, format, by_kind))
   kinds = needed.filter(kind => not usable.any(((_, sentence)) => sentence.covers.has(kind)))
   if not kinds.is_empty() { fail Withheld.no_sentence(Uncovered { kinds }) }
 
   options = usable.map(((_, sentence)) => cover.Option {
     covers: mask(sentence.covers),
-    cost: width(sentence, groups),
+    cost: printed_columns(sentence, by_kind),
   })
 
   wanted = mask(needed)
   chosen = cover.cheapest(wanted, options, once: wanted & mask([:add_on]))
     else fail Withheld.repeats_add_on
-  chosen.flat_map(at => lines_of(usable[at].0, usable[at].1, groups))
+  chosen.flat_map(at => lines_of(usable[at].0, usable[at].1, by_kind))
 }
 
 // A sentence mustn't state a condition that doesn't apply. One that covers a single kind is
 // repeated for each condition of that kind, but one that covers several is printed just once.
-fn is_usable(sentence: Sentence, format: Format, groups: [Group]) -> Bool {
+fn is_usable(sentence: Sentence, format: Format, by_kind: [OfKind]) -> Bool {
   sentence.formats.has(format) and sentence.covers.all(kind => {
-    count = groups[Int(kind)].conditions.size
+    count = by_kind[Int(kind)].conditions.size
     count == 1 or (count > 1 and sentence.covers.size == 1)
   })
 }
 
-fn line_count(sentence: Sentence, groups: [Group]) -> Int {
-  groups[Int(sentence.covers[0])].conditions.size
+fn line_count(sentence: Sentence, by_kind: [OfKind]) -> Int {
+  by_kind[Int(sentence.covers[0])].conditions.size
 }
 
-fn lines_of(id: Str, sentence: Sentence, groups: [Group]) -> List<Line> {
-  List.filled_by(line_count(sentence, groups), at => {
-    discloses = sentence.covers.map(kind => groups[Int(kind)].conditions[at])
+fn lines_of(id: Str, sentence: Sentence, by_kind: [OfKind]) -> List<Line> {
+  List.filled_by(line_count(sentence, by_kind), at => {
+    discloses = sentence.covers.map(kind => by_kind[Int(kind)].conditions[at])
     Line { sentence_id: id, text: sentence.fill(discloses.map(it => disclosure(it))), discloses }
   })
 }
 
 // The columns that its lines would take, with a space after each. This saves filling in the
 // sentences that aren't chosen.
-fn width(sentence: Sentence, groups: [Group]) -> Int {
-  line_count(sentence, groups) * (sentence.words_width() + 1)
-    + sentence.covers.sum(kind => groups[Int(kind)].values_width)
+fn printed_columns(sentence: Sentence, by_kind: [OfKind]) -> Int {
+  line_count(sentence, by_kind) * (sentence.words_columns() + 1)
+    + sentence.covers.sum(kind => by_kind[Int(kind)].values_columns)
 }
 
-fn values_width(shown: Disclosure) -> Int { shown.values.values().sum(value => columns_of(value)) }
+fn values_columns(shown: Disclosure) -> Int {
+  shown.values.values().sum(value => columns_of(value))
+}
 
 fn mask(kinds: [Kind]) -> u16 {
   var bits: u16 = 0

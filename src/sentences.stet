@@ -216,4 +216,4 @@ spec fn filled_in(template: Str, disclosures: [Disclosure]) -> [u8]? {
 }
 
 // The columns that its own words take, without any values.
-pub fn Sentence.words_width(self) -> Int { columns_of(@filled_by(_ => "")) }
+pub fn Sentence.words_columns(self) -> Int { columns_of(@filled_by(_ => "")) }

@@ -22,7 +22,7 @@ pub fn add_routes(edit router: http.Router<Text>) {
   router.read("GET /offers/:id", show)
   router.write("PUT /offers/:id", replace_draft)
   router.write("POST /offers/:id/release", release)
-  router.write("DELETE /offers/:id/release", withdraw)
+  router.write("DELETE /offers/:id/release", take_down)
 }
 
 data Summary is Json { id: Text, title: Text, status: Status, editions_down: Int? }
@@ -136,15 +136,15 @@ fn save_release(edit state: State, tx: Tx, id: Str, fingerprint: Str) -> OfferVi
 }
 
 // Taking an offer down can't mislead anyone, so it doesn't wait for a reviewer.
-fn withdraw(by: Marketer, request: Request, id: Str) -> Response {
+fn take_down(by: Marketer, request: Request, id: Str) -> Response {
   database.write(request, by.caller, (state, tx) => {
     tx.allow_when_full()
-    take_down(edit state, id)
+    save_takedown(edit state, id)
     http.empty(204)
   })
 }
 
-fn take_down(edit state: State, id: Str) {
+fn save_takedown(edit state: State, id: Str) {
   offer = error.found(state.offers.get(id))
   if offer.release is none { return }
   state.offers.put(id, Offer { ..offer, release: none, takedowns: offer.takedowns + 1 })

@@ -41,7 +41,7 @@ test "no fingerprint that was read before a takedown works after it" (steps: Ste
         is_up[which] = true
       }
       :take_down(which) => {
-        take_down(edit state, "{which}")
+        save_takedown(edit state, "{which}")
         expect is_up[which] or read_offer(state, "{which}").fingerprint == current[which]
         if is_up[which] { stale[which] = ever_read }
         is_up[which] = false

@@ -1,4 +1,4 @@
-// The library of approved sentences. Adding one approves it, and removing it ends the approval.
+// The library of approved sentences. Adding one approves it, and withdrawing it ends the approval.
 import error
 import json { Json }
 import server/http { Created, Reply, Request, Response }

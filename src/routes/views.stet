@@ -67,7 +67,9 @@ pub fn offer_view(state: State, id: Str, offer: Offer, preview: Preview, now: Mo
 pub fn fingerprint(id: Str, offer: Offer, preview: Preview) -> Text {
   seen = json.encode(offer.draft) + json.encode(preview.editions.map(it => candidate_view(it)))
 
-  // Without the id, it could be read in advance from another offer with the same draft.
+  // An offer with no takedowns keeps the fingerprint that it had before they were counted, so a
+  // release from then can still be repeated. After a takedown it also has the offer's id, or it
+  // could be read in advance from another offer with the same draft.
   takedown = if offer.takedowns == 0 { "" } else { "takedown {offer.takedowns} of {id}" }
   codec.hex(sha256.sha256(seen + takedown))
 }
