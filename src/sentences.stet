@@ -3,7 +3,8 @@
 import json { Json }
 import unicode
 import ./headlines { Condition }
-import ./values { is_distinct, is_legible }
+import ./legibility { is_legible }
+import ./values { is_distinct }
 
 // `space` is for the fine print alone, in columns.
 pub table Format | space: Int {
@@ -135,6 +136,8 @@ fn with_values(kind: Kind, values: [Text]) -> Disclosure {
   Disclosure { kind, values: named }
 }
 
+// This type only refuses some invisible characters, so a route that takes one must also call
+// `legibility.refuse_blanks`.
 pub type Template = Text
   where it.char_count() <= 500 and is_legible(it), "must be 1 to 500 visible characters on one line"
 

@@ -1,5 +1,6 @@
 // The small values that offers, discounts and sentences are made of.
 import unicode
+import ./legibility { is_legible }
 
 // A price in whole won, including VAT.
 pub type Won = Int where 0 <= it <= 100_000_000
@@ -7,7 +8,8 @@ pub type Won = Int where 0 <= it <= 100_000_000
 // A number of months, or one month of an offer, counting from 1.
 pub type Months = Int where 1 <= it <= 120
 
-// A name that's printed in an advertisement, such as a plan's.
+// A name that's printed in an advertisement, such as a plan's. This type only refuses some
+// invisible characters, so a route that takes one must also call `legibility.refuse_blanks`.
 pub type Name = Text
   where it.char_count() <= 60 and is_legible(it), "must be 1 to 60 visible characters on one line"
 
@@ -15,19 +17,9 @@ pub type Name = Text
 // are spaced in more than one way, and a Name has no other kind of space than this one.
 pub fn name_key(name: Str) -> Text { unicode.name_key(name.replace(" ", "")) }
 
-// Text that's printed can't have line breaks or invisible characters, since those could hide or
-// reorder the fine print around it.
-pub fn is_legible(text: Str) -> Bool {
-  not text.is_blank()
-    and text.chars.all(c => unicode.is_printable(c) and not unicode.is_default_ignorable(c))
-}
-
 pub fn is_distinct<T: Equal>(items: [T]) -> Bool {
   items.all(item => items.count(other => other == item) == 1)
 }
-
-expect is_legible("가족 3회선 결합 시")
-expect not is_legible(each("", "  ", "a\nb", "a\u{202e}b", "a\u{200b}b", "\u{3164}"))
 
 test "every kind of space is either refused in a name, or ignored" {
   for code in 0..=0x10_ffff {

@@ -6,8 +6,8 @@ import server/http { Created, Reply, Request, Response }
 import server/verbs { Verbs }
 import ../access { Marketer }
 import ../discounts { CatalogEntry, Discount, Unmovable }
+import ../legibility { refuse_blanks }
 import ../state { database }
-import ./blanks { refuse_blanks }
 import ./paging { Page, Wanted }
 
 pub fn add_routes(edit router: http.Router<Text>) {

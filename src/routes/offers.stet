@@ -7,11 +7,11 @@ import server/verbs { Verbs }
 import ../access { Marketer, Reviewer }
 import ../eligibility { Ineligible }
 import ../headlines { BadHeadline }
+import ../legibility { refuse_blanks }
 import ../offers { Draft, Offer, Preview, Release, Status, UnknownDiscount }
 import ../pricing { Unpriceable }
 import ../published
 import ../state { State, database }
-import ./blanks { refuse_blanks }
 import ./paging { Page, Wanted }
 import ./refusals
 import ./views { OfferView, offer_view }

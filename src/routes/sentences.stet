@@ -4,9 +4,9 @@ import json { Json }
 import server/http { Created, Reply, Request, Response }
 import server/verbs { Verbs }
 import ../access { Marketer, Reviewer }
+import ../legibility { refuse_blanks }
 import ../sentences { Sentence }
 import ../state { database }
-import ./blanks { refuse_blanks }
 import ./paging { Page, Wanted }
 
 pub fn add_routes(edit router: http.Router<Text>) {

@@ -1,12 +1,24 @@
-// Some characters that Unicode calls printable show nothing, or are counted as taking no room, and
-// a Name or a Template may have them. They're refused in requests and not by those types, so that
-// saved rows can be read.
+// Text that's printed can't have line breaks or invisible characters, since those could hide or
+// reorder the fine print around it. That rule has two halves:
+// - `is_legible` is part of the types Name and Template, so saved rows have to pass it too.
+// - `refuse_blanks` refuses the rest, and each route that takes a name or a sentence calls it.
+//
+// The second half was added after rows had been saved without it. If it were part of the types,
+// a row that has one of its characters could no longer be read.
 import error
 import json { Json }
 import unicode
 
-// The input's JSON has all of its texts, each after a quote.
+// Whether it has something to show, and only characters that Unicode says are printed.
+pub fn is_legible(text: Str) -> Bool {
+  not text.is_blank()
+    and text.chars.all(c => unicode.is_printable(c) and not unicode.is_default_ignorable(c))
+}
+
+// Fails with 400 if any text in a request has a character that passes `is_legible`, but shows
+// nothing or is counted as taking no room.
 pub fn refuse_blanks<T: Json>(input: T) {
+  // The input's JSON has all of its texts, each after a quote.
   if not is_all_visible(json.encode(input)) {
     fail error.bad_request("Names and sentences can't have invisible characters.")
   }

@@ -1,5 +1,15 @@
 import unicode
-import ../values { is_legible }
+import ./sentences { Template }
+import ./values { Name }
+
+expect is_legible("가족 3회선 결합 시")
+expect not is_legible(each("", "  ", "a\nb", "a\u{202e}b", "a\u{200b}b", "\u{3164}"))
+
+test "a saved name or sentence may have a character that's now refused in a request" {
+  text = each("\u{2800}", "\u{301}", "a\u{1161}")
+  expect Name.of(text) is not none and Template.of(text) is not none
+  expect refuse_blanks(text) fails error.Error { status: 400, .. }
+}
 
 test "whatever takes no column is refused, unless it's on a letter" {
   for code in 0..=0x10_ffff {
