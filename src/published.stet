@@ -1,9 +1,12 @@
-// What stores may show. This is decided at each fetch, so an offer comes down the moment that a
-// discount closes, with no job that could run late.
+// What stores may show, and what staff are told about that. It's decided at each fetch, so an offer
+// comes down the moment that a discount closes, with no job that could run late.
+import json { Json }
+import time
 import ./discounts { has_closed }
 import ./editions { Edition }
-import ./offers { Offer, UnknownDiscount }
-import ./pricing { Deal }
+import ./headlines { Headline }
+import ./offers { Offer, Preview, UnknownDiscount }
+import ./pricing { Deal, Schedule }
 import ./sentences { Format }
 import ./state { State }
 
@@ -36,6 +39,80 @@ pub fn editions_of(state: State, offer: Offer, format: Format, now: Moment) -> L
   if not offer.draft.is_open(state.discounts, now) { return [] }
   deal = deal_of(state, offer)
   release.editions.filter(edition => edition.format == format and is_up(state, deal, edition))
+}
+
+// `last_day` tells a store when to take down what it has printed, unless the offer closes early.
+pub data Advertisement { id: Text, last_day: time.Date?, editions: List<EditionView> }
+pub Advertisement is Json
+
+pub data EditionView {
+  headline: Headline,
+  text: Text,
+  price: Int,
+  fine_print: Text,
+  schedule: Schedule?,
+}
+
+fn edition_view(edition: Edition) -> EditionView {
+  EditionView {
+    headline: edition.headline,
+    text: edition.quote.text,
+    price: edition.quote.price,
+    fine_print: edition.fine_print(),
+    schedule: edition.schedule,
+  }
+}
+
+// It's none if stores get no edition of the offer in this format.
+pub fn advertisement(
+  state: State,
+  id: Str,
+  offer: Offer,
+  format: Format,
+  now: Moment,
+) -> Advertisement? {
+  // Each edition that may be shown goes out once, with its own price, fine print and payments.
+  spec shown = editions_of(state, offer, format, now)
+  claim (result is none) == shown.is_empty()
+  claim if result is some(sent) {
+    sent.id == id and sent.editions.size == shown.size and every at, it in sent.editions {
+      it.headline == shown[at].headline
+        and it.text == shown[at].quote.text
+        and it.price == shown[at].quote.price
+        and it.fine_print == shown[at].fine_print()
+        and it.schedule == shown[at].schedule
+    }
+  }
+
+  // A store is never told to keep it up past a discount's last day.
+  claim if result is some(sent) {
+    every discount_id in offer.draft.discounts {
+      if state.discounts.row(discount_id)?.discount.last_day is some(day) {
+        sent.last_day is some(stated) and stated <= day
+      }
+    }
+  }
+
+  // Nor is it told to take it down sooner.
+  claim if result?.last_day is some(stated) {
+    any discount_id in offer.draft.discounts {
+      state.discounts.row(discount_id)?.discount.last_day == stated
+    }
+  }
+
+  editions = editions_of(state, offer, format, now).map(it => edition_view(it))
+  if editions.is_empty() { return none }
+  Advertisement { id, last_day: deal_of(state, offer).last_day(), editions }
+}
+
+// Whether releasing the preview would change what stores get. Two editions may be made from other
+// sentences and still read the same, so this compares them as they're sent.
+pub fn is_outdated(state: State, offer: Offer, preview: Preview, now: Moment) -> Bool {
+  fresh = preview.editions_that_fit()
+  Format.all.any(format => {
+    editions_of(state, offer, format, now).map(it => edition_view(it))
+      != fresh.filter(it => it.format == format).map(it => edition_view(it))
+  })
 }
 
 // How many of the released editions stores don't get. Only a `released` offer has this count.

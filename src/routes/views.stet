@@ -6,10 +6,9 @@ import ../fine_print { Withheld }
 import ../headlines { Headline }
 import ../offers { Candidate, Draft, Offer, Preview, Status }
 import ../pricing { Schedule }
-import ../published { editions_down }
+import ../published { editions_down, is_outdated }
 import ../sentences { Disclosure, Format, disclosure }
 import ../state { State }
-import ./published as stores { is_outdated }
 
 pub data OfferView {
   id: Text,
