@@ -72,12 +72,13 @@ fn sentence(text: Template) -> Sentence {
 test "a reviewer adds or removes a sentence, and nobody rewords it" {
   var before = State {}
   before.sentences.put("s", sentence("a"))
-  rule = "a reviewer adds or removes a sentence, and nobody rewords it"
+  rule = "only a reviewer changes sentences"
 
   expect broken_rule(before, "ro", 2, state => state.sentences.remove("s")) is none
   expect broken_rule(before, "mina", 1, state => state.sentences.remove("s")) == rule
   expect broken_rule(before, "mina", 1, state => state.sentences.put("t", sentence("b"))) == rule
-  expect broken_rule(before, "ro", 2, state => state.sentences.put("s", sentence("b"))) == rule
+  expect broken_rule(before, "ro", 2, state => state.sentences.put("s", sentence("b")))
+    == "nobody rewords a sentence"
 }
 
 test "there are at most 500 sentences" {
