@@ -31,10 +31,28 @@ pub fn quote_for(deal: Deal, headline: Headline, format: Format) -> Quote {
     )
   }
 
+  // The conditions have the terms of every discount that went into the price. A listing's have
+  // those of all the deal's discounts.
+  claim if succeeds {
+    headlines.states_terms(
+      result.conditions,
+      basis(deal, headline, format),
+      headline,
+      format is :listing,
+    )
+  }
+
+  claim if succeeds and format is :listing {
+    headlines.states_terms(result.conditions, deal, headline, is_listing: true)
+  }
+
+  // **One price.** In every format, it's what the whole offer's bills come to.
   claim if succeeds and pricing.schedule(deal) returns whole {
     headlines.is_billed(result.price, headline, whole)
   }
 
+  // **No price ends unannounced.** If a monthly price needs a discount that ends, the conditions
+  // say how long that lasts, however few months the offer has. Every listing says so of them all.
   claim if succeeds {
     every discount in deal.discounts {
       if discount.months is some(months)
@@ -133,45 +151,14 @@ fn caps_for(deal: Deal, headline: Headline, format: Format) -> List<Int> {
 
 // Fails with Withheld if the approved sentences can't disclose every condition in the space.
 pub fn assemble(deal: Deal, headline: Headline, format: Format, library: Library) -> Edition {
-  // **Full disclosure.** The fine print has the terms of every discount that went into the price.
+  // It has this deal's quote, so all that `quote_for` claims is true of it.
   claim if succeeds {
-    result.quote == quote_for(deal, headline, format)
-      and headlines.states_terms(
-        result.quote.conditions,
-        basis(deal, headline, format),
-        headline,
-        format is :listing,
-      )
-      and fine_print.discloses_all(result.lines, result.quote.conditions)
+    result.headline == headline and result.format == format and belongs_to(result, deal)
   }
 
-  // **One price.** In every format, it's what the whole offer's bills come to.
-  claim if succeeds and pricing.schedule(deal) returns whole {
-    headlines.is_billed(result.quote.price, headline, whole)
-  }
-
-  // **No price ends unannounced.** If a monthly price needs a discount that ends, the fine print
-  // says how long that lasts, however few months the offer has. Every listing says so of them all.
+  // **Full disclosure,** in approved words that are only about this quote and fit this format.
   claim if succeeds {
-    every discount in deal.discounts {
-      if discount.months is some(months)
-          and (format is :listing
-            or (headline is :payment_in_month(month)
-              and pricing.off_plan(discount, deal.plan, month) > 0)) {
-        fine_print.discloses_all(result.lines, [:discount_period(discount.name, months)])
-      }
-    }
-  }
-
-  claim if succeeds and result.schedule is some(shown) {
-    shown == pricing.schedule(deal)
-      and headlines.states_terms(result.quote.conditions, deal, headline, is_listing: true)
-  }
-
-  // **Only approved words,** which are about this quote and fit this format.
-  claim if succeeds {
-    result.headline == headline
-      and result.format == format
+    fine_print.discloses_all(result.lines, result.quote.conditions)
       and has_approved_words(result, library)
       and fine_print.discloses_only(result.lines, result.quote.conditions)
       and sentences.columns_of(result.fine_print()) <= result.format.space
@@ -183,8 +170,6 @@ pub fn assemble(deal: Deal, headline: Headline, format: Format, library: Library
       if it is :requirement(:add_on(_)) { result.lines.count(line => line.discloses.has(it)) == 1 }
     }
   }
-
-  claim if succeeds { belongs_to(result, deal) }
 
   quote = quote_for(deal, headline, format)
   lines = fine_print.compose(quote.conditions, format, library)
