@@ -26,7 +26,7 @@ pub fn quote_for(deal: Deal, headline: Headline, format: Format) -> Quote {
     result == headlines.quote(
       basis(deal, headline, format),
       headline,
-      caps_for(deal, headline, format),
+      limits_for(deal, headline, format),
       format is :listing,
     )
   }
@@ -72,12 +72,12 @@ pub fn quote_for(deal: Deal, headline: Headline, format: Format) -> Quote {
   }
 
   quoted = basis(deal, headline, format)
-  caps = caps_for(deal, headline, format)
-  quote = headlines.quote(quoted, headline, caps, format is :listing)
+  limits = limits_for(deal, headline, format)
+  quote = headlines.quote(quoted, headline, limits, format is :listing)
 
   // What's true with the quoted discounts is true with all of them.
   proof headlines.same_price(quoted, deal, headline, quote.price)
-  proof headlines.same_warning(quoted, deal, headline, caps, format is :listing)
+  proof headlines.same_warning(quoted, deal, headline, limits, format is :listing)
   quote
 }
 
@@ -110,7 +110,11 @@ pub proof fn no_bill_is_higher(deal: Deal, headline: Headline, format: Format, c
   claim if quote_for(deal, headline, format) returns quote
       and headlines.follows(customer, quote.conditions)
       and pricing.schedule(headlines.earned_by(customer, deal)) returns theirs {
-    headlines.caps_every_bill(quote.conditions, headlines.earned_by(customer, deal), theirs)
+    headlines.keeps_to_highest_payment(
+      quote.conditions,
+      headlines.earned_by(customer, deal),
+      theirs,
+    )
   }
 
   if quote_for(deal, headline, format) returns quote
@@ -119,11 +123,11 @@ pub proof fn no_bill_is_higher(deal: Deal, headline: Headline, format: Format, c
     earned = headlines.earned_by(customer, deal)
     if format is not :listing {
       headlines.earns_enough(deal, headline, customer)
-      headlines.caps_hold_for(deal, headline, customer)
+      headlines.limits_hold_for(deal, headline, customer)
     }
 
-    if caps_for(deal, headline, format) returns caps {
-      headlines.same_warning(quoted, earned, headline, caps, format is :listing)
+    if limits_for(deal, headline, format) returns limits {
+      headlines.same_warning(quoted, earned, headline, limits, format is :listing)
     }
   }
 }
@@ -145,8 +149,8 @@ fn basis(deal: Deal, headline: Headline, format: Format) -> Deal {
   if format is :listing { deal } else { headlines.relied_on(deal, headline) }
 }
 
-fn caps_for(deal: Deal, headline: Headline, format: Format) -> List<Int> {
-  if format is :listing { [] } else { headlines.installment_caps(deal, headline) }
+fn limits_for(deal: Deal, headline: Headline, format: Format) -> List<Int> {
+  if format is :listing { [] } else { headlines.installment_limits(deal, headline) }
 }
 
 // Fails with Withheld if the approved sentences can't disclose every condition in the space.

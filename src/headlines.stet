@@ -43,6 +43,9 @@ pub fn relied_on(deal: Deal, headline: Headline) -> Deal {
   Deal { ..deal, discounts: deal.discounts.filter(it => is_relied_on(it, deal, headline)) }
 }
 
+// A discount that requires an add-on puts its fee on the bills, even where it takes nothing off.
+// Without that discount, a monthly price, its highest payment or a total could be less than what
+// the listing shows. A device's price has no such fees.
 pub fn is_relied_on(discount: Discount, deal: Deal, headline: Headline) -> Bool {
   lowers_price(discount, deal, headline)
     or (headline is not :device_price and discount.requires_add_on())
@@ -61,8 +64,8 @@ fn lowers_price(discount: Discount, deal: Deal, headline: Headline) -> Bool {
 // The most that each installment can be, for a customer who also gets some of the device discounts
 // that the headline doesn't rely on. It's empty if there are none. Such a discount never raises the
 // first installment, but the last ones take up the rounding, so it may raise those.
-pub fn installment_caps(deal: Deal, headline: Headline) -> List<Int> {
-  claim if succeeds { is_within_caps(relied_on(deal, headline), deal, result) }
+pub fn installment_limits(deal: Deal, headline: Headline) -> List<Int> {
+  claim if succeeds { is_within_limits(relied_on(deal, headline), deal, result) }
 
   // There are none unless a device discount is left out, and none is over the first installment.
   claim if succeeds and not result.is_empty() {
@@ -77,7 +80,7 @@ pub fn installment_caps(deal: Deal, headline: Headline) -> List<Int> {
       and deal.device is some(device)
       and Won.of(owed(relied_on(deal, headline))) is some(debt)
       and installments.split(debt, device.installments, device.annual_percent) returns due {
-    every cap in result { cap <= due[0].principal + due[0].interest }
+    every limit in result { limit <= due[0].principal + due[0].interest }
   }
 
   device = deal.device else return []
@@ -92,7 +95,7 @@ pub fn installment_caps(deal: Deal, headline: Headline) -> List<Int> {
     it => if it.benefit is :won_off_device(won) { won } else { 0 },
     smallest,
   )
-  installments.caps(deal.device_price(), most_owed, device.installments, device.annual_percent)
+  installments.limits(deal.device_price(), most_owed, device.installments, device.annual_percent)
 }
 
 fn smallest_left_out(deal: Deal, headline: Headline) -> Int? {
@@ -115,9 +118,14 @@ fn smallest_left_out(deal: Deal, headline: Headline) -> Int? {
 }
 
 // The price and the conditions come from the same discounts, so none can lower the price unsaid.
-// A monthly price's highest payment allows for installments as high as `caps`, and its period
+// A monthly price's highest payment allows for installments as high as `limits`, and its period
 // doesn't reach back into their months.
-pub fn quote(deal: Deal, headline: Headline, caps: [Int] = [], is_listing: Bool = false) -> Quote {
+pub fn quote(
+  deal: Deal,
+  headline: Headline,
+  limits: [Int] = [],
+  is_listing: Bool = false,
+) -> Quote {
   claim if succeeds { states_terms(result.conditions, deal, headline, is_listing) }
 
   // **The advertised price is what's billed.**
@@ -132,7 +140,7 @@ pub fn quote(deal: Deal, headline: Headline, caps: [Int] = [], is_listing: Bool 
   claim if succeeds and headline is :payment_in_month(_) {
     warns_of_rises(result.conditions, result.price, pricing.schedule(deal))
       and every bill in pricing.schedule(deal).bills {
-        if at_most(bill, caps) > result.price {
+        if at_most(bill, limits) > result.price {
           any it in result.conditions { it is :price_period(_, _, _) }
         }
       }
@@ -142,7 +150,7 @@ pub fn quote(deal: Deal, headline: Headline, caps: [Int] = [], is_listing: Bool 
     every it in result.conditions {
       if it is :price_period(first, last, highest) {
         headline is :payment_in_month(month)
-          and is_true_period(first, last, highest, month, caps, deal, pricing.schedule(deal))
+          and is_true_period(first, last, highest, month, limits, deal, pricing.schedule(deal))
       }
     }
   }
@@ -160,7 +168,7 @@ pub fn quote(deal: Deal, headline: Headline, caps: [Int] = [], is_listing: Bool 
   match headline {
     :payment_in_month(month) => {
       bill = schedule.bills.get(month - 1) else fail BadHeadline.month_is_after_offer
-      if price_period(deal, schedule, month, caps) is some(period) { conditions.push(period) }
+      if price_period(deal, schedule, month, limits) is some(period) { conditions.push(period) }
       Quote { text: "{subject} 월 {bill.payment.with_commas()}원", price: bill.payment, conditions }
     }
     :total => {
@@ -214,27 +222,27 @@ fn period_terms(deal: Deal, headline: Headline, is_listing: Bool) -> List<Condit
 
 // If some month costs more than the advertised one, returns the months around it that don't. A
 // customer goes on paying after the deal's months, so the highest payment counts those bills too.
-fn price_period(deal: Deal, schedule: Schedule, month: Months, caps: [Int]) -> Condition? {
+fn price_period(deal: Deal, schedule: Schedule, month: Months, limits: [Int]) -> Condition? {
   require month <= schedule.bills.size
   claim match result {
     none => every bill in schedule.bills {
-      at_most(bill, caps) <= schedule.bills[month - 1].payment
+      at_most(bill, limits) <= schedule.bills[month - 1].payment
     }
     some(period) => period is :price_period(first, last, highest)
-      and is_true_period(first, last, highest, month, caps, deal, schedule)
+      and is_true_period(first, last, highest, month, limits, deal, schedule)
   }
 
   payments = schedule.bills.map(bill => bill.payment)
   ceilings = schedule.bills.map(bill => {
-    cap = caps.get(bill.month - 1) else return bill.payment
-    bill.payment + max(cap - bill.device - bill.interest, 0)
+    limit = limits.get(bill.month - 1) else return bill.payment
+    bill.payment + max(limit - bill.device - bill.interest, 0)
   })
 
   (price, highest) = (payments[month - 1], try ceilings.max())
   if highest == price { return none }
 
   var first = month, last = month
-  while first > caps.size + 1 and payments[first - 2] <= price { first -= 1 }
+  while first > limits.size + 1 and payments[first - 2] <= price { first -= 1 }
   while last < payments.size and payments[last] <= price { last += 1 }
   :price_period(first, last, max(highest, deal.lasting_payment()))
 }
@@ -274,7 +282,11 @@ pub spec fn keeps_to_periods(conditions: [Condition], price: Int, schedule: Sche
 }
 
 // No bill is more than a stated highest payment, in the deal's months or in any month after them.
-pub spec fn caps_every_bill(conditions: [Condition], deal: Deal, schedule: Schedule) -> Bool {
+pub spec fn keeps_to_highest_payment(
+  conditions: [Condition],
+  deal: Deal,
+  schedule: Schedule,
+) -> Bool {
   every it in conditions {
     if it is :price_period(_, _, highest) { is_never_exceeded(highest, deal, schedule) }
   }
@@ -286,35 +298,35 @@ spec fn is_never_exceeded(highest: Int, deal: Deal, schedule: Schedule) -> Bool 
   }
 }
 
-// A bill's payment, or what it would be with its installment's cap if that's more.
-spec fn at_most(bill: pricing.Bill, caps: [Int]) -> Int {
-  cap = caps.get(bill.month - 1) else return bill.payment
-  max(bill.payment, bill.payment - bill.device - bill.interest + cap)
+// A bill's payment, or what it would be with its installment's limit if that's more.
+spec fn at_most(bill: pricing.Bill, limits: [Int]) -> Int {
+  limit = limits.get(bill.month - 1) else return bill.payment
+  max(bill.payment, bill.payment - bill.device - bill.interest + limit)
 }
 
-// The period is every month around `month` that costs no more, back to the last cap at most, and
+// The period is every month around `month` that costs no more, back to the last limit at most, and
 // `highest` is the most that a bill can be, during the deal or after it.
 spec fn is_true_period(
   first: Int,
   last: Int,
   highest: Int,
   month: Int,
-  caps: [Int],
+  limits: [Int],
   deal: Deal,
   schedule: Schedule,
 ) -> Bool {
   bills = schedule.bills
   if not (1 <= first <= month <= last <= bills.size) { return false }
 
-  (price, earliest) = (bills[month - 1].payment, caps.size + 1)
+  (price, earliest) = (bills[month - 1].payment, limits.size + 1)
   (every at in first - 1..last { bills[at].payment <= price })
     and (first >= earliest or first == month)
     and (first <= earliest or bills[first - 2].payment > price)
     and (last == bills.size or bills[last].payment > price)
-    and (any bill in bills { at_most(bill, caps) > price })
-    and (every bill in bills { at_most(bill, caps) <= highest })
+    and (any bill in bills { at_most(bill, limits) > price })
+    and (every bill in bills { at_most(bill, limits) <= highest })
     and is_never_exceeded(highest, deal, schedule)
-    and ((any bill in bills { at_most(bill, caps) == highest }) or any later: Int {
+    and ((any bill in bills { at_most(bill, limits) == highest }) or any later: Int {
       later > deal.months and pricing.later_payment(deal, later) == highest
     })
 }

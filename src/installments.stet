@@ -38,7 +38,7 @@ pub fn split(debt: Won, months: Months, rate: AnnualPercent) -> List<Installment
 
 // For each month, an amount that no installment exceeds, of any debt from `least` to `most`. If
 // those differ, it's the largest debt's first installment, since there are too many debts to try.
-pub fn caps(least: Int, most: Won, months: Months, rate: AnnualPercent) -> List<Int> {
+pub fn limits(least: Int, most: Won, months: Months, rate: AnnualPercent) -> List<Int> {
   claim result.size == months
   claim every debt: Won {
     if least <= debt <= most and split(debt, months, rate) returns due {
@@ -50,7 +50,7 @@ pub fn caps(least: Int, most: Won, months: Months, rate: AnnualPercent) -> List<
 
   claim every debt: Won {
     if most <= debt and split(debt, months, rate) returns due {
-      every cap in result { cap <= due[0].principal + due[0].interest }
+      every limit in result { limit <= due[0].principal + due[0].interest }
     }
   } by {
     if most <= debt { less_costs_no_more(most, debt, months, rate) }

@@ -11,25 +11,25 @@ pub proof fn same_price(basis: Deal, deal: Deal, headline: Headline, price: Int)
   }
 }
 
-// The deal has the same installments as `basis`, or else none of them is over its cap.
-pub spec fn is_within_caps(basis: Deal, deal: Deal, caps: [Int]) -> Bool {
+// The deal has the same installments as `basis`, or else none of them is over its limit.
+pub spec fn is_within_limits(basis: Deal, deal: Deal, limits: [Int]) -> Bool {
   if deal.device is some(device)
       and owed(deal) != owed(basis)
       and Won.of(owed(deal)) is some(debt) {
-    caps.size == device.installments
+    limits.size == device.installments
       and if installments.split(debt, device.installments, device.annual_percent) returns due {
-        every at, it in due { it.principal + it.interest <= caps[at] }
+        every at, it in due { it.principal + it.interest <= limits[at] }
       }
   }
 }
 
-// The discounts that are left out make no month dearer than the caps allow for.
-proof fn no_month_is_dearer(basis: Deal, deal: Deal, month: Months, caps: [Int], at: Int) {
-  require is_enough(basis, deal, :payment_in_month(month)), is_within_caps(basis, deal, caps)
+// The discounts that are left out make no month dearer than the limits allow for.
+proof fn no_month_is_dearer(basis: Deal, deal: Deal, month: Months, limits: [Int], at: Int) {
+  require is_enough(basis, deal, :payment_in_month(month)), is_within_limits(basis, deal, limits)
   require 0 <= at < deal.months
   claim if pricing.schedule(deal) returns whole and pricing.schedule(basis) returns narrow {
-    whole.bills[at].payment <= at_most(narrow.bills[at], caps)
-      and if at >= caps.size or owed(basis) == owed(deal) {
+    whole.bills[at].payment <= at_most(narrow.bills[at], limits)
+      and if at >= limits.size or owed(basis) == owed(deal) {
         whole.bills[at].payment <= narrow.bills[at].payment
       }
   }
@@ -40,40 +40,40 @@ pub proof fn same_warning(
   basis: Deal,
   deal: Deal,
   headline: Headline,
-  caps: [Int],
+  limits: [Int],
   is_listing: Bool,
 ) {
-  require is_enough(basis, deal, headline), is_within_caps(basis, deal, caps)
+  require is_enough(basis, deal, headline), is_within_limits(basis, deal, limits)
   claim if headline is :payment_in_month(_)
-      and quote(basis, headline, caps, is_listing) returns quoted
+      and quote(basis, headline, limits, is_listing) returns quoted
       and pricing.schedule(deal) returns whole {
     warns_of_rises(quoted.conditions, quoted.price, whole)
       and keeps_to_periods(quoted.conditions, quoted.price, whole)
-      and caps_every_bill(quoted.conditions, deal, whole)
+      and keeps_to_highest_payment(quoted.conditions, deal, whole)
   }
 
   if headline is :payment_in_month(month)
       and pricing.schedule(basis) returns narrow
       and pricing.schedule(deal) returns whole {
     prove every at in 0..deal.months {
-      whole.bills[at].payment <= at_most(narrow.bills[at], caps)
-        and if at >= caps.size or owed(basis) == owed(deal) {
+      whole.bills[at].payment <= at_most(narrow.bills[at], limits)
+        and if at >= limits.size or owed(basis) == owed(deal) {
           whole.bills[at].payment <= narrow.bills[at].payment
         }
     } by {
-      no_month_is_dearer(basis, deal, month, caps, at)
+      no_month_is_dearer(basis, deal, month, limits, at)
     }
   }
 }
 
-// Without add-ons the caps change nothing. Some bill really is more than the price, and the highest
-// payment is one that the customer gets.
+// Without add-ons the limits change nothing. Some bill really is more than the price, and the
+// highest payment is one that the customer gets.
 pub proof fn is_exact_without_add_ons(deal: Deal, month: Months) {
   require every it in deal.discounts { not it.requires_add_on() }
 
   spec basis = relied_on(deal, :payment_in_month(month))
-  claim if installment_caps(deal, :payment_in_month(month)) returns caps
-      and quote(basis, :payment_in_month(month), caps) returns quoted
+  claim if installment_limits(deal, :payment_in_month(month)) returns limits
+      and quote(basis, :payment_in_month(month), limits) returns quoted
       and pricing.schedule(basis) returns narrow {
     every it in quoted.conditions {
       if it is :price_period(_, _, highest) {
@@ -85,26 +85,26 @@ pub proof fn is_exact_without_add_ons(deal: Deal, month: Months) {
     }
   }
 
-  if installment_caps(deal, :payment_in_month(month)) returns caps
+  if installment_limits(deal, :payment_in_month(month)) returns limits
       and pricing.schedule(basis) returns narrow {
     prove add_ons.required_by(basis.discounts).size == 0
     prove every at in 0..month { off_bill(basis, at + 1) == off_bill(basis, 1) }
-    prove caps.size < month
-    prove every cap in caps { cap <= narrow.bills[0].device + narrow.bills[0].interest }
+    prove limits.size < month
+    prove every limit in limits { limit <= narrow.bills[0].device + narrow.bills[0].interest }
     prove every bill in narrow.bills {
-      at_most(bill, caps) <= max(bill.payment, narrow.bills[0].payment)
+      at_most(bill, limits) <= max(bill.payment, narrow.bills[0].payment)
     }
   }
 }
 
 // A customer who gets any device discount that's left out gets at least the smallest one off.
-pub proof fn caps_hold_for(deal: Deal, headline: Headline, customer: Customer) {
+pub proof fn limits_hold_for(deal: Deal, headline: Headline, customer: Customer) {
   require every it in relied_on(deal, headline).discounts {
     it.requires.all(need => meets(customer, need))
   }
 
-  claim if installment_caps(deal, headline) returns caps {
-    is_within_caps(relied_on(deal, headline), earned_by(customer, deal), caps)
+  claim if installment_limits(deal, headline) returns limits {
+    is_within_limits(relied_on(deal, headline), earned_by(customer, deal), limits)
   }
 
   sum_gains_least(
