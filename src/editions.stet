@@ -1,7 +1,7 @@
 // An edition is one headline in one format, with its fine print.
 import server/store
 import ./fine_print { Library, Line }
-import ./headlines { Headline, Quote }
+import ./headlines { Basis, Headline, Quote }
 import ./pricing { Deal, Schedule }
 import ./requirements { Customer }
 import ./sentences { Format }
@@ -19,31 +19,22 @@ pub type Edition {
 
 pub Edition is store.Row
 
-// A listing shows every payment and the total, so it relies on every discount, whatever its
-// headline is.
 pub fn quote_for(deal: Deal, headline: Headline, format: Format) -> Quote {
-  claim if succeeds {
-    result == headlines.quote(
-      basis(deal, headline, format),
-      headline,
-      limits_for(deal, headline, format),
-      format is :listing,
-    )
-  }
+  claim if succeeds { result == headlines.quote(Basis(deal, headline, format)) }
 
   // The conditions have the terms of every discount that went into the price. A listing's have
   // those of all the deal's discounts.
   claim if succeeds {
     headlines.states_terms(
       result.conditions,
-      basis(deal, headline, format),
+      headlines.relied_on(deal, headline, format),
       headline,
-      format is :listing,
+      format,
     )
   }
 
   claim if succeeds and format is :listing {
-    headlines.states_terms(result.conditions, deal, headline, is_listing: true)
+    headlines.states_terms(result.conditions, deal, headline, format)
   }
 
   // **One price.** In every format, it's what the whole offer's bills come to.
@@ -71,13 +62,12 @@ pub fn quote_for(deal: Deal, headline: Headline, format: Format) -> Quote {
       and headlines.keeps_to_periods(result.conditions, result.price, whole)
   }
 
-  quoted = basis(deal, headline, format)
-  limits = limits_for(deal, headline, format)
-  quote = headlines.quote(quoted, headline, limits, format is :listing)
+  basis = Basis(deal, headline, format)
+  quote = headlines.quote(basis)
 
   // What's true with the quoted discounts is true with all of them.
-  proof headlines.same_price(quoted, deal, headline, quote.price)
-  proof headlines.same_warning(quoted, deal, headline, limits, format is :listing)
+  proof headlines.same_price(basis.deal, deal, headline, quote.price)
+  proof headlines.same_warning(basis, deal)
   quote
 }
 
@@ -97,9 +87,9 @@ pub proof fn price_is_within_reach(
 
   if quote_for(deal, headline, format) returns quote
       and headlines.follows(customer, quote.conditions) {
-    quoted = basis(deal, headline, format)
+    quoted = headlines.relied_on(deal, headline, format)
     earned = headlines.earned_by(customer, deal)
-    if format is not :listing { headlines.earns_enough(deal, headline, customer) }
+    headlines.earns_enough(deal, headline, format, customer)
     headlines.same_price(quoted, earned, headline, quote.price)
   }
 }
@@ -119,15 +109,10 @@ pub proof fn no_bill_is_higher(deal: Deal, headline: Headline, format: Format, c
 
   if quote_for(deal, headline, format) returns quote
       and headlines.follows(customer, quote.conditions) {
-    quoted = basis(deal, headline, format)
-    earned = headlines.earned_by(customer, deal)
-    if format is not :listing {
-      headlines.earns_enough(deal, headline, customer)
-      headlines.limits_hold_for(deal, headline, customer)
-    }
-
-    if limits_for(deal, headline, format) returns limits {
-      headlines.same_warning(quoted, earned, headline, limits, format is :listing)
+    headlines.earns_enough(deal, headline, format, customer)
+    headlines.limits_hold_for(deal, headline, format, customer)
+    if Basis(deal, headline, format) returns basis {
+      headlines.same_warning(basis, headlines.earned_by(customer, deal))
     }
   }
 }
@@ -143,14 +128,6 @@ pub proof fn same_prices(deal: Deal, moved: Deal, headline: Headline, format: Fo
   }
 
   pricing.same_bills(deal, moved)
-}
-
-fn basis(deal: Deal, headline: Headline, format: Format) -> Deal {
-  if format is :listing { deal } else { headlines.relied_on(deal, headline) }
-}
-
-fn limits_for(deal: Deal, headline: Headline, format: Format) -> List<Int> {
-  if format is :listing { [] } else { headlines.installment_limits(deal, headline) }
 }
 
 // Fails with Withheld if the approved sentences can't disclose every condition in the space.
@@ -190,7 +167,7 @@ pub fn Edition.has_safe_deadline(self, deal: Deal) -> Bool {
 
   deal.discounts.all(discount => {
     last_day = discount.last_day else return true
-    is_relied_on = @format is :listing or headlines.is_relied_on(discount, deal, @headline)
+    is_relied_on = headlines.is_relied_on(discount, deal, @headline, @format)
     not is_relied_on or @quote.conditions.any(it => it is :deadline(stated) and stated <= last_day)
   })
 }
@@ -219,7 +196,7 @@ pub spec fn belongs_to(edition: Edition, deal: Deal) -> Bool {
 
 // It has a deadline that's no later than the last day of any discount that it's quoted from.
 pub spec fn states_deadline(edition: Edition, deal: Deal) -> Bool {
-  every discount in basis(deal, edition.headline, edition.format).discounts {
+  every discount in headlines.relied_on(deal, edition.headline, edition.format).discounts {
     if discount.last_day is some(day) {
       any it in edition.quote.conditions { it is :deadline(stated) and stated <= day }
     }

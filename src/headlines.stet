@@ -8,6 +8,7 @@ import ./discounts { Discount }
 import ./installments
 import ./pricing { Deal, Device, Plan, Schedule, off_bill, owed }
 import ./requirements { Customer, Requirement, meets }
+import ./sentences { Format }
 import ./values { Months, Name, Won }
 
 pub type Headline = payment_in_month(Months) | total | device_price
@@ -27,10 +28,32 @@ pub data Quote { text: Text, price: Int, conditions: List<Condition> }
 
 pub type BadHeadline = month_is_after_offer | offer_has_no_device
 
-// Returns the deal without the discounts that make no difference to this headline. Its quote has
+// What one edition's quote is worked out from. Only `Basis.new` makes one, so its parts agree.
+pub type Basis {
+  pub readonly headline: Headline,
+  pub readonly format: Format,
+  pub readonly deal: Deal,  // This has only the discounts that the edition relies on.
+  pub readonly installment_limits: List<Int>,  // These allow for the rest.
+}
+
+pub fn Basis.new(deal: Deal, headline: Headline, format: Format) -> Basis {
+  Basis {
+    headline,
+    format,
+    deal: relied_on(deal, headline, format),
+    installment_limits: installment_limits(deal, headline, format),
+  }
+}
+
+// A price period promises that none of its months costs more. A month whose installment is only
+// known by its limit might, so the period doesn't reach back into those.
+pub fn Basis.earliest_period_month(self) -> Int { @installment_limits.size + 1 }
+
+// Returns the deal without the discounts that make no difference to this edition. Its quote has
 // the same price as the whole deal's, and only the conditions that the price needs.
-pub fn relied_on(deal: Deal, headline: Headline) -> Deal {
+pub fn relied_on(deal: Deal, headline: Headline, format: Format) -> Deal {
   claim is_enough(result, deal, headline)
+  claim if format is :listing { result == deal }
   claim every discount in result.discounts { deal.discounts.has(discount) }
   claim if pricing.can_be_priced(deal) { pricing.can_be_priced(result) }
   claim if headline is :payment_in_month(month) {
@@ -39,15 +62,18 @@ pub fn relied_on(deal: Deal, headline: Headline) -> Deal {
     }
   }
 
-  proof keeps_add_ons(deal, headline)
-  Deal { ..deal, discounts: deal.discounts.filter(it => is_relied_on(it, deal, headline)) }
+  proof keeps_add_ons(deal, headline, format)
+  Deal { ..deal, discounts: deal.discounts.filter(it => is_relied_on(it, deal, headline, format)) }
 }
 
+// A listing shows every payment and the total, so it relies on every discount.
+//
 // A discount that requires an add-on puts its fee on the bills, even where it takes nothing off.
 // Without that discount, a monthly price, its highest payment or a total could be less than what
 // the listing shows. A device's price has no such fees.
-pub fn is_relied_on(discount: Discount, deal: Deal, headline: Headline) -> Bool {
-  lowers_price(discount, deal, headline)
+pub fn is_relied_on(discount: Discount, deal: Deal, headline: Headline, format: Format) -> Bool {
+  format is :listing
+    or lowers_price(discount, deal, headline)
     or (headline is not :device_price and discount.requires_add_on())
 }
 
@@ -62,71 +88,71 @@ fn lowers_price(discount: Discount, deal: Deal, headline: Headline) -> Bool {
 }
 
 // The most that each installment can be, for a customer who also gets some of the device discounts
-// that the headline doesn't rely on. It's empty if there are none. Such a discount never raises the
+// that the edition doesn't rely on. It's empty if there are none. Such a discount never raises the
 // first installment, but the last ones take up the rounding, so it may raise those.
-pub fn installment_limits(deal: Deal, headline: Headline) -> List<Int> {
-  claim if succeeds { is_within_limits(relied_on(deal, headline), deal, result) }
+pub fn installment_limits(deal: Deal, headline: Headline, format: Format) -> List<Int> {
+  claim if succeeds {
+    is_within_limits(relied_on(deal, headline, format), deal, result)
+  }
 
   // There are none unless a device discount is left out, and none is over the first installment.
   claim if succeeds and not result.is_empty() {
     deal.device is some(device)
       and result.size == device.installments
       and (any it in deal.discounts {
-        pricing.off_device(it) > 0 and not is_relied_on(it, deal, headline)
+        pricing.off_device(it) > 0 and not is_relied_on(it, deal, headline, format)
       })
   }
 
   claim if succeeds
       and deal.device is some(device)
-      and Won.of(owed(relied_on(deal, headline))) is some(debt)
+      and Won.of(owed(relied_on(deal, headline, format))) is some(debt)
       and installments.split(debt, device.installments, device.annual_percent) returns due {
     every limit in result { limit <= due[0].principal + due[0].interest }
   }
 
   device = deal.device else return []
-  smallest = smallest_left_out(deal, headline) else return []
-  most_owed = Won.of(relied_on(deal, headline).device_price() - smallest)
+  smallest = smallest_left_out(deal, headline, format) else return []
+  most_owed = Won.of(relied_on(deal, headline, format).device_price() - smallest)
     else fail pricing.Unpriceable.discounts_exceed_device_price
 
   proof sum_gains_least(
     deal.discounts,
     _ => true,
-    it => is_relied_on(it, deal, headline),
+    it => is_relied_on(it, deal, headline, format),
     it => if it.benefit is :won_off_device(won) { won } else { 0 },
     smallest,
   )
   installments.limits(deal.device_price(), most_owed, device.installments, device.annual_percent)
 }
 
-fn smallest_left_out(deal: Deal, headline: Headline) -> Int? {
+fn smallest_left_out(deal: Deal, headline: Headline, format: Format) -> Int? {
   claim if result is some(won) {
     won > 0 and any it in deal.discounts {
-      pricing.off_device(it) == won and not is_relied_on(it, deal, headline)
+      pricing.off_device(it) == won and not is_relied_on(it, deal, headline, format)
     }
   }
 
   claim every it in deal.discounts {
-    if pricing.off_device(it) > 0 and not is_relied_on(it, deal, headline) {
+    if pricing.off_device(it) > 0 and not is_relied_on(it, deal, headline, format) {
       result is some(won) and won <= pricing.off_device(it)
     }
   }
 
   deal.discounts
-    .filter(it => pricing.off_device(it) > 0 and not is_relied_on(it, deal, headline))
+    .filter(it => pricing.off_device(it) > 0 and not is_relied_on(it, deal, headline, format))
     .map(it => Int(pricing.off_device(it)))
     .min()
 }
 
 // The price and the conditions come from the same discounts, so none can lower the price unsaid.
-// A monthly price's highest payment allows for installments as high as `limits`, and its period
-// doesn't reach back into their months.
-pub fn quote(
-  deal: Deal,
-  headline: Headline,
-  limits: [Int] = [],
-  is_listing: Bool = false,
-) -> Quote {
-  claim if succeeds { states_terms(result.conditions, deal, headline, is_listing) }
+pub fn quote(basis: Basis) -> Quote {
+  spec deal = basis.deal
+  spec headline = basis.headline
+  spec limits = basis.installment_limits
+  claim if succeeds {
+    states_terms(result.conditions, deal, headline, basis.format)
+  }
 
   // **The advertised price is what's billed.**
   claim if succeeds { is_billed(result.price, headline, pricing.schedule(deal)) }
@@ -162,35 +188,35 @@ pub fn quote(
     }
   }
 
-  schedule = pricing.schedule(deal)
-  var conditions = terms_of(deal, headline, is_listing)
-  subject = deal.device?.name else deal.plan.name
-  match headline {
+  schedule = pricing.schedule(basis.deal)
+  var conditions = terms_of(basis.deal, basis.headline, basis.format)
+  subject = basis.deal.device?.name else basis.deal.plan.name
+  match basis.headline {
     :payment_in_month(month) => {
       bill = schedule.bills.get(month - 1) else fail BadHeadline.month_is_after_offer
-      if price_period(deal, schedule, month, limits) is some(period) { conditions.push(period) }
+      if price_period(basis, schedule, month) is some(period) { conditions.push(period) }
       Quote { text: "{subject} 월 {bill.payment.with_commas()}원", price: bill.payment, conditions }
     }
     :total => {
-      text = "{subject} {deal.months}개월 총 {schedule.total.with_commas()}원"
+      text = "{subject} {basis.deal.months}개월 총 {schedule.total.with_commas()}원"
       Quote { text, price: schedule.total, conditions }
     }
     :device_price => {
-      if deal.device is none { fail BadHeadline.offer_has_no_device }
-      price = deal.device_price()
+      if basis.deal.device is none { fail BadHeadline.offer_has_no_device }
+      price = basis.deal.device_price()
       Quote { text: "{subject} 기기값 {price.with_commas()}원", price, conditions }
     }
   }
 }
 
-fn terms_of(deal: Deal, headline: Headline, is_listing: Bool) -> List<Condition> {
-  claim states_terms(result, deal, headline, is_listing)
+fn terms_of(deal: Deal, headline: Headline, format: Format) -> List<Condition> {
+  claim states_terms(result, deal, headline, format)
   claim every it in result { it is not :price_period(_, _, _) }
 
   var terms: List<Condition> = [:plan(deal.plan)]
   if deal.device is some(device) { terms.push(:installments(device)) }
   terms.append(requirement_terms(deal.discounts))
-  terms.append(period_terms(deal, headline, is_listing))
+  terms.append(period_terms(deal, headline, format))
   if deal.last_day() is some(day) { terms.push(:deadline(day)) }
   terms
 }
@@ -205,14 +231,14 @@ fn requirement_terms(discounts: [Discount]) -> List<Condition> {
 
 // A customer goes on paying after the offer's months, so a monthly price needs the end of every
 // discount, and so do a listing's payments. Other editions only speak for the offer's months.
-fn period_terms(deal: Deal, headline: Headline, is_listing: Bool) -> List<Condition> {
-  claim states_periods(result, deal, headline, is_listing)
+fn period_terms(deal: Deal, headline: Headline, format: Format) -> List<Condition> {
+  claim states_periods(result, deal, headline, format)
   claim every it in result { it is :discount_period(_, _) }
 
   var periods = List<Condition>()
   for discount in deal.discounts {
     if discount.months is some(months)
-        and (is_listing or headline is :payment_in_month(_) or months < deal.months) {
+        and (format is :listing or headline is :payment_in_month(_) or months < deal.months) {
       periods.push_unique(:discount_period(discount.name, months))
     }
   }
@@ -222,19 +248,21 @@ fn period_terms(deal: Deal, headline: Headline, is_listing: Bool) -> List<Condit
 
 // If some month costs more than the advertised one, returns the months around it that don't. A
 // customer goes on paying after the deal's months, so the highest payment counts those bills too.
-fn price_period(deal: Deal, schedule: Schedule, month: Months, limits: [Int]) -> Condition? {
+fn price_period(basis: Basis, schedule: Schedule, month: Months) -> Condition? {
   require month <= schedule.bills.size
   claim match result {
     none => every bill in schedule.bills {
-      at_most(bill, limits) <= schedule.bills[month - 1].payment
+      at_most(bill, basis.installment_limits) <= schedule.bills[month - 1].payment
     }
     some(period) => period is :price_period(first, last, highest)
-      and is_true_period(first, last, highest, month, limits, deal, schedule)
+      and is_true_period(
+        first, last, highest, month, basis.installment_limits, basis.deal, schedule,
+      )
   }
 
   payments = schedule.bills.map(bill => bill.payment)
   ceilings = schedule.bills.map(bill => {
-    limit = limits.get(bill.month - 1) else return bill.payment
+    limit = basis.installment_limits.get(bill.month - 1) else return bill.payment
     bill.payment + max(limit - bill.device - bill.interest, 0)
   })
 
@@ -242,9 +270,9 @@ fn price_period(deal: Deal, schedule: Schedule, month: Months, limits: [Int]) ->
   if highest == price { return none }
 
   var first = month, last = month
-  while first > limits.size + 1 and payments[first - 2] <= price { first -= 1 }
+  while first > basis.earliest_period_month() and payments[first - 2] <= price { first -= 1 }
   while last < payments.size and payments[last] <= price { last += 1 }
-  :price_period(first, last, max(highest, deal.lasting_payment()))
+  :price_period(first, last, max(highest, basis.deal.lasting_payment()))
 }
 
 pub spec fn is_billed(price: Int, headline: Headline, schedule: Schedule) -> Bool {
@@ -331,25 +359,25 @@ spec fn is_true_period(
     })
 }
 
-// Whether `basis` is the deal with only some of its discounts, which take off as much as all of
+// Whether `narrowed` is the deal with only some of its discounts, which take off as much as all of
 // them do wherever the headline looks, and no more anywhere else. A payment or a total also needs
 // the same add-ons.
-pub spec fn is_enough(basis: Deal, deal: Deal, headline: Headline) -> Bool {
-  basis.months == deal.months
-    and basis.plan == deal.plan
-    and basis.device == deal.device
-    and (every month: Int { off_bill(basis, month) <= off_bill(deal, month) })
-    and owed(basis) >= owed(deal)
+pub spec fn is_enough(narrowed: Deal, deal: Deal, headline: Headline) -> Bool {
+  narrowed.months == deal.months
+    and narrowed.plan == deal.plan
+    and narrowed.device == deal.device
+    and (every month: Int { off_bill(narrowed, month) <= off_bill(deal, month) })
+    and owed(narrowed) >= owed(deal)
     and (headline is :device_price
-      or add_ons.required_by(basis.discounts) == add_ons.required_by(deal.discounts))
+      or add_ons.required_by(narrowed.discounts) == add_ons.required_by(deal.discounts))
     and match headline {
-      :payment_in_month(month) => off_bill(basis, month) == off_bill(deal, month)
+      :payment_in_month(month) => off_bill(narrowed, month) == off_bill(deal, month)
         and (if deal.device is some(device) and month <= device.installments {
-          owed(basis) == owed(deal)
+          owed(narrowed) == owed(deal)
         })
-      :total => owed(basis) == owed(deal)
-        and every at in 0..deal.months { off_bill(basis, at + 1) == off_bill(deal, at + 1) }
-      :device_price => owed(basis) == owed(deal)
+      :total => owed(narrowed) == owed(deal)
+        and every at in 0..deal.months { off_bill(narrowed, at + 1) == off_bill(deal, at + 1) }
+      :device_price => owed(narrowed) == owed(deal)
     }
 }
 
@@ -359,12 +387,12 @@ pub spec fn states_terms(
   conditions: [Condition],
   deal: Deal,
   headline: Headline,
-  is_listing: Bool,
+  format: Format,
 ) -> Bool {
   conditions.has(:plan(deal.plan))
     and (if deal.device is some(device) { conditions.has(:installments(device)) })
     and states_requirements(conditions, deal.discounts)
-    and states_periods(conditions, deal, headline, is_listing)
+    and states_periods(conditions, deal, headline, format)
     and every discount in deal.discounts {
       if discount.last_day is some(day) {
         any it in conditions { it is :deadline(stated) and stated <= day }
@@ -384,11 +412,11 @@ spec fn states_periods(
   conditions: [Condition],
   deal: Deal,
   headline: Headline,
-  is_listing: Bool,
+  format: Format,
 ) -> Bool {
   every discount in deal.discounts {
     if discount.months is some(months)
-        and (is_listing or headline is :payment_in_month(_) or months < deal.months) {
+        and (format is :listing or headline is :payment_in_month(_) or months < deal.months) {
       conditions.has(:discount_period(discount.name, months))
     }
   }
