@@ -223,7 +223,7 @@ test "a monthly price holds, and warns of each rise, whichever other discounts a
   for month in 1..=5 {
     quote = quote_for(deal, :payment_in_month(month), :banner)
     period = quote.conditions.last()
-    needed = headlines.relied_on(deal, :payment_in_month(month), :banner).discounts
+    needed = reliance.relied_on(deal, :payment_in_month(month), :banner).discounts
     others = discounts.filter(it => not needed.has(it))
     for choice in 0..(1 << others.size) {
       var theirs = Deal { ..deal, discounts: needed }

@@ -5,8 +5,8 @@ import json { Json }
 import time
 import ./add_ons
 import ./discounts { Discount }
-import ./installments
 import ./pricing { Deal, Device, Plan, Schedule, off_bill, owed }
+import ./reliance { Basis, earned_by, is_enough, is_within_limits, relied_on }
 import ./requirements { Customer, Requirement, meets }
 import ./sentences { Format }
 import ./values { Months, Name, Won }
@@ -28,125 +28,56 @@ pub data Quote { text: Text, price: Int, conditions: List<Condition> }
 
 pub type BadHeadline = month_is_after_offer | offer_has_no_device
 
-// What one edition's quote is worked out from. Only `Basis.new` makes one, so its parts agree.
-pub type Basis {
-  pub readonly headline: Headline,
-  pub readonly format: Format,
-  pub readonly deal: Deal,  // This has only the discounts that the edition relies on.
-  pub readonly installment_limits: List<Int>,  // These allow for the rest.
-}
+// The price of one edition's headline, and the conditions that its fine print has to give.
+pub fn quote_for(deal: Deal, headline: Headline, format: Format) -> Quote {
+  claim if succeeds { result == quote_from(Basis(deal, headline, format)) }
 
-pub fn Basis.new(deal: Deal, headline: Headline, format: Format) -> Basis {
-  Basis {
-    headline,
-    format,
-    deal: relied_on(deal, headline, format),
-    installment_limits: installment_limits(deal, headline, format),
-  }
-}
-
-// A price period promises that none of its months costs more. A month whose installment is only
-// known by its limit might, so the period doesn't reach back into those.
-pub fn Basis.earliest_period_month(self) -> Int { @installment_limits.size + 1 }
-
-// Returns the deal without the discounts that make no difference to this edition. Its quote has
-// the same price as the whole deal's, and only the conditions that the price needs.
-pub fn relied_on(deal: Deal, headline: Headline, format: Format) -> Deal {
-  claim is_enough(result, deal, headline)
-  claim if format is :listing { result == deal }
-  claim every discount in result.discounts { deal.discounts.has(discount) }
-  claim if pricing.can_be_priced(deal) { pricing.can_be_priced(result) }
-  claim if headline is :payment_in_month(month) {
-    every discount in deal.discounts {
-      if pricing.off_plan(discount, deal.plan, month) > 0 { result.discounts.has(discount) }
-    }
-  }
-
-  proof keeps_add_ons(deal, headline, format)
-  Deal { ..deal, discounts: deal.discounts.filter(it => is_relied_on(it, deal, headline, format)) }
-}
-
-// A listing shows every payment and the total, so it relies on every discount.
-//
-// A discount that requires an add-on puts its fee on the bills, even where it takes nothing off.
-// Without that discount, a monthly price, its highest payment or a total could be less than what
-// the listing shows. A device's price has no such fees.
-pub fn is_relied_on(discount: Discount, deal: Deal, headline: Headline, format: Format) -> Bool {
-  format is :listing
-    or lowers_price(discount, deal, headline)
-    or (headline is not :device_price and discount.requires_add_on())
-}
-
-fn lowers_price(discount: Discount, deal: Deal, headline: Headline) -> Bool {
-  lowers_device = pricing.off_device(discount) > 0
-  match headline {
-    :payment_in_month(month) => pricing.off_plan(discount, deal.plan, month) > 0
-      or (lowers_device and deal.device is some(device) and month <= device.installments)
-    :total => lowers_device or pricing.off_plan(discount, deal.plan, 1) > 0
-    :device_price => lowers_device
-  }
-}
-
-// The most that each installment can be, for a customer who also gets some of the device discounts
-// that the edition doesn't rely on. It's empty if there are none. Such a discount never raises the
-// first installment, but the last ones take up the rounding, so it may raise those.
-pub fn installment_limits(deal: Deal, headline: Headline, format: Format) -> List<Int> {
+  // The conditions have the terms of every discount that went into the price. A listing's have
+  // those of all the deal's discounts.
   claim if succeeds {
-    is_within_limits(relied_on(deal, headline, format), deal, result)
+    states_terms(result.conditions, relied_on(deal, headline, format), headline, format)
   }
 
-  // There are none unless a device discount is left out, and none is over the first installment.
-  claim if succeeds and not result.is_empty() {
-    deal.device is some(device)
-      and result.size == device.installments
-      and (any it in deal.discounts {
-        pricing.off_device(it) > 0 and not is_relied_on(it, deal, headline, format)
-      })
+  claim if succeeds and format is :listing {
+    states_terms(result.conditions, deal, headline, format)
   }
 
-  claim if succeeds
-      and deal.device is some(device)
-      and Won.of(owed(relied_on(deal, headline, format))) is some(debt)
-      and installments.split(debt, device.installments, device.annual_percent) returns due {
-    every limit in result { limit <= due[0].principal + due[0].interest }
+  // **One price.** In every format, it's what the whole offer's bills come to.
+  claim if succeeds and pricing.schedule(deal) returns whole {
+    is_billed(result.price, headline, whole)
   }
 
-  device = deal.device else return []
-  smallest = smallest_left_out(deal, headline, format) else return []
-  most_owed = Won.of(relied_on(deal, headline, format).device_price() - smallest)
-    else fail pricing.Unpriceable.discounts_exceed_device_price
-
-  proof sum_gains_least(
-    deal.discounts,
-    _ => true,
-    it => is_relied_on(it, deal, headline, format),
-    it => if it.benefit is :won_off_device(won) { won } else { 0 },
-    smallest,
-  )
-  installments.limits(deal.device_price(), most_owed, device.installments, device.annual_percent)
-}
-
-fn smallest_left_out(deal: Deal, headline: Headline, format: Format) -> Int? {
-  claim if result is some(won) {
-    won > 0 and any it in deal.discounts {
-      pricing.off_device(it) == won and not is_relied_on(it, deal, headline, format)
+  // **No price ends unannounced.** If a monthly price needs a discount that ends, the conditions
+  // say how long that lasts, however few months the offer has. Every listing says so of them all.
+  claim if succeeds {
+    every discount in deal.discounts {
+      if discount.months is some(months)
+          and (format is :listing
+            or (headline is :payment_in_month(month)
+              and pricing.off_plan(discount, deal.plan, month) > 0)) {
+        result.conditions.has(:discount_period(discount.name, months))
+      }
     }
   }
 
-  claim every it in deal.discounts {
-    if pricing.off_device(it) > 0 and not is_relied_on(it, deal, headline, format) {
-      result is some(won) and won <= pricing.off_device(it)
-    }
+  // **No edition contradicts the listing.** With all of the offer's discounts, no month of a stated
+  // period costs more than the price, and no other month costs more than is stated.
+  claim if succeeds and headline is :payment_in_month(_) and pricing.schedule(deal) returns whole {
+    warns_of_rises(result.conditions, result.price, whole)
+      and keeps_to_periods(result.conditions, result.price, whole)
   }
 
-  deal.discounts
-    .filter(it => pricing.off_device(it) > 0 and not is_relied_on(it, deal, headline, format))
-    .map(it => Int(pricing.off_device(it)))
-    .min()
+  basis = Basis(deal, headline, format)
+  quote = quote_from(basis)
+
+  // What's true with the quoted discounts is true with all of them.
+  proof same_price(basis.deal, deal, headline, quote.price)
+  proof same_warning(basis, deal)
+  quote
 }
 
 // The price and the conditions come from the same discounts, so none can lower the price unsaid.
-pub fn quote(basis: Basis) -> Quote {
+fn quote_from(basis: Basis) -> Quote {
   spec deal = basis.deal
   spec headline = basis.headline
   spec limits = basis.installment_limits
@@ -359,28 +290,6 @@ spec fn is_true_period(
     })
 }
 
-// Whether `narrowed` is the deal with only some of its discounts, which take off as much as all of
-// them do wherever the headline looks, and no more anywhere else. A payment or a total also needs
-// the same add-ons.
-pub spec fn is_enough(narrowed: Deal, deal: Deal, headline: Headline) -> Bool {
-  narrowed.months == deal.months
-    and narrowed.plan == deal.plan
-    and narrowed.device == deal.device
-    and (every month: Int { off_bill(narrowed, month) <= off_bill(deal, month) })
-    and owed(narrowed) >= owed(deal)
-    and (headline is :device_price
-      or add_ons.required_by(narrowed.discounts) == add_ons.required_by(deal.discounts))
-    and match headline {
-      :payment_in_month(month) => off_bill(narrowed, month) == off_bill(deal, month)
-        and (if deal.device is some(device) and month <= device.installments {
-          owed(narrowed) == owed(deal)
-        })
-      :total => owed(narrowed) == owed(deal)
-        and every at in 0..deal.months { off_bill(narrowed, at + 1) == off_bill(deal, at + 1) }
-      :device_price => owed(narrowed) == owed(deal)
-    }
-}
-
 // The conditions name the plan and the installments, ask at least as much as each discount does,
 // and say when each one runs out or closes.
 pub spec fn states_terms(
@@ -419,14 +328,6 @@ spec fn states_periods(
         and (format is :listing or headline is :payment_in_month(_) or months < deal.months) {
       conditions.has(:discount_period(discount.name, months))
     }
-  }
-}
-
-// The deal with just the discounts whose requirements this customer meets.
-pub spec fn earned_by(customer: Customer, deal: Deal) -> Deal {
-  Deal {
-    ..deal,
-    discounts: deal.discounts.filter(it => it.requires.all(need => meets(customer, need))),
   }
 }
 

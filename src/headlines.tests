@@ -1,6 +1,6 @@
 import ./samples { discount, family_deal }
 
-fn needed(deal: Deal, headline: Headline) -> Quote { quote(Basis(deal, headline, :banner)) }
+fn needed(deal: Deal, headline: Headline) -> Quote { quote_for(deal, headline, :banner) }
 
 // Leaves out the plan and the installments, which every headline relies on.
 fn extras(quote: Quote) -> List<Condition> { copy quote.conditions[2..] }
@@ -93,7 +93,7 @@ test "a customer who does only what's stated pays the headline price, and is war
 
   deal = small_deal(cuts, installments)
   advertised = needed(deal, headline)
-  expect advertised.price == quote(Basis(deal, headline, :listing)).price
+  expect advertised.price == quote_for(deal, headline, :listing).price
 
   earned = deal.discounts.filter(it => it.requires.all(need => match need {
     :family_lines(n) =>

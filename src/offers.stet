@@ -182,7 +182,7 @@ fn candidate_for(deal: Deal, headline: Headline, format: Format, library: Librar
     :withheld(why)
   }
 
-  Candidate { headline, format, quote: editions.quote_for(deal, headline, format), outcome }
+  Candidate { headline, format, quote: headlines.quote_for(deal, headline, format), outcome }
 }
 
 // If it fits, its edition is the one that it describes, is of this deal, and has approved words.

@@ -1,6 +1,59 @@
 // Why a quote that's made from only the discounts that it relies on is true of the whole deal.
 part of headlines
 
+// **No hidden conditions.** A customer who does what an edition asks, and gets just the discounts
+// that they qualify for, is billed its price.
+pub proof fn price_is_within_reach(
+  deal: Deal,
+  headline: Headline,
+  format: Format,
+  customer: Customer,
+) {
+  claim if quote_for(deal, headline, format) returns quote
+      and follows(customer, quote.conditions)
+      and pricing.schedule(earned_by(customer, deal)) returns theirs {
+    is_billed(quote.price, headline, theirs)
+  }
+
+  if quote_for(deal, headline, format) returns quote and follows(customer, quote.conditions) {
+    quoted = relied_on(deal, headline, format)
+    earned = earned_by(customer, deal)
+    reliance.earns_enough(deal, headline, format, customer)
+    same_price(quoted, earned, headline, quote.price)
+  }
+}
+
+// **The highest payment is the highest.** That same customer never gets a bill for more than the
+// edition states, during the offer or after it.
+pub proof fn no_bill_is_higher(deal: Deal, headline: Headline, format: Format, customer: Customer) {
+  claim if quote_for(deal, headline, format) returns quote
+      and follows(customer, quote.conditions)
+      and pricing.schedule(earned_by(customer, deal)) returns theirs {
+    keeps_to_highest_payment(quote.conditions, earned_by(customer, deal), theirs)
+  }
+
+  if quote_for(deal, headline, format) returns quote and follows(customer, quote.conditions) {
+    reliance.earns_enough(deal, headline, format, customer)
+    reliance.limits_hold_for(deal, headline, format, customer)
+    if Basis(deal, headline, format) returns basis {
+      same_warning(basis, earned_by(customer, deal))
+    }
+  }
+}
+
+// **Last days change no headline's price,** in any format.
+pub proof fn same_prices(deal: Deal, moved: Deal, headline: Headline, format: Format) {
+  require pricing.differs_only_in_last_days(deal, moved)
+  claim if quote_for(deal, headline, format) returns before
+      and quote_for(moved, headline, format) returns after
+      and pricing.schedule(deal) returns _
+      and pricing.schedule(moved) returns _ {
+    before.price == after.price
+  }
+
+  pricing.same_bills(deal, moved)
+}
+
 // A price that's billed with enough of the discounts is billed with all of them.
 pub proof fn same_price(narrowed: Deal, deal: Deal, headline: Headline, price: Int) {
   require is_enough(narrowed, deal, headline)
@@ -8,18 +61,6 @@ pub proof fn same_price(narrowed: Deal, deal: Deal, headline: Headline, price: I
       and pricing.schedule(narrowed) returns narrow
       and is_billed(price, headline, narrow) {
     is_billed(price, headline, whole)
-  }
-}
-
-// The deal has the same installments as `narrowed`, or else none of them is over its limit.
-pub spec fn is_within_limits(narrowed: Deal, deal: Deal, limits: [Int]) -> Bool {
-  if deal.device is some(device)
-      and owed(deal) != owed(narrowed)
-      and Won.of(owed(deal)) is some(debt) {
-    limits.size == device.installments
-      and if installments.split(debt, device.installments, device.annual_percent) returns due {
-        every at, it in due { it.principal + it.interest <= limits[at] }
-      }
   }
 }
 
@@ -41,7 +82,7 @@ pub proof fn same_warning(basis: Basis, deal: Deal) {
   require is_enough(basis.deal, deal, basis.headline)
   require is_within_limits(basis.deal, deal, basis.installment_limits)
   claim if basis.headline is :payment_in_month(_)
-      and quote(basis) returns quoted
+      and quote_from(basis) returns quoted
       and pricing.schedule(deal) returns whole {
     warns_of_rises(quoted.conditions, quoted.price, whole)
       and keeps_to_periods(quoted.conditions, quoted.price, whole)
@@ -70,7 +111,7 @@ pub proof fn is_exact_without_add_ons(deal: Deal, month: Months, format: Format)
 
   spec narrowed = relied_on(deal, :payment_in_month(month), format)
   claim if Basis(deal, :payment_in_month(month), format) returns basis
-      and quote(basis) returns quoted
+      and quote_from(basis) returns quoted
       and pricing.schedule(narrowed) returns narrow {
     every it in quoted.conditions {
       if it is :price_period(_, _, highest) {
@@ -82,7 +123,7 @@ pub proof fn is_exact_without_add_ons(deal: Deal, month: Months, format: Format)
     }
   }
 
-  if installment_limits(deal, :payment_in_month(month), format) returns limits
+  if reliance.installment_limits(deal, :payment_in_month(month), format) returns limits
       and pricing.schedule(narrowed) returns narrow
       and format is not :listing {
     prove add_ons.required_by(narrowed.discounts).size == 0
@@ -92,92 +133,5 @@ pub proof fn is_exact_without_add_ons(deal: Deal, month: Months, format: Format)
     prove every bill in narrow.bills {
       at_most(bill, limits) <= max(bill.payment, narrow.bills[0].payment)
     }
-  }
-}
-
-// A customer who gets any device discount that's left out gets at least the smallest one off.
-pub proof fn limits_hold_for(deal: Deal, headline: Headline, format: Format, customer: Customer) {
-  require every it in relied_on(deal, headline, format).discounts {
-    it.requires.all(need => meets(customer, need))
-  }
-
-  claim if installment_limits(deal, headline, format) returns limits {
-    is_within_limits(relied_on(deal, headline, format), earned_by(customer, deal), limits)
-  }
-
-  sum_gains_least(
-    deal.discounts,
-    it => it.requires.all(need => meets(customer, need)),
-    it => is_relied_on(it, deal, headline, format),
-    it => if it.benefit is :won_off_device(won) { won } else { 0 },
-    smallest_left_out(deal, headline, format),
-  )
-}
-
-// The discounts that a payment or a total leaves out have no add-ons.
-proof fn keeps_add_ons(deal: Deal, headline: Headline, format: Format) {
-  claim headline is :device_price
-    or add_ons.required_by(deal.discounts.filter(it => is_relied_on(it, deal, headline, format)))
-      == add_ons.required_by(deal.discounts)
-
-  if headline is not :device_price {
-    filter_flat_map(
-      deal.discounts,
-      it => is_relied_on(it, deal, headline, format),
-      it => it.requires.filter_map(need => need.as_add_on()),
-    )
-  }
-}
-
-// For a customer who has earned the discounts that a headline relies on, it relies on the same
-// ones.
-pub proof fn earns_enough(deal: Deal, headline: Headline, format: Format, customer: Customer) {
-  require every it in relied_on(deal, headline, format).discounts {
-    it.requires.all(need => meets(customer, need))
-  }
-
-  claim relied_on(earned_by(customer, deal), headline, format) == relied_on(deal, headline, format)
-
-  earned = earned_by(customer, deal)
-  filter_same(
-    earned.discounts,
-    it => is_relied_on(it, earned, headline, format),
-    it => is_relied_on(it, deal, headline, format),
-  )
-  filter_twice(
-    deal.discounts,
-    it => it.requires.all(need => meets(customer, need)),
-    it => is_relied_on(it, deal, headline, format),
-  )
-}
-
-proof fn filter_twice<T: Exact>(items: [T], wide: fn(T) -> Bool, narrow: fn(T) -> Bool) {
-  require every it in items { wide(it) or not narrow(it) }
-  claim identical(items.filter(wide).filter(narrow), items.filter(narrow))
-}
-
-// A wider filter adds nothing to a sum, or else at least the least that the narrow one leaves out.
-proof fn sum_gains_least<T: Exact>(
-  items: [T],
-  wide: fn(T) -> Bool,
-  narrow: fn(T) -> Bool,
-  amount: fn(T) -> Int,
-  least: Int?,
-) {
-  require every it in items {
-    amount(it) >= 0
-      and if narrow(it) {
-        wide(it)
-      } else {
-        amount(it) == 0 or (least is some(n) and amount(it) >= n)
-      }
-  }
-
-  claim items.filter(wide).sum(amount) <= items.sum(amount)
-  claim items.filter(wide).sum(amount) == items.filter(narrow).sum(amount)
-    or (least is some(n) and items.filter(wide).sum(amount) >= items.filter(narrow).sum(amount) + n)
-
-  if items.size > 0 {
-    sum_gains_least(items[..items.size - 1], wide, narrow, amount, least)
   }
 }
