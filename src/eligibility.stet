@@ -51,6 +51,7 @@ fn check_groups(discounts: [Discount]) {
   // A name's key is too slow to work out for every pair of groups.
   keys = discounts.map(it => groups_of(it).map(group => name_key(group)))
   for later, discount in discounts {
+    // No two of the discounts before this one share a group.
     invariant share_no_group(discounts[..later])
 
     for earlier in 0..later {
