@@ -91,7 +91,7 @@ Its `benefit` is `{"won_off_plan": 10000}`, `{"percent_off_plan": 25}` or `{"won
 | `{"min_age": 19}`, `{"max_age": 34}` | Be at least, or at most, that old at sign-up. An age is from 0 to 120 |
 | `{"add_on": {"name": "폰케어", "monthly_fee": 6000, "months": 3}}` | Pay for that service on the first `months` bills |
 
-What a discount goes with can be limited by `plans` and `devices` (1 to 50 names each), `min_plan_fee` (won, before discounts) and `groups` (1 to 10 names). Two discounts that share a group can't be in one offer. These limits add no fine print, and stores never see them.
+What a discount goes with can be limited by `plans` and `devices` (1 to 50 names each), `min_plan_fee` (won, before discounts) and `groups` (1 to 10 names). Two discounts that share a group can't be in one offer. A discount with none of these limits goes with anything, so the reviewer still has to check it. The limits add no fine print, and stores never see them.
 
 Two names are of one card, plan, device, group or add-on if they differ only in their spaces, in case, or in whether their letters are typed whole or in parts. They're saved and printed as typed. **Any other spelling is another name,** so "선택약정" conflicts with "선택 약정" but not with "선택-약정". **A discount that's entered twice with no group comes off twice.** Only the reviewer can catch those.
 
