@@ -8,7 +8,7 @@ pub data Installment { principal: Won, interest: Won }
 pub fn Installment.amount(self) -> Int { @principal + @interest }
 
 // Returns one installment for each month. They're the smallest equal amounts that repay the debt,
-// and the last is less by whatever rounding up to a whole won has already paid.
+// and the last ones are less by whatever rounding up to a whole won has already paid.
 pub fn split(debt: Won, months: Months, rate: AnnualPercent) -> List<Installment> {
   claim result.size == months
   claim result.sum(it => it.principal) == debt
